@@ -1,0 +1,116 @@
+// Finds when the office's own mail server received a message.
+import zone
+import extra/mime
+
+pub type HostName = Text where is_host_name(it), "must be a host name, such as mail.county.example"
+
+pub type Stamp = missing | unreadable | at(Moment)
+
+const host_name_bytes = ascii_set_where(c => c.is_letter() or c.is_digit() or c is '-' | '.' | '_')
+const word_breaks = ascii_set(" \t\r\n();")
+
+pub fn is_host_name(name: Str) -> Bool {
+  not name.is_empty() and name.bytes.all(c => host_name_bytes.has(c))
+}
+
+// Each server adds its stamp above the fields that it was sent, so the sender could have written
+// any stamp below the office's topmost. That one decides even if it can't be read.
+pub fn find_stamp(fields: [mime.Field], servers: [HostName]) -> Stamp {
+  field = fields.first_where(each => is_office_stamp(each, servers)) else return :missing
+  received = stamp_time(field.value, servers) else return :unreadable
+  :at(received)
+}
+
+// Whatever is written below the office's stamp, the result is the same.
+pub proof fn lower_fields_are_ignored(
+  a: [mime.Field],
+  b: [mime.Field],
+  at: Size,
+  servers: [HostName],
+) {
+  require at < a.size, at < b.size, is_office_stamp(a[at], servers)
+  require every i in 0..=at { identical(a[i], b[i]) }
+
+  claim find_stamp(a, servers) == find_stamp(b, servers)
+}
+
+// Two headers that differ only in their Date fields give the same result.
+pub proof fn date_is_ignored(a: [mime.Field], b: [mime.Field], servers: [HostName]) {
+  require a.size == b.size
+  require every i in 0..a.size { identical(a[i], b[i]) or (is_date(a[i]) and is_date(b[i])) }
+
+  claim find_stamp(a, servers) == find_stamp(b, servers)
+}
+
+spec fn is_date(field: mime.Field) -> Bool { field.name.equals_no_case_ascii("Date") }
+
+// This looks inside comments too. A stamp repeats names that the sender chose, and a parenthesis in
+// one of those mustn't hide the real stamp so that a forged one is used.
+fn is_office_stamp(field: mime.Field, servers: [HostName]) -> Bool {
+  if not field.name.equals_no_case_ascii("Received") { return false }
+  says_by_office(field.value, servers)
+    or (without_comments(field.value) is some(plain) and says_by_office(plain, servers))
+}
+
+fn says_by_office(value: [u8], servers: [HostName]) -> Bool {
+  var follows_by = false
+  for word in value.utf8_lossy().split_in(word_breaks) {
+    if word.is_empty() { continue }
+    if follows_by and servers.any(server => is_same_host(word, server)) { return true }
+    follows_by = word.equals_no_case_ascii("by")
+  }
+
+  false
+}
+
+fn is_same_host(a: Str, b: Str) -> Bool {
+  a.trim_suffix(".").equals_no_case_ascii(b.trim_suffix("."))
+}
+
+// The date is everything after the semicolon that ends the office's clause, so text that a sender
+// got appended to the stamp can spoil the date, but can't replace it.
+fn stamp_time(value: [u8], servers: [HostName]) -> Moment? {
+  plain = try without_comments(value)
+  clauses = plain.split(';').list()
+  office_clause = try clauses.find_where(clause => says_by_office(clause, servers))
+  [date] = clauses[office_clause + 1..] else return none
+  parse_date(try date.utf8())
+}
+
+// Accepts only RFC 5322's five words, after an optional weekday. The library also reads looser
+// forms, such as a date with no time, and a guess mustn't decide who was first.
+fn parse_date(text: Str) -> Moment? {
+  [day, month, year, time, zone_name] = without_weekday(text).words().list() else return none
+  if not time.has(':') { return none }
+  zone.parse_email_date("{day} {month} {year} {time} {zone_name}")?.moment()
+}
+
+fn without_weekday(date: Str) -> Str {
+  (first, some(rest)) = date.cut(',') else return date
+  if first.trim().bytes.all(c => c.is_letter()) { rest } else { date }
+}
+
+// Replaces each comment and quoted string with a space. Returns none if they don't balance.
+fn without_comments(value: [u8]) -> List<u8>? {
+  var plain = List<u8>(), depth = 0, is_quoted = false, is_escaped = false
+  for byte in value {
+    if is_escaped {
+      is_escaped = false
+    } else if byte == '\\' and (is_quoted or depth > 0) {
+      is_escaped = true
+    } else if is_quoted {
+      is_quoted = byte != '"'
+    } else if byte == '(' {
+      depth += 1
+      plain.push(' ')
+    } else if byte == ')' {
+      if depth == 0 { return none }
+      depth -= 1
+    } else if depth == 0 {
+      is_quoted = byte == '"'
+      plain.push(if is_quoted { ' ' } else { byte })
+    }
+  }
+
+  if depth > 0 or is_quoted { none } else { plain }
+}
