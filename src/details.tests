@@ -1,0 +1,50 @@
+const parcel_a = Parcel { written: "12-345", normalized: "12345" }
+
+test "finds a parcel number under each of its labels" {
+  line = each(
+    "Parcel: 12-345",
+    "PARCEL NUMBER :12-345 ",
+    "Parcel No.: 12-345",
+    "Parcel #: 12-345",
+    "parcel id\t12-345",
+    "  1.\tAPN:\u{a0}12-345\u{2003}",
+    "*Parcel:* *12-345*",
+    "\u{feff}Parcel: 12-345",
+  )
+  expect find(["{line}\r\nThank you.\r\n"]) == Details { parcels: [parcel_a] }
+}
+
+test "finds a grantor under each of its labels" {
+  label = each("Grantor", "GRANTOR(S)", "Grantor's name", "Grantor name", "- Grantor 1")
+  expect find(["{label}: Zoë O'Neil, Jr."]) == Details { grantors: ["Zoë O'Neil, Jr."] }
+}
+
+test "other lines give nothing" {
+  line = each(
+    "Grantee: Bo Park",
+    "Adjoining parcel: 12-345",
+    "This is about parcel 12-345.",
+    "> Parcel: 12-345",
+    "Parcel:",
+    "Parcel: see the attached sheet",
+    "Grantor: ______",
+  )
+  expect find([line]) == Details {}
+}
+
+test "what's repeated is listed once" {
+  expect find([
+    "Parcel: 12-345\nGrantor: Ann Lee",
+    "APN: 12 345\nGrantor: ANN LEE\nGrantor: Bo Lee",
+  ]) == Details { parcels: [parcel_a], grantors: ["Ann Lee", "Bo Lee"] }
+}
+
+test "every different parcel is kept" {
+  expect find(["Parcel: 12-345", "Parcel: 9"]).parcels
+    == [parcel_a, Parcel { written: "9", normalized: "9" }]
+}
+
+test "an unreadable number is kept, even beside a good one" {
+  expect find(["Parcel: 7, 8\nParcel: 12-345"])
+    == Details { parcels: [parcel_a], unreadable_parcel: "7, 8" }
+}
