@@ -1,0 +1,90 @@
+import ./parcels { Parcel }
+
+const servers: List<HostName> = ["mail.county.example"]
+const stamp = "Received: by mail.county.example; 4 Jan 2027 14:30:00 +0000\n"
+const body = "Parcel: 12-345\nGrantor: Zoë Lee\n"
+
+const wanted = Details {
+  parcels: [Parcel { written: "12-345", normalized: "12345" }],
+  grantors: ["Zoë Lee"],
+}
+
+fn multipart(kind: Str, parts: [Str]) -> Text {
+  var text = "{stamp}Content-Type: multipart/{kind}; boundary=b\n\n"
+  for part in parts { text.add("--b\n{part}\n") }
+  text + "--b--\n"
+}
+
+fn attachment(content_type: Str, name: Str, rest: Str) -> Text {
+  "Content-Type: {content_type}\nContent-Disposition: attachment; filename={name}\n{rest}"
+}
+
+test "reads a plain message" {
+  text = "{stamp}From: Al <al@title.example>\nSubject: =?utf-8?Q?Deed_=E2=84=96_1?=\n\n{body}"
+  expect parse(text.replace("\n", each("\n", "\r\n")), servers) == Message {
+    stamp: :at(Moment.from_seconds(1_799_073_000)),
+    details: wanted,
+    sender: "al@title.example",
+    subject: "Deed № 1",
+  }
+}
+
+test "reads an attached sheet in any encoding" {
+  sheet = each(
+    attachment("text/plain", "sheet", "\n{body}"),
+    attachment("application/octet-stream", "SHEET.TXT", "\n{body}"),
+    attachment(
+      "text/plain; charset=utf-8",
+      "sheet.txt",
+      "Content-Transfer-Encoding: base64\n\nUGFyY2VsOiAxMi0zNDUKR3JhbnRvcjogWm/DqyBMZWUK",
+    ),
+    attachment(
+      "text/plain; charset=iso-8859-1",
+      "sheet.txt",
+      "Content-Transfer-Encoding: quoted-printable\n\nParcel: 12-=\n345\nGrantor: Zo=EB Lee",
+    ),
+  )
+  message = parse(multipart("mixed", ["\nPlease record this.", sheet]), servers)
+  expect message.details == wanted and message.damage is none
+}
+
+test "the body and the sheet can each give a part" {
+  sheet = attachment("text/plain", "sheet.txt", "\nGrantor: Zoë Lee")
+  expect parse(multipart("mixed", ["\nParcel: 12-345", sheet]), servers).details == wanted
+}
+
+test "a file in another format is named, and isn't read" {
+  deed = attachment("application/pdf", "deed.pdf", "\nParcel: 99")
+  message = parse(multipart("mixed", ["\n{body}", deed]), servers)
+  expect message.details == wanted and message.unread_attachments == ["deed.pdf"]
+}
+
+test "a stamp in the body or in an attached message doesn't count" {
+  expect parse("Subject: Deed\n\n{stamp}{body}", servers).stamp == :missing
+  forward = multipart("mixed", ["Content-Type: message/rfc822\n\n{stamp}\n{body}"])
+  expect parse(forward.trim_prefix(stamp), servers).stamp == :missing
+}
+
+test "text that may be incomplete is reported" {
+  text = each(
+    multipart("mixed", ["\n{body}"]).replace("--b--\n", ""),
+    "{stamp}Content-Type: multipart/mixed; boundary=b\n\n{body}",
+    "{stamp}Content-Transfer-Encoding: base64\n\nUGFyY2VsOiAxMi0zN!!",
+    "{stamp}Content-Transfer-Encoding: rot13\n\n{body}",
+  )
+  expect parse(text, servers).damage is not none
+}
+
+fn expect_date_is_ignored(date: Str, is_above_stamp: Bool) {
+  header = if is_above_stamp { "Date: {date}\n{stamp}" } else { "{stamp}Date: {date}\n" }
+  expect parse("{header}To: a@b\n\n{body}", servers) == parse("{stamp}To: a@b\n\n{body}", servers)
+}
+
+test "any Date gives the same result" (date: Text, is_above_stamp: Bool) {
+  expect_date_is_ignored(date.replace("\n", "\n "), is_above_stamp)
+}
+
+test "so does a backdated, malformed or huge one" {
+  date = each("1 Jan 1990 00:00 +0000", "a\rb", "4 Jan\n2027", "(", "9".repeat(1 << 21))
+  expect_date_is_ignored(date, each(false, true))
+}
