@@ -1,0 +1,104 @@
+// Decides which messages are queued, in what order, and which are held.
+import ./messages { Message }
+import ./parcels { Parcel }
+
+// In both of these, `index` is the message's position in the export.
+pub data Filing { index: Size, received: Moment, parcel: Parcel }
+pub data Hold { index: Size, reason: Reason }
+
+pub type Reason =
+  | no_stamp
+  | unreadable_stamp
+  | damaged(Text)
+  | unreadable_parcel(Text)
+  | no_parcel
+  | several_parcels
+  | no_grantor
+
+pub data Docket { queue: List<Filing>, held: List<Hold> }
+
+type Verdict = accepted(Moment, Parcel) | held(Reason)
+
+pub fn arrange(export: [Message]) -> Docket {
+  // A filing has its own message's stamp and parcel, so an undated message is never queued.
+  claim every filing in result.queue { is_filing_of(filing, export) }
+
+  // An earlier stamp goes first, and a tie keeps the order of the export. So none is there twice.
+  claim every j in 0..result.queue.size {
+    every i in 0..j { goes_before(result.queue[i], result.queue[j]) }
+  }
+
+  // Every complete message is queued, and every other one is held, once.
+  claim every index, message in export {
+    result.queue.any(filing => filing.index == index) == is_complete(message)
+  }
+
+  claim every index, message in export {
+    result.held.any(hold => hold.index == index) == not is_complete(message)
+  }
+
+  claim every hold in result.held { hold.index < export.size }
+  claim every i in 1..result.held.size { result.held[i - 1].index < result.held[i].index }
+
+  // A message that can't be dated is held for that reason.
+  claim every hold in result.held {
+    (hold.reason is :no_stamp) == (export[hold.index].stamp is :missing)
+      and (hold.reason is :unreadable_stamp) == (export[hold.index].stamp is :unreadable)
+  }
+
+  var queue = List<Filing>(), held = List<Hold>()
+  for index, message in export {
+    invariant every filing in queue { filing.index < index }
+    invariant every j in 0..queue.size {
+      every i in 0..j { queue[i].index < queue[j].index }
+    }
+
+    invariant every hold in held { hold.index < index }
+    invariant every i in 0..index {
+      held.any(hold => hold.index == i) == not is_complete(export[i])
+    }
+
+    match judge(message) {
+      :accepted(received, parcel) => queue.push(Filing { index, received, parcel })
+      :held(reason) => held.push(Hold { index, reason })
+    }
+  }
+
+  spec unsorted = queue
+  queue.sort_by(filing => (filing.received, filing.index))
+  proof permutation_all_pairs(queue, unsorted, (a, b) => a.index != b.index)
+  Docket { queue, held }
+}
+
+fn judge(message: Message) -> Verdict {
+  received = match message.stamp {
+    :missing => return :held(:no_stamp)
+    :unreadable => return :held(:unreadable_stamp)
+    :at(moment) => moment
+  }
+
+  if message.damage is some(why) { return :held(:damaged(why)) }
+  if message.details.unreadable_parcel is some(text) { return :held(:unreadable_parcel(text)) }
+  parcel = message.details.parcels.first() else return :held(:no_parcel)
+  if message.details.parcels.size > 1 { return :held(:several_parcels) }
+  if message.details.grantors.is_empty() { return :held(:no_grantor) }
+  :accepted(received, parcel)
+}
+
+spec fn is_complete(message: Message) -> Bool {
+  message.stamp is :at(_)
+    and message.damage is none
+    and message.details.unreadable_parcel is none
+    and message.details.parcels.size == 1
+    and message.details.grantors.size > 0
+}
+
+spec fn is_filing_of(filing: Filing, export: [Message]) -> Bool {
+  filing.index < export.size
+    and export[filing.index].stamp == :at(filing.received)
+    and export[filing.index].details.parcels.first() == filing.parcel
+}
+
+spec fn goes_before(a: Filing, b: Filing) -> Bool {
+  a.received < b.received or (a.received == b.received and a.index < b.index)
+}

@@ -1,0 +1,40 @@
+import ./details { Details }
+
+fn parcel_named(written: Str) -> Parcel { parcels.parse(written) else panic("a valid parcel") }
+
+fn filed(seconds: Int, parcel: Str = "1") -> Message {
+  Message {
+    stamp: :at(Moment.from_seconds(seconds)),
+    details: Details { parcels: [parcel_named(parcel)], grantors: ["Ann Lee"] },
+  }
+}
+
+fn order_of(export: [Message]) -> List<Size> { arrange(export).queue.map(filing => filing.index) }
+
+test "the earliest stamp goes first, and ties keep the export's order" {
+  expect order_of([filed(30), filed(10, "9"), filed(20), filed(10, "2")]) == [1, 3, 2, 0]
+  expect order_of([filed(250_000_000_000), filed(0), filed(-5)]) == [2, 1, 0]
+  expect order_of([]) == []
+}
+
+test "each flaw has its own reason" {
+  good = filed(10)
+  two_parcels = [parcel_named("1"), parcel_named("2")]
+  (message, reason) = each(
+    (Message { stamp: :missing, details: Details {} }, Reason.no_stamp),
+    (Message { ..good, stamp: :unreadable }, Reason.unreadable_stamp),
+    (Message { ..good, damage: "cut short" }, Reason.damaged("cut short")),
+    (
+      Message { ..good, details: Details { ..good.details, unreadable_parcel: "7, 8" } },
+      Reason.unreadable_parcel("7, 8"),
+    ),
+    (Message { ..good, details: Details { ..good.details, parcels: [] } }, Reason.no_parcel),
+    (
+      Message { ..good, details: Details { ..good.details, parcels: two_parcels } },
+      Reason.several_parcels,
+    ),
+    (Message { ..good, details: Details { ..good.details, grantors: [] } }, Reason.no_grantor),
+  )
+  expect order_of([good, message]) == [0]
+  expect arrange([good, message]).held == [Hold { index: 1, reason }]
+}
