@@ -1,0 +1,69 @@
+// Writes the docket for the clerk. All that a sender wrote goes through `format_table`, which
+// replaces control characters, so that it can't add a line of its own or redraw the terminal.
+import unicode
+import zone
+import ./docket { Docket, Filing, Hold }
+import ./messages { Message }
+
+// One long cell would otherwise widen every row of its table.
+const max_cell_columns = 40
+
+pub fn render(export: [Message], arranged: Docket) -> Text {
+  sections = [queue_section(export, arranged.queue), held_section(export, arranged.held)]
+  sections.join("\n")
+}
+
+fn queue_section(export: [Message], queue: [Filing]) -> Text {
+  heading = "RECORDING QUEUE: {queue.size.with_noun("filing", "filings")}\n"
+  if queue.is_empty() { return heading }
+  var rows: List<List<Text>> = [["#", "Received (UTC)", "Message", "Parcel", "From", "Grantor"]]
+  for place, filing in queue {
+    message = export[filing.index]
+    rows.push([
+      "{place + 1}",
+      time_text(filing.received),
+      "{filing.index + 1}",
+      shortened(filing.parcel.written),
+      shortened(message.sender),
+      message.details.grantors.join("; "),
+    ])
+  }
+
+  heading + unicode.format_table(rows, [:right, :left, :right])
+}
+
+fn held_section(export: [Message], held: [Hold]) -> Text {
+  var text = "HELD: {held.size.with_noun("message", "messages")}\n"
+  for hold in held {
+    message = export[hold.index]
+    facts: List<List<Text>> = [
+      ["  Reason:", reason_text(hold.reason)],
+      ["  Received:", if message.stamp is :at(moment) { "{time_text(moment)} UTC" } else { "" }],
+      ["  From:", message.sender],
+      ["  Subject:", message.subject],
+      ["  Parcel:", message.details.parcels.map(parcel => parcel.written).join("; ")],
+      ["  Grantor:", message.details.grantors.join("; ")],
+      ["  Not read:", message.unread_attachments.join("; ")],
+    ]
+    text.add("Message {hold.index + 1}\n")
+    text.add(unicode.format_table(facts.filter(row => not row[1].is_empty()), []))
+  }
+
+  text
+}
+
+fn reason_text(reason: docket.Reason) -> Text {
+  match reason {
+    :no_stamp => "no Received stamp from the office's server"
+    :unreadable_stamp => "the office's Received stamp can't be read"
+    :damaged(why) => "the message is damaged: {why}"
+    :unreadable_parcel(text) => "\"{text}\" can't be read as one parcel number"
+    :no_parcel => "no parcel number was found"
+    :several_parcels => "it names more than one parcel"
+    :no_grantor => "no grantor was found"
+  }
+}
+
+fn time_text(moment: Moment) -> Text { zone.format("%F %T", moment) }
+
+fn shortened(cell: Str) -> Text { unicode.truncate(cell, max_cell_columns) }
