@@ -33,10 +33,33 @@ test "prints the queue in the order of the stamps" with scenarios {
   with_tool(() => {
     expect report_on(export) == """
       RECORDING QUEUE: 3 filings
-      #  Received (UTC)       Message  Parcel  From             Grantor
-      1  2027-01-04 14:00:00        2  22-3    a@title.example  Ann Lee
-      2  2027-01-04 14:00:00        3  4       a@title.example  Ann Lee
-      3  2027-01-04 15:00:00        1  1       a@title.example  Ann Lee
+      #  Received (UTC)       Message  Parcel  Review  From             Grantor
+      1  2027-01-04 14:00:00        2  22-3            a@title.example  Ann Lee
+      2  2027-01-04 14:00:00        3  4               a@title.example  Ann Lee
+      3  2027-01-04 15:00:00        1  1               a@title.example  Ann Lee
+
+      COMPETING CLAIMS, FLAGGED FOR REVIEW: 0 groups
+
+      HELD: 0 messages
+
+      """
+  })
+}
+
+test "flags the filings that compete for a parcel" with scenarios {
+  export = filing("11:00", "12 345") + filing("10:00", "7") + filing("09:00", "12-345")
+  with_tool(() => {
+    expect report_on(export) == """
+      RECORDING QUEUE: 3 filings
+      #  Received (UTC)       Message  Parcel  Review   From             Grantor
+      1  2027-01-04 14:00:00        3  12-345  group 1  a@title.example  Ann Lee
+      2  2027-01-04 15:00:00        2  7                a@title.example  Ann Lee
+      3  2027-01-04 16:00:00        1  12 345  group 1  a@title.example  Ann Lee
+
+      COMPETING CLAIMS, FLAGGED FOR REVIEW: 1 group
+      Group 1: parcel 12345
+        #1  2027-01-04 14:00:00  12-345  Ann Lee
+        #3  2027-01-04 16:00:00  12 345  Ann Lee
 
       HELD: 0 messages
 
@@ -50,6 +73,8 @@ test "prints what's known of each held message" with scenarios {
   with_tool(() => {
     expect report_on(export) == """
       RECORDING QUEUE: 0 filings
+
+      COMPETING CLAIMS, FLAGGED FOR REVIEW: 0 groups
 
       HELD: 2 messages
       Message 1
@@ -104,7 +129,8 @@ test "a sender's Content-Length can't swallow the next filing" with scenarios {
 
 test "an empty export has an empty queue" with scenarios {
   with_tool(() => {
-    expect report_on("") == "RECORDING QUEUE: 0 filings\n\nHELD: 0 messages\n"
+    expect report_on("")
+      == "RECORDING QUEUE: 0 filings\n\nCOMPETING CLAIMS, FLAGGED FOR REVIEW: 0 groups\n\nHELD: 0 messages\n"
   })
 }
 

@@ -3,20 +3,34 @@
 import unicode
 import zone
 import ./docket { Docket, Filing, Hold }
+import ./groups { Group }
 import ./messages { Message }
 
 // One long cell would otherwise widen every row of its table.
 const max_cell_columns = 40
 
 pub fn render(export: [Message], arranged: Docket) -> Text {
-  sections = [queue_section(export, arranged.queue), held_section(export, arranged.held)]
+  competing = groups.competing(arranged.queue)
+  sections = [
+    queue_section(export, arranged.queue, competing),
+    groups_section(export, arranged.queue, competing),
+    held_section(export, arranged.held),
+  ]
   sections.join("\n")
 }
 
-fn queue_section(export: [Message], queue: [Filing]) -> Text {
+fn queue_section(export: [Message], queue: [Filing], competing: [Group]) -> Text {
   heading = "RECORDING QUEUE: {queue.size.with_noun("filing", "filings")}\n"
   if queue.is_empty() { return heading }
-  var rows: List<List<Text>> = [["#", "Received (UTC)", "Message", "Parcel", "From", "Grantor"]]
+
+  var flags: List<Text> = List.filled(queue.size, "")
+  for index, group in competing {
+    for place in group.places { flags[place] = "group {index + 1}" }
+  }
+
+  var rows: List<List<Text>> = [
+    ["#", "Received (UTC)", "Message", "Parcel", "Review", "From", "Grantor"],
+  ]
   for place, filing in queue {
     message = export[filing.index]
     rows.push([
@@ -24,12 +38,29 @@ fn queue_section(export: [Message], queue: [Filing]) -> Text {
       time_text(filing.received),
       "{filing.index + 1}",
       shortened(filing.parcel.written),
+      flags[place],
       shortened(message.sender),
       message.details.grantors.join("; "),
     ])
   }
 
   heading + unicode.format_table(rows, [:right, :left, :right])
+}
+
+fn groups_section(export: [Message], queue: [Filing], competing: [Group]) -> Text {
+  var text = "COMPETING CLAIMS, FLAGGED FOR REVIEW: {competing.size.with_noun("group", "groups")}\n"
+  for index, group in competing {
+    rows: List<List<Text>> = group.places.map(place => [
+      "  #{place + 1}",
+      time_text(queue[place].received),
+      shortened(queue[place].parcel.written),
+      export[queue[place].index].details.grantors.join("; "),
+    ])
+    text.add("Group {index + 1}: parcel {group.parcel}\n")
+    text.add(unicode.format_table(rows, []))
+  }
+
+  text
 }
 
 fn held_section(export: [Message], held: [Hold]) -> Text {

@@ -1,0 +1,47 @@
+// Groups the queued filings that compete for one parcel.
+import ./docket { Filing }
+
+// `parcel` is the normalized number, and `places` are positions in the queue.
+pub data Group { parcel: Text, places: List<Size> }
+
+// The groups are in the order of their earliest filings.
+pub fn competing(queue: [Filing]) -> List<Group> {
+  // Any two filings for the same parcel are in one group.
+  claim every j in 0..queue.size {
+    every i in 0..j {
+      if queue[i].parcel.normalized == queue[j].parcel.normalized {
+        any group in result { group.places.has(i) and group.places.has(j) }
+      }
+    }
+  }
+
+  // Nobody is flagged without a rival: a group has several filings for its parcel, in queue order.
+  claim every group in result {
+    group.places.size >= 2 and is_for_one_parcel(group.places, group.parcel, queue)
+  }
+
+  var by_parcel = Map<Text, List<Size>>()
+  for place, filing in queue {
+    invariant every parcel, places in by_parcel {
+      is_for_one_parcel(places, parcel, queue[..place])
+    }
+
+    invariant every i in 0..place {
+      by_parcel.get(queue[i].parcel.normalized) is some(places) and places.has(i)
+    }
+
+    by_parcel.get_or_insert(filing.parcel.normalized, []).push(place)
+  }
+
+  by_parcel.filter_map((parcel, places) => if places.size >= 2 {
+    Group { parcel, places }
+  } else {
+    none
+  })
+}
+
+spec fn is_for_one_parcel(places: [Size], parcel: Str, queue: [Filing]) -> Bool {
+  (every place in places {
+    place < queue.size and queue[place].parcel.normalized == parcel
+  }) and every i in 1..places.size { places[i - 1] < places[i] }
+}
