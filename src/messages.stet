@@ -2,6 +2,7 @@
 import system
 import extra/mime
 import ./details { Details }
+import ./html_text
 import ./stamps { HostName, Stamp }
 
 // There's no Date here, so nothing that comes later can depend on it.
@@ -16,15 +17,18 @@ pub data Message {
   unread_attachments: List<Text> = [],
 }
 
+type Format = plain | html
+
 pub fn parse(bytes: [u8], servers: [HostName]) -> Message {
   (root, problems) = mime.parse(bytes, mime.Limits { max_header_bytes: system.no_limit })
 
   // A stray header line is tolerated, or a malformed Date would take a filing out of the queue.
   var damage = problems.first_where(each => each is not :stray_line).map(each => "{each}")
   var texts = List<Text>()
-  for part in root.body_parts("text/plain") + root.attachments().filter(is_readable) {
+  for part in readable_parts(root) {
     _ = part.decoded_body_strict() catch e { damage = "{e}" }
-    texts.push(part.text_lossy())
+    text = part.text_lossy()
+    texts.push(if format_of(part) == :html { html_text.extract(text) } else { text })
   }
 
   Message {
@@ -33,16 +37,25 @@ pub fn parse(bytes: [u8], servers: [HostName]) -> Message {
     sender: sender_of(root.headers),
     subject: root.headers.get_text("subject") else "",
     damage,
-    unread_attachments: root.attachments().filter(part => not is_readable(part)).map(name_of),
+    unread_attachments: root.attachments().filter(part => format_of(part) is none).map(name_of),
   }
 }
 
+// Both versions of the body are read, so that a sender can't show the clerk one parcel in HTML and
+// be queued under another in plain text.
+fn readable_parts(root: mime.Part) -> List<mime.Part> {
+  root.body_parts("text/plain")
+    + root.body_parts("text/html").filter(part => format_of(part) == :html)
+    + root.attachments().filter(part => format_of(part) is not none)
+}
+
 // Some mail programs send every file as application/octet-stream.
-fn is_readable(part: mime.Part) -> Bool {
-  match part.headers.content_type() {
-    "text/plain" => true
-    "application/octet-stream" => name_of(part).lower_ascii().ends_with(".txt")
-    else => false
+fn format_of(part: mime.Part) -> Format? {
+  name = name_of(part).lower_ascii()
+  match (part.headers.content_type()[..], name.cut_last('.').1) {
+    ("text/plain", _) | ("application/octet-stream", some("txt")) => :plain
+    ("text/html", _) | ("application/octet-stream", some("html" | "htm")) => :html
+    else => none
   }
 }
 

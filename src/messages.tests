@@ -53,6 +53,24 @@ test "the body and the sheet can each give a part" {
   expect parse(multipart("mixed", ["\nParcel: 12-345", sheet]), servers).details == wanted
 }
 
+const page = "<p>Parcel: <b>12-345</b></p><p>Grantor: Zo&euml; Lee</p>"
+
+test "reads an HTML body or sheet" {
+  text = each(
+    "{stamp}Content-Type: text/html\n\n{page}",
+    multipart("alternative", ["\nPlease view this in HTML.", "Content-Type: text/html\n\n{page}"]),
+    multipart("alternative", ["\n{body}", "Content-Type: text/html\n\n{page}"]),
+    multipart("mixed", ["\nHello", attachment("text/html", "sheet", "\n{page}")]),
+    multipart("mixed", ["\nHello", attachment("application/octet-stream", "a.htm", "\n{page}")]),
+  )
+  expect parse(text, servers).details == wanted
+}
+
+test "a body whose two versions disagree names both parcels" {
+  text = multipart("alternative", ["\nParcel: 99", "Content-Type: text/html\n\n{page}"])
+  expect parse(text, servers).details.parcels.map(parcel => parcel.normalized) == ["99", "12345"]
+}
+
 test "a file in another format is named, and isn't read" {
   deed = attachment("application/pdf", "deed.pdf", "\nParcel: 99")
   message = parse(multipart("mixed", ["\n{body}", deed]), servers)

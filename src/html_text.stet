@@ -1,0 +1,72 @@
+// Turns an HTML body or filing sheet into lines of text.
+import html
+
+type Role = block | row | cell | preformatted | hidden | running_text
+
+table role_of(tag: Str) -> Role {
+  "p" or "div" or "br" or "hr" or "li" or "ol" or "ul" or "blockquote" => :block
+  "h1" or "h2" or "h3" or "h4" or "h5" or "h6" or "dt" => :block
+  "table" or "tr"                => :row
+  "td" or "th" or "dd"           => :cell
+  "pre"                          => :preformatted
+  "script" or "style" or "title" => :hidden
+  else                           => :running_text
+}
+
+// A line break waits for the next text, because a cell that begins first replaces it with a tab.
+// That keeps a label beside its value when each cell holds a paragraph, as Word writes them.
+type Gap = nothing | new_line | next_cell
+
+// A table's row becomes one line, with a tab before each cell.
+pub fn extract(source: Str) -> Text {
+  var text = "", gap = Gap.nothing, is_hidden = false, is_preformatted = false
+  for token in html.tokenizer(source) {
+    match token {
+      :start(tag) => match role_of(tag.name) {
+        :block => if gap is :nothing { gap = :new_line }
+        :row => text.push('\n')
+        :cell => gap = :next_cell
+        :preformatted => {
+          text.push('\n')
+          is_preformatted = true
+        }
+        :hidden => is_hidden = true
+        :running_text => {}
+      }
+      :end(name) => match role_of(name) {
+        :block => if gap is :nothing { gap = :new_line }
+        :row => text.push('\n')
+        :preformatted => {
+          text.push('\n')
+          is_preformatted = false
+        }
+        :hidden => is_hidden = false
+        :cell | :running_text => {}
+      }
+      :text(words) => {
+        if is_hidden or (words.is_blank() and gap is not :nothing) { continue }
+        match replace(edit gap, :nothing) {
+          :nothing => {}
+          :new_line => text.push('\n')
+          :next_cell => text.push('\t')
+        }
+
+        if is_preformatted { text.add(words) } else { add_collapsed(edit text, words) }
+      }
+      :comment(_) => {}
+    }
+  }
+
+  text
+}
+
+// In HTML, any run of whitespace is shown as one space.
+fn add_collapsed(edit text: Text, words: Str) {
+  for c in words.chars {
+    if c is not ' ' | '\t' | '\r' | '\n' {
+      text.push_char(c)
+    } else if not text.ends_with(" ") {
+      text.push(' ')
+    }
+  }
+}

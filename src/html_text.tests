@@ -1,0 +1,31 @@
+fn lines_of(source: Str) -> List<Text> {
+  extract(source).lines().filter(line => not line.is_blank()).map(line => copy line.trim())
+}
+
+test "blocks and breaks make lines" {
+  source = each(
+    "a b<br>c",
+    "<div>a\n   b</div>\n<div>c</div>",
+    "<ul><li>a <i>b</i><li>c</ul>",
+    "<pre>a b\nc</pre>",
+    "<title>x</title><style>p \{}</style><p>a b<!-- x --><script>x</script></p>c",
+  )
+  expect lines_of(source) == ["a b", "c"]
+}
+
+test "markup inside a number doesn't split it" {
+  expect lines_of("12<span>3</span>&#45;4&amp;") == ["123-4&"]
+}
+
+test "a row is one line" {
+  source = each(
+    "<table><tr><th>a</th><td>1</td></tr><tr><th>b</th><td>2</td></tr></table>",
+    "<table><tr><td><p>a</p></td>\n<td>\n<p>1</p></td><tr><td>b<td>2</table>",
+    "<dl><dt>a</dt><dd>1</dd><dt>b</dt><dd>2</dd></dl>",
+  )
+  expect lines_of(source) == ["a\t1", "b\t2"]
+}
+
+test "a cell that's only for layout keeps its lines" {
+  expect lines_of("<table><tr><td>a<br>b<p>c</p></td></tr></table>d") == ["a", "b", "c", "d"]
+}
