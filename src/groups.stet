@@ -1,5 +1,6 @@
 // Groups the queued filings that compete for one parcel.
-import ./docket { Filing }
+import ./docket { Filing, Hold }
+import ./messages { Message }
 
 // `parcel` is the normalized number, and `places` are positions in the queue.
 pub data Group { parcel: Text, places: List<Size> }
@@ -38,6 +39,17 @@ pub fn competing(queue: [Filing]) -> List<Group> {
   } else {
     none
   })
+}
+
+// Returns the normalized parcel numbers that held messages name. One of those messages may turn out
+// to have come first, so the clerk has to see it before recording another deed for its parcel.
+pub fn held_parcels(export: [Message], held: [Hold]) -> Set<Text> {
+  var named = Set<Text>()
+  for hold in held {
+    for parcel in export[hold.index].details.parcels { named.add(parcel.normalized) }
+  }
+
+  named
 }
 
 spec fn is_for_one_parcel(places: [Size], parcel: Str, queue: [Filing]) -> Bool {

@@ -67,6 +67,25 @@ test "flags the filings that compete for a parcel" with scenarios {
   })
 }
 
+test "a filing is flagged when a held message names its parcel" with scenarios {
+  export = filing("10:00", "1")
+    + filing("11:00", "1")
+    + filing("12:00", "2")
+    + filing("13:00", "3")
+    + filing("09:00", "1\nParcel: 2\nParcel: 4")
+  with_tool(() => {
+    text = report_on(export)
+    expect text.lines()[1..6] == [
+      "#  Received (UTC)       Message  Parcel  Review             From             Grantor",
+      "1  2027-01-04 15:00:00        1  1       group 1, see held  a@title.example  Ann Lee",
+      "2  2027-01-04 16:00:00        2  1       group 1, see held  a@title.example  Ann Lee",
+      "3  2027-01-04 17:00:00        3  2       see held           a@title.example  Ann Lee",
+      "4  2027-01-04 18:00:00        4  3                          a@title.example  Ann Lee",
+    ]
+    expect text.contains("  1 (also claimed by #1); 2 (also claimed by #3); 4\n")
+  })
+}
+
 test "prints what's known of each held message" with scenarios {
   export = mail("Date: 4 Jan 2027 09:00 -0500\n", "Parcel: 1\nGrantor: Ann Lee")
     + mail(stamp("09:00") + "Content-Type: application/pdf; name=deed.pdf\n", "%PDF")

@@ -5,28 +5,39 @@ import zone
 import ./docket { Docket, Filing, Hold }
 import ./groups { Group }
 import ./messages { Message }
+import ./parcels { Parcel }
 
 // One long cell would otherwise widen every row of its table.
 const max_cell_columns = 40
 
 pub fn render(export: [Message], arranged: Docket) -> Text {
   competing = groups.competing(arranged.queue)
+  flags = review_flags(arranged.queue, competing, groups.held_parcels(export, arranged.held))
   sections = [
-    queue_section(export, arranged.queue, competing),
+    queue_section(export, arranged.queue, flags),
     groups_section(export, arranged.queue, competing),
-    held_section(export, arranged.held),
+    held_section(export, arranged.queue, arranged.held),
   ]
   sections.join("\n")
 }
 
-fn queue_section(export: [Message], queue: [Filing], competing: [Group]) -> Text {
+// Returns the Review column's cell for each place in the queue.
+fn review_flags(queue: [Filing], competing: [Group], held_parcels: Set<Text>) -> List<Text> {
+  var flags = List.filled(queue.size, List<Text>())
+  for index, group in competing {
+    for place in group.places { flags[place].push("group {index + 1}") }
+  }
+
+  for place, filing in queue {
+    if held_parcels.has(filing.parcel.normalized) { flags[place].push("see held") }
+  }
+
+  flags.map(cell => cell.join(", "))
+}
+
+fn queue_section(export: [Message], queue: [Filing], flags: [Text]) -> Text {
   heading = "RECORDING QUEUE: {queue.size.with_noun("filing", "filings")}\n"
   if queue.is_empty() { return heading }
-
-  var flags: List<Text> = List.filled(queue.size, "")
-  for index, group in competing {
-    for place in group.places { flags[place] = "group {index + 1}" }
-  }
 
   var rows: List<List<Text>> = [
     ["#", "Received (UTC)", "Message", "Parcel", "Review", "From", "Grantor"],
@@ -63,7 +74,10 @@ fn groups_section(export: [Message], queue: [Filing], competing: [Group]) -> Tex
   text
 }
 
-fn held_section(export: [Message], held: [Hold]) -> Text {
+fn held_section(export: [Message], queue: [Filing], held: [Hold]) -> Text {
+  var first_places = Map<Text, Size>()
+  for place, filing in reverse queue { first_places[filing.parcel.normalized] = place }
+
   var text = "HELD: {held.size.with_noun("message", "messages")}\n"
   for hold in held {
     message = export[hold.index]
@@ -72,7 +86,10 @@ fn held_section(export: [Message], held: [Hold]) -> Text {
       ["  Received:", if message.stamp is :at(moment) { "{time_text(moment)} UTC" } else { "" }],
       ["  From:", message.sender],
       ["  Subject:", message.subject],
-      ["  Parcel:", message.details.parcels.map(parcel => parcel.written).join("; ")],
+      [
+        "  Parcel:",
+        message.details.parcels.map(parcel => parcel_text(parcel, first_places)).join("; "),
+      ],
       ["  Grantor:", message.details.grantors.join("; ")],
       ["  Not read:", message.unread_attachments.join("; ")],
     ]
@@ -81,6 +98,11 @@ fn held_section(export: [Message], held: [Hold]) -> Text {
   }
 
   text
+}
+
+fn parcel_text(parcel: Parcel, first_places: Map<Text, Size>) -> Text {
+  place = first_places.get(parcel.normalized) else return parcel.written
+  "{parcel.written} (also claimed by #{place + 1})"
 }
 
 fn reason_text(reason: docket.Reason) -> Text {
