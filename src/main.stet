@@ -14,8 +14,9 @@ type Servers = List<HostName> where it.size > 0, "name the office's mail server"
 
 // Prints the recording queue for a mailbox of deed filings.
 data Options {
-  mailbox: cli.FileOrDash,  // the exported mbox file, or - for standard input
-  servers: Servers,         // the name after "by" in the office's Received stamps
+  mailbox: cli.FileOrDash,     // the exported mbox file, or - for standard input
+  servers: Servers,            // the name after "by" in the office's Received stamps
+  trust_content_length: Bool,  // for an export from Mutt or Dovecot, which write that field
 }
 
 Options is cli.Cli { mailbox as "MAILBOX", servers as "--server HOST" }
@@ -24,8 +25,11 @@ fn read_export(options: Options) -> List<Message> {
   var input = io.reader_or_stdin(options.mailbox.path()), reader = mbox.Reader.new()
   reader.max_message_bytes = system.no_limit
 
-  // A sender's own Content-Length could swallow a rival's filing that comes next in the export.
-  reader.trusts_content_length = false
+  // Most exports keep a sender's own Content-Length, which could swallow the rival filing that
+  // comes next. Others write it themselves in place of quoting From lines, and ignoring it there
+  // would let a body pose as another message, with a forged stamp. The file doesn't say which kind
+  // it is.
+  reader.trusts_content_length = options.trust_content_length
 
   var export = List<Message>()
   while reader.next(() => input.next()) is some(message) {

@@ -146,6 +146,16 @@ test "a sender's Content-Length can't swallow the next filing" with scenarios {
   })
 }
 
+test "where the export writes Content-Length, a body can't pose as a message" with scenarios {
+  body = "Parcel: 1\nGrantor: Ann Lee\n\n{filing("01:00", "1")}"
+  export = mail(stamp("10:00") + "Content-Length: {body.size + 1}\n", body) + filing("09:00", "1")
+  with_tool(() => {
+    text = run_command("{command} --trust-content-length -", input: export).stdout
+    expect text.starts_with("RECORDING QUEUE: 2 filings\n")
+    expect text.contains("\n1  2027-01-04 14:00:00        2  1 ")
+  })
+}
+
 test "an empty export has an empty queue" with scenarios {
   with_tool(() => {
     expect report_on("")
