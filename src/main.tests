@@ -191,3 +191,69 @@ test "a reader that goes away ends the tool with 141" with scenarios {
     expect process.wait_for_exit(1m) == 141
   })
 }
+
+// There are few hours and lots, so that ties and rivals are common.
+type Few = Int where 0 <= it <= 2
+type OfficeStamp = absent | garbled | hour(Few)
+
+data Sample {
+  office: OfficeStamp,
+  zone_hours: Few,
+  lot: Few,
+  is_spaced: Bool,
+  date_day: Few,
+  has_forgery: Bool,
+}
+
+fn sample_mail(sample: Sample) -> Text {
+  received = match sample.office {
+    :absent => ""
+    :garbled => stamp("noon")
+    :hour(hour) => "Received: by mail.county.example; "
+      + "4 Jan 2027 {10 + hour + sample.zone_hours}:00:00 +0{sample.zone_hours}00\n"
+  }
+
+  // What a sender writes is always below the office's stamp.
+  forgery = if sample.has_forgery and sample.office is not :absent { stamp("01:00") } else { "" }
+  parcel = if sample.is_spaced { "r 7 {sample.lot}" } else { "R7-{sample.lot}" }
+  mail(
+    "{received}{forgery}Date: {sample.date_day + 1} Jan 2027 00:00 +0000\n",
+    "Parcel: {parcel}\nGrantor: Ann Lee",
+  )
+}
+
+test "the report matches a simple model" (samples: List<Sample>) with scenarios {
+  var queued = List<Size>(), held = List<Text>()
+  for hour in 0..=2 {
+    for index, sample in samples {
+      if sample.office is :hour(h) and h == hour { queued.push(index) }
+    }
+  }
+
+  for index, sample in samples {
+    if sample.office is not :hour(_) { held.push("Message {index + 1}") }
+  }
+
+  var grouped = List<Text>(), seen_lots = List<Few>()
+  for index in queued { seen_lots.push_unique(samples[index].lot) }
+  for lot in seen_lots {
+    if queued.count(index => samples[index].lot == lot) < 2 { continue }
+    grouped.push("R7{lot}")
+    for place, index in queued {
+      if samples[index].lot == lot { grouped.push("#{place + 1}") }
+    }
+  }
+
+  with_tool(() => {
+    text = report_on(samples.map(sample_mail).join(""))
+    [queue, groups, holds] = text.split_text("\n\n").list() else panic("three sections")
+    expect queue.lines().filter_map(line => (try line.words().get(3)).to_int())
+      == queued.map(index => index + 1)
+    expect groups.lines()[1..].map(line => {
+      words = line.words().list()
+      copy if words[0] == "Group" { words[3] } else { words[0] }
+    }) == grouped
+
+    expect holds.lines().filter(line => line.starts_with("Message")).map(line => copy line) == held
+  })
+}

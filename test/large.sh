@@ -1,0 +1,44 @@
+#!/bin/sh
+# Runs the built program, $PROGRAM, on a large export, and on very large and awkward messages.
+set -eu
+
+# Every filing has one rival, and the stamps run backward, two to a second.
+awk 'BEGIN {
+  for (i = 0; i < 100000; i++) {
+    t = 49999 - int(i / 2)
+    print "From a@title.example Mon Jan  4 00:00:00 2027"
+    printf "Received: by mail.county.example; 4 Jan 2027 %02d:%02d:%02d +0000\n", t / 3600, t / 60 % 60, t % 60
+    printf "From: a@title.example\n\nParcel: 12-%d\nGrantor: Owner %d\n\n", i % 50000, i
+  }
+}' > many
+"$PROGRAM" --server mail.county.example many > out
+grep -qx 'RECORDING QUEUE: 100,000 filings' out
+grep -qx 'COMPETING CLAIMS, FLAGGED FOR REVIEW: 50,000 groups' out
+grep -qx 'HELD: 0 messages' out
+sed -n '3,100002p' out | awk '$4 != 100000 - NR + 2 * (NR % 2 == 0) { print "misplaced: " $0; exit 1 }'
+
+begin_message() {
+  echo 'From a@title.example Mon Jan  4 00:00:00 2027'
+  echo 'Received: by mail.county.example; 4 Jan 2027 09:00:00 +0000'
+}
+
+{
+  # A scan that's over the mbox library's default limit on one message.
+  begin_message
+  printf 'Content-Type: multipart/mixed; boundary=b\n\n--b\n\nParcel: 1\nGrantor: A\n--b\n'
+  printf 'Content-Type: application/pdf\nContent-Transfer-Encoding: base64\n\n'
+  head -c 210000000 /dev/zero | base64
+  printf '\n--b--\n\n'
+
+  # A great many different parcels and grantors.
+  begin_message
+  awk 'BEGIN { print ""; for (i = 0; i < 200000; i++) print "Parcel: " i "\nGrantor: A" i; print "" }'
+
+  # Parts that nest very deeply.
+  begin_message
+  awk 'BEGIN { for (i = 0; i < 10000; i++) print "Content-Type: multipart/mixed; boundary=" i "x\n\n--" i "x" }'
+} | "$PROGRAM" --server mail.county.example - > out
+grep -qx 'RECORDING QUEUE: 1 filing' out
+grep -qx 'HELD: 2 messages' out
+grep -q 'it names more than one parcel' out
+grep -q 'the message is damaged' out
