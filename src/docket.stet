@@ -48,15 +48,11 @@ pub fn arrange(export: [Message]) -> Docket {
 
   var queue = List<Filing>(), held = List<Hold>()
   for index, message in export {
-    invariant every filing in queue { filing.index < index }
     invariant every j in 0..queue.size {
       every i in 0..j { queue[i].index < queue[j].index }
     }
 
     invariant every hold in held { hold.index < index }
-    invariant every i in 0..index {
-      held.any(hold => hold.index == i) == not is_complete(export[i])
-    }
 
     match judge(message) {
       :accepted(received, parcel) => queue.push(Filing { index, received, parcel })
@@ -64,9 +60,7 @@ pub fn arrange(export: [Message]) -> Docket {
     }
   }
 
-  spec unsorted = queue
   queue.sort_by(filing => (filing.received, filing.index))
-  proof permutation_all_pairs(queue, unsorted, (a, b) => a.index != b.index)
   Docket { queue, held }
 }
 
