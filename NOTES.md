@@ -33,7 +33,7 @@
 - A label begins its line, apart from a bullet or a number, and ends at a colon, a tab or the end of
   an HTML cell. Its case and punctuation don't matter. Lines quoted with `>` are ignored.
 - Both the plain and the HTML version of a body are read. A message that's attached to another isn't.
-- A parcel number has ASCII letters and at least one digit. Spaces, dashes, invisible characters and
+- A parcel number is digits, with any ASCII letters. Spaces, dashes, invisible characters and
   `. / _ : #` are separators, and full-width characters count as ASCII.
 - A parcel line with no digit, such as `see the attached sheet`, is ignored. One with a digit and any
   other character or a word, such as `12-345 and 12-346`, holds the message. Such a line doesn't
