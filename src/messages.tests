@@ -106,3 +106,97 @@ test "so does a backdated, malformed or huge one" {
   date = each("1 Jan 1990 00:00 +0000", "a\rb", "4 Jan\n2027", "(", "9".repeat(1 << 21))
   expect_date_is_ignored(date, each(false, true))
 }
+
+type Place = whole_body | version | sheet
+
+// Returns a message that has the text as its body, as one version of its body or as a sheet.
+fn carrying(text: Str, content_type: Str, place: Place) -> Text {
+  part = "Content-Type: {content_type}\n\n{text}"
+  match place {
+    :whole_body => stamp + part
+    :version => multipart("alternative", ["\nHello", part])
+    :sheet => multipart("mixed", ["\nHello", attachment(content_type, "sheet", "\n{text}")])
+  }
+}
+
+table Line     | words: Str {
+  first_lot    | "Parcel: 12-345"
+  second_lot   | "APN: 40 118"
+  two_lots     | "Parcel: 7, 8"
+  first_owner  | "Grantor: Zoë Lee"
+  second_owner | "Grantor: Sam Ruiz"
+  remark       | "Thank you"
+}
+
+// Markup that doesn't make a quotation.
+table Layout  | start: Str                                | end: Str {
+  bare        | ""                                        | "<br>"
+  wrapped     | "<div>\n"                                 | "\n</div>"
+  indent      | `<blockquote style="margin:0 40px">`      | "</blockquote>"
+  other_type  | `<blockquote type="cited" cite="cite">`   | "</blockquote>"
+  other_class | `<blockquote class="x_gmail_quote cite">` | "</blockquote>"
+  other_case  | `<blockquote class="GMAIL_QUOTE">`        | "</blockquote>"
+  forward     | `<div class="gmail_quote" type="cite">`   | "</div>"
+  stray_end   | "</blockquote>"                           | "<br>"
+  styled      | "<style>a<b\{}</style>"                   | "<br>"
+}
+
+table Mark     | start: Str {
+  cite         | `<blockquote type="cite">`
+  upper_cite   | "<BLOCKQUOTE CLASS=a TYPE=CiTe>"
+  gmail        | `<blockquote class="gmail_quote">`
+  among_others | "<blockquote type=a class='a\tgmail_quote\nb'>"
+}
+
+// Markup that would change how the rest is read, if its effect outlasted the quotation.
+table Leftover | markup: Str {
+  pre          | "<pre>"
+  cell         | "<td>"
+  drawing      | "<svg>"
+  title        | "<svg><title/></svg>"
+  outer_end    | "</div>"
+  comment      | "<!-- </blockquote> -->"
+}
+
+type Quoted = line(Line) | leftover(Leftover) | indent(List<Quoted>) | quotation(Mark, List<Quoted>)
+type Piece = own(Line, Layout) | quotation(Mark, List<Quoted>)
+
+fn quoted_html(contents: [Quoted]) -> Text {
+  contents
+    .map(quoted => match quoted {
+      :line(line) => "{line.words}<br>"
+      :leftover(leftover) => "{leftover.markup}"
+      :indent(inner) => "<blockquote>{quoted_html(inner)}</blockquote>"
+      :quotation(mark, inner) => "{mark.start}{quoted_html(inner)}</blockquote>"
+    })
+    .join("")
+}
+
+// The report is made from Messages alone, so equal ones are queued, held and flagged alike.
+test "a reply reads as its own lines would alone" (
+  pieces: List<Piece>,
+  unclosed: (Mark, List<Quoted>)?,
+  place: Place,
+) {
+  var source = "", own_lines = ""
+  for piece in pieces {
+    match piece {
+      :own(line, layout) => {
+        // A line break in the source is only a space, unless a <pre> is in effect.
+        source.add("{layout.start}{line.words.replace(" ", "\n")}{layout.end}")
+        own_lines.add("{line.words}\n")
+      }
+      :quotation(mark, contents) => source.add("{mark.start}{quoted_html(contents)}</blockquote>")
+    }
+  }
+
+  if unclosed is some((mark, contents)) { source.add(mark.start + quoted_html(contents)) }
+  expect parse(carrying(source, "text/html", place), servers)
+    == parse("{stamp}\n{own_lines}", servers)
+}
+
+test "an unclosed quotation doesn't reach the next part" {
+  reply = "Content-Type: text/html\n\n<blockquote type=cite>Parcel: 99"
+  text = multipart("mixed", [reply, attachment("text/html", "sheet", "\n{page}")])
+  expect parse(text, servers).details == wanted
+}
