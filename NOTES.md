@@ -1,5 +1,11 @@
 # Notes
 
+## Open questions
+- **Does rule 6 cover a quotation that spoils how its part is decoded?** We assume not, since a part
+  has to be decoded before its quotations can be found. Broken transfer encoding holds the message
+  wherever it is. And in a part that doesn't name its charset, a quoted `<meta>` or a quoted byte that
+  isn't UTF-8 can change the guess, and so garble the accents and dashes in the sender's own lines.
+
 ## Rules that must always hold
 1. The queue is in the order in which the office's server received the filings. Neither a Date nor
    a forged stamp below the office's own ever moves a filing.
@@ -8,6 +14,8 @@
    It's always listed as held, with the reason.
 4. Any two queued filings for the same parcel are in the same flagged group.
 5. No message is lost or listed twice. Each is either queued or held.
+6. What a message quotes, with `>` or in an HTML quotation, never changes whether it's queued, its
+   parcel, its grantors or any filing's flags.
 
 ## Other rules
 - If several stamps are in the office's name, the topmost counts, since a sender can forge the lower
@@ -21,6 +29,10 @@
   scan is held.
 - A label begins its line, apart from a bullet or a number, and ends at a colon, a tab or the end of
   an HTML cell. Its case and punctuation don't matter. Lines quoted with `>` are ignored.
+- In HTML, a blockquote is a quotation if its type is `cite`, in any case, or if `gmail_quote` is one
+  of its classes. It runs to its own end tag, past any blockquotes inside it, or else to the end of
+  that body or attachment. It ends the line before it, and all that's inside it is ignored. Any other
+  blockquote is read, and so is any other element, whatever its class.
 - Both the plain and the HTML version of a body are read. A message that's attached to another isn't.
 - A parcel number is digits, with any ASCII letters. Spaces, dashes, invisible characters and
   `. / _ : #` are separators, and full-width characters count as ASCII.

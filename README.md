@@ -43,6 +43,11 @@ A filing needs a line such as `Parcel: 12-345-678` (or `Parcel Number`, `Parcel 
 `APN`) and a line such as `Grantor: Ann Lee`. They can be in the body or in an attachment, as plain
 text or HTML. PDFs and scans aren't read.
 
+What a reply quotes is ignored. That's a line that begins with `>`, and in HTML a blockquote whose
+type is `cite` or that has the class `gmail_quote`. Some mail programs copy the earlier message with
+no such mark, as under "Original Message". That can't be told from a forwarded filing, so it's still
+read, and such a reply can be queued as a second deed or held for naming two parcels.
+
 The exit code is 0 if the report was printed, even with held messages, 2 for a wrong command line or
 an unreadable export, and 3 if the output couldn't be written.
 

@@ -17,10 +17,18 @@ table role_of(tag: Str) -> Role {
 // That keeps a label beside its value when each cell holds a paragraph, as Word writes them.
 type Gap = nothing | new_line | next_cell
 
-// A table's row becomes one line, with a tab before each cell.
+// A table's row becomes one line, with a tab before each cell. A quotation is read as an empty
+// block.
 pub fn extract(source: Str) -> Text {
   var text = "", gap = Gap.nothing, is_hidden = false, is_preformatted = false
-  for token in html.tokenizer(source) {
+  var rest = source, tokens = html.tokenizer(source)
+  while tokens.next() is some(token) {
+    if token is :start(tag) and is_quotation(tag) {
+      // A new tokenizer forgets whatever the quotation left open, such as an <svg>.
+      rest = after_quotation(rest[tokens.position..])
+      tokens = html.tokenizer(rest)
+    }
+
     match token {
       :start(tag) => match role_of(tag.name) {
         :block => if gap is :nothing { gap = :new_line }
@@ -58,6 +66,25 @@ pub fn extract(source: Str) -> Text {
   }
 
   text
+}
+
+// Any other blockquote is only an indent. Gmail also gives that class to the div around a forward.
+fn is_quotation(tag: html.Tag) -> Bool {
+  if tag.name != "blockquote" { return false }
+  (tag.get("type") else "").equals_no_case_ascii("cite")
+    or (tag.get("class") else "").words().has("gmail_quote")
+}
+
+// Given what follows a quotation's start tag, returns what follows its own end tag.
+fn after_quotation(source: Str) -> Str {
+  var tokens = html.tokenizer(source), depth = 1
+  while tokens.next() is some(token) {
+    if token is :start(tag) and tag.name == "blockquote" { depth += 1 }
+    if token is :end(name) and name == "blockquote" { depth -= 1 }
+    if depth == 0 { return source[tokens.position..] }
+  }
+
+  ""
 }
 
 // In HTML, any run of whitespace is shown as one space.

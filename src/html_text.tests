@@ -8,6 +8,8 @@ test "blocks and breaks make lines" {
     "<div>a\n   b</div>\n<div>c</div>",
     "<ul><li>a <i>b</i><li>c</ul>",
     "<pre>a b\nc</pre>",
+    "a b<blockquote type=cite>x</blockquote>c",
+    "\u{feff}a b<blockquote type=cite>\u{feff}é</blockquote>c",
     "<title>x</title><style>p \{}</style><p>a b<!-- x --><script>x</script></p>c",
   )
   expect lines_of(source) == ["a b", "c"]
