@@ -66,6 +66,13 @@ test "reads an HTML body or sheet" {
   expect parse(text, servers).details == wanted
 }
 
+test "a list's blank or quoted answer doesn't swallow the next label" {
+  answer = each("", "<blockquote type=cite>Bo Ek</blockquote>")
+  list = "<dl><dt>Grantor</dt><dd>{answer}</dd><dt>Parcel</dt><dd>12-345</dd>"
+    + "<dt>Grantor</dt><dd>Zoë Lee</dd></dl>"
+  expect parse("{stamp}Content-Type: text/html\n\n{list}", servers).details == wanted
+}
+
 test "a body whose two versions disagree names both parcels" {
   text = multipart("alternative", ["\nParcel: 99", "Content-Type: text/html\n\n{page}"])
   expect parse(text, servers).details.parcels.map(parcel => parcel.normalized) == ["99", "12345"]
