@@ -31,3 +31,28 @@ test "a row is one line" {
 test "a cell that's only for layout keeps its lines" {
   expect lines_of("<table><tr><td>a<br>b<p>c</p></td></tr></table>d") == ["a", "b", "c", "d"]
 }
+
+table Answer   | markup: Str                             | words: Str {
+  filled       | "1"                                     | "1"
+  paragraph    | "<p>1</p>"                              | "1"
+  blank        | ""                                      | ""
+  spaces       | "\n <br>"                               | ""
+  quoted       | "<blockquote type=cite>2</blockquote>"  | ""
+  after_quoted | "<blockquote type=cite>2</blockquote>1" | "1"
+}
+
+table Form | start: Str    | label: Str | answer: Str | end: Str {
+  grid     | "<table><tr>" | "th"       | "td"        | "</tr></table>"
+  list     | "<dl>"        | "dt"       | "dd"        | "</dl>"
+}
+
+test "each label has a line, with its own answer and no more" (rows: List<(Form, Answer)>) {
+  var source = "", lines = List<Text>()
+  for (form, answer) in rows {
+    source.add("{form.start}<{form.label}>a</{form.label}>")
+    source.add("<{form.answer}>{answer.markup}</{form.answer}>{form.end}")
+    lines.push("a\t{answer.words}".trim())
+  }
+
+  expect lines_of("{source}<p>b</p>") == lines + ["b"]
+}
