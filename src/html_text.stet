@@ -49,7 +49,8 @@ pub fn extract(source: Str) -> Text {
           is_preformatted = false
         }
         :hidden => is_hidden = false
-        :cell | :running_text => {}
+        :cell => if gap is :next_cell { gap = :new_line }  // The cell was blank.
+        :running_text => {}
       }
       :text(words) => {
         if is_hidden or (words.is_blank() and gap is not :nothing) { continue }
