@@ -240,6 +240,47 @@ test "an indented or forwarded filing is read" with scenarios {
   })
 }
 
+test "a grantor that was wrapped as flowed text is whole" with scenarios {
+  body = "Parcel: 12-345\n"
+    + "Grantor: John A. Smith and Mary B. Smith, Trustees of the Smith Family \n"
+    + "Trust dated March 3, 1999\nGrantee: Bo Ek"
+  export = typed_mail("09:00", "text/plain; charset=UTF-8; format=flowed", body)
+  with_tool(() => {
+    expect report_on(export) == """
+      RECORDING QUEUE: 1 filing
+      #  Received (UTC)       Message  Parcel  Review  From             Grantor
+      1  2027-01-04 14:00:00        1  12-345          a@title.example  John A. Smith and Mary B. Smith, Trustees of the Smith Family Trust dated March 3, 1999
+
+      COMPETING CLAIMS, FLAGGED FOR REVIEW: 0 groups
+
+      HELD: 0 messages
+
+      """
+  })
+}
+
+test "a parcel that was wrapped as flowed text is grouped with its rival" with scenarios {
+  wrapped = "Grantor: Ann Lee \n> Parcel: 9-9\nParcel: 12- \n345"
+  export = typed_mail("09:00", "text/plain; format=flowed; delsp=yes", wrapped)
+    + typed_mail("10:00", "text/plain", "Parcel: 12-345 \nGrantor: Sam Ruiz \nThank you")
+  with_tool(() => {
+    expect report_on(export) == """
+      RECORDING QUEUE: 2 filings
+      #  Received (UTC)       Message  Parcel  Review   From             Grantor
+      1  2027-01-04 14:00:00        1  12-345  group 1  a@title.example  Ann Lee
+      2  2027-01-04 15:00:00        2  12-345  group 1  a@title.example  Sam Ruiz
+
+      COMPETING CLAIMS, FLAGGED FOR REVIEW: 1 group
+      Group 1: parcel 12345
+        #1  2027-01-04 14:00:00  12-345  Ann Lee
+        #2  2027-01-04 15:00:00  12-345  Sam Ruiz
+
+      HELD: 0 messages
+
+      """
+  })
+}
+
 test "a sender can't add a line to the report, or control the terminal" with scenarios {
   hostile = "Subject: =?utf-8?Q?a=0AMessage_9=1B[2J?=\n"
   export = mail(hostile, "") + mail(stamp("09:00"), "Parcel: 1\nGrantor: A\u{1b}[2J\rB")
