@@ -207,3 +207,91 @@ test "an unclosed quotation doesn't reach the next part" {
   text = multipart("mixed", [reply, attachment("text/html", "sheet", "\n{page}")])
   expect parse(text, servers).details == wanted
 }
+
+// What a sender may type after a line's words. A wrap can put any of it at the start of a line.
+table Tail      | words: Str {
+  digits        | "-6"
+  spaced_digits | " 7 8"
+  wide_gap      | "   9"
+  angle         | " > a"
+  dashes        | " -- b"
+  from          | " From c"
+  label         | " Parcel: 5"
+}
+
+// A quoted line or a signature's separator can come after a line that ends in a space.
+table Interruption | lines: Str {
+  nothing          | "\n"
+  blank_line       | " \n\n"
+  quoted           | " \n> Parcel: 99\n"
+  flowed_quote     | "\n>> Parcel: 99 \n"
+  signature        | " \n-- \n"
+}
+
+type Width = Int where 1 <= it <= 30
+data TypedLine { line: Line, tails: List<Tail>, width: Width, after: Interruption }
+
+// Wraps a line as RFC 3676 tells a sender to. With delsp, that can be in the middle of a word.
+fn flow(typed: Str, width: Width, has_delsp: Bool) -> Text {
+  var lines: List<Text> = [""]
+  for c in typed.chars {
+    last = lines.size - 1
+    if lines[last].size >= width and (has_delsp or lines[last].ends_with(" ")) {
+      if has_delsp { lines[last].push(' ') }
+      lines.push("")
+    }
+
+    lines[lines.size - 1].push_char(c)
+  }
+
+  lines
+    .map(line => {
+      needs_stuffing = [" ", ">", "From ", "-- "].any(start => line.starts_with(start))
+      if needs_stuffing { " {line}" } else { line }
+    })
+    .join("\n")
+}
+
+test "flowed text reads as it was typed, wherever it was wrapped" (
+  lines: List<TypedLine>,
+  has_delsp: Bool,
+  has_crlf: Bool,
+  place: Place,
+) {
+  var sent = "", typed = ""
+  for each in lines {
+    words = each.line.words + each.tails.map(tail => tail.words).join("")
+    sent.add(flow(words, each.width, has_delsp) + each.after.lines)
+    typed.add("{words}\n")
+  }
+
+  content_type = "text/plain; format=flowed{if has_delsp { "; delsp=yes" } else { "" }}"
+  text = carrying(sent, content_type, place).replace("\n", if has_crlf { "\r\n" } else { "\n" })
+  expect parse(text, servers) == parse("{stamp}\n{typed}", servers)
+}
+
+test "only plain text that's marked as flowed is joined" {
+  (content_type, grantor) = each(
+    (`text/plain; Format="Flowed"`, "Ann Lee"),
+    ("text/plain; format=flowed; delsp=no", "Ann Lee"),
+    (`text/plain; DelSp="Yes"; FORMAT=FLOWED`, "AnnLee"),
+    ("text/plain", "Ann"),
+    ("text/plain; format=fixed; delsp=yes", "Ann"),
+    ("text/html; format=flowed; delsp=yes", "Ann Lee"),
+  )
+  text = carrying("Grantor: Ann \nLee", content_type, each(Place.all))
+  expect parse(text, servers).details.grantors == [grantor]
+}
+
+test "flowed text is joined after it's decoded" {
+  (encoding, encoded) =
+    each(("quoted-printable", "Grantor: Ann=20\nL=\nee"), ("base64", "R3JhbnRvcjogQW5uIA0KTGVl"))
+  header = "Content-Type: text/plain; format=flowed\nContent-Transfer-Encoding: {encoding}\n"
+  expect parse("{stamp}{header}\n{encoded}", servers).details.grantors == ["Ann Lee"]
+}
+
+test "a flowed line doesn't go on in the next part" {
+  text =
+    multipart("mixed", ["Content-Type: text/plain; format=flowed\n\nParcel: 12-345 ", "\n{body}"])
+  expect parse(text, servers).details == wanted
+}
