@@ -16,6 +16,7 @@
 5. No message is lost or listed twice. Each is either queued or held.
 6. What a message quotes, with `>` or in an HTML quotation, never changes whether it's queued, its
    parcel, its grantors or any filing's flags.
+7. Where a flowed message was wrapped never changes the report.
 
 ## Other rules
 - If several stamps are in the office's name, the topmost counts, since a sender can forge the lower
@@ -33,6 +34,10 @@
   of its classes. It runs to its own end tag, past any blockquotes inside it, or else to the end of
   that body or attachment. It ends the line before it, and all that's inside it is ignored. Any other
   blockquote is read, and so is any other element, whatever its class.
+- Plain text that's marked `format=flowed` is read as RFC 3676 says. A line that ends in a space goes
+  on in the next, and with `delsp=yes` that space is dropped. A line that has `>` as its very first
+  character, or is just the signature separator `-- `, is never joined to the sender's own lines.
+  Other plain text is read line by line, even where a line ends in a space.
 - Both the plain and the HTML version of a body are read. A message that's attached to another isn't.
 - A parcel number is digits, with any ASCII letters. Spaces, dashes, invisible characters and
   `. / _ : #` are separators, and full-width characters count as ASCII.

@@ -41,7 +41,8 @@ Message 4
 
 A filing needs a line such as `Parcel: 12-345-678` (or `Parcel Number`, `Parcel No.`, `Parcel ID` or
 `APN`) and a line such as `Grantor: Ann Lee`. They can be in the body or in an attachment, as plain
-text or HTML. PDFs and scans aren't read.
+text or HTML. PDFs and scans aren't read. Plain text that's marked `format=flowed` is read as its
+sender typed it, wherever their mail program wrapped it.
 
 What a reply quotes is ignored. That's a line that begins with `>`, and in HTML a blockquote whose
 type is `cite` or that has the class `gmail_quote`. Some mail programs copy the earlier message with

@@ -2,6 +2,7 @@
 import system
 import extra/mime
 import ./details { Details }
+import ./flowed
 import ./html_text
 import ./stamps { HostName, Stamp }
 
@@ -27,8 +28,7 @@ pub fn parse(bytes: [u8], servers: [HostName]) -> Message {
   var texts = List<Text>()
   for part in readable_parts(root) {
     _ = part.decoded_body_strict() catch e { damage = "{e}" }
-    text = part.text_lossy()
-    texts.push(if format_of(part) == :html { html_text.extract(text) } else { text })
+    texts.push(text_of(part))
   }
 
   Message {
@@ -47,6 +47,18 @@ fn readable_parts(root: mime.Part) -> List<mime.Part> {
   root.body_parts("text/plain")
     + root.body_parts("text/html").filter(part => format_of(part) == :html)
     + root.attachments().filter(part => format_of(part) is not none)
+}
+
+fn text_of(part: mime.Part) -> Text {
+  text = part.text_lossy()
+  if format_of(part) == :html { return html_text.extract(text) }
+  if not is_marked(part, "format", "flowed") { return text }
+  flowed.unwrap(text, has_delsp: is_marked(part, "delsp", "yes"))
+}
+
+fn is_marked(part: mime.Part, parameter: Str, value: Str) -> Bool {
+  part.headers.param_lossy("content-type", parameter) is some(given)
+    and given.equals_no_case_ascii(value)
 }
 
 // Some mail programs send every file as application/octet-stream.
