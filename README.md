@@ -66,7 +66,9 @@ Proved, once each message's stamp, parcel and grantor have been found:
 - Any two queued filings with the same normalized parcel number are in one group. A group has at
   least two filings, all for its parcel.
 
-Only tested: splitting the export and decoding its messages, recognizing the office's stamp and
-reading its time, finding and normalizing parcel numbers, finding grantors, the `see held` flag, and
-printing the report. The report's order, groups and held list are also compared with a simple model
-on generated exports. An export of 100,000 filings takes about a second.
+Only tested: splitting the export and decoding its messages, ignoring quotations, joining flowed
+lines, recognizing the office's stamp and reading its time, finding and normalizing parcel numbers,
+finding grantors, the `see held` flag, and printing the report. The report's order, groups and held
+list are also compared with a simple model on generated exports, and generated replies and flowed
+messages are compared with the lines that their senders typed. An export of 100,000 filings takes
+about a second.

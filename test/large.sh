@@ -42,3 +42,25 @@ grep -qx 'RECORDING QUEUE: 1 filing' out
 grep -qx 'HELD: 2 messages' out
 grep -q 'it names more than one parcel' out
 grep -q 'the message is damaged' out
+
+{
+  # A million quotations, and then one that nests a million deep.
+  begin_message
+  awk 'BEGIN {
+    print "Content-Type: text/html\n"
+    for (i = 0; i < 1000000; i++) print "<blockquote type=cite>Parcel: 9</blockquote>"
+    for (i = 0; i < 1000000; i++) print "<blockquote type=cite>"
+    for (i = 0; i < 1000000; i++) print "Parcel: 9</blockquote>"
+    print "Parcel: 1<br>Grantor: A\n"
+  }'
+
+  # A flowed line that was wrapped a million times.
+  begin_message
+  awk 'BEGIN {
+    print "Content-Type: text/plain; format=flowed\n\nGrantor: B\nParcel: "
+    for (i = 0; i < 1000000; i++) print "- "
+    print "1\n"
+  }'
+} | "$PROGRAM" --server mail.county.example - > out
+grep -qx 'RECORDING QUEUE: 2 filings' out
+grep -qx 'Group 1: parcel 1' out
