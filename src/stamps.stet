@@ -16,6 +16,9 @@ pub fn is_host_name(name: Str) -> Bool {
 // Each server adds its stamp above the fields that it was sent, so the sender could have written
 // any stamp below the office's topmost. That one decides even if it can't be read.
 pub fn find_stamp(fields: [mime.Field], servers: [HostName]) -> Stamp {
+  // A stamp is only called missing if the office has none.
+  claim (result is :missing) == not fields.any(field => is_office_stamp(field, servers))
+
   field = fields.first_where(each => is_office_stamp(each, servers)) else return :missing
   received = stamp_time(field.value, servers) else return :unreadable
   :at(received)
@@ -34,12 +37,30 @@ pub proof fn lower_fields_are_ignored(
   claim find_stamp(a, servers) == find_stamp(b, servers)
 }
 
-// Two headers that differ only in their Date fields give the same result.
+// Adding, removing, moving or changing any number of Date fields doesn't change the result.
 pub proof fn date_is_ignored(a: [mime.Field], b: [mime.Field], servers: [HostName]) {
-  require a.size == b.size
-  require every i in 0..a.size { identical(a[i], b[i]) or (is_date(a[i]) and is_date(b[i])) }
+  require identical(without_dates(a), without_dates(b))
 
   claim find_stamp(a, servers) == find_stamp(b, servers)
+
+  dates_hide_no_stamp(a, servers)
+  dates_hide_no_stamp(b, servers)
+}
+
+proof fn dates_hide_no_stamp(fields: [mime.Field], servers: [HostName]) {
+  claim identical(
+    without_dates(fields).first_where(each => is_office_stamp(each, servers)),
+    fields.first_where(each => is_office_stamp(each, servers)),
+  )
+
+  if fields.size > 0 {
+    spec last = fields.size - 1
+    dates_hide_no_stamp(fields[..last], servers)
+  }
+}
+
+spec fn without_dates(fields: [mime.Field]) -> [mime.Field] {
+  fields.filter(field => not is_date(field))
 }
 
 spec fn is_date(field: mime.Field) -> Bool { field.name.equals_no_case_ascii("Date") }

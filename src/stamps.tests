@@ -79,6 +79,7 @@ test "a forged stamp isn't used when the office's is unreadable" {
     "by mail.county.example",
     "by mail.county.example; soon",
     "from ( by mail.county.example; 4 Jan 2027 14:30:00 +0000",
+    "from ) by mail.county.example; 4 Jan 2027 14:30:00 +0000",
     "from \" by mail.county.example; 4 Jan 2027 14:30:00 +0000",
     "from ( by mail.county.example for <)@county.example>; 4 Jan 2027 14:30:00 +0000",
   )
@@ -95,4 +96,22 @@ test "the name that a sender greets the server with doesn't change the date" {
 test "a sender can't backdate the office's stamp by continuing its line" {
   continuation = each("+1400", "; 1 Jan 2027 00:00:00 +0000", ", 1 Jan 2027 00:00:00 +0000")
   expect stamp_dated("{each("", "Mon, ")}4 Jan 2027 14:30:00 GMT\n {continuation}") == :unreadable
+}
+
+table Line  | text: Str {
+  date      | "Date: Fri, 1 Jan 2027 00:00:00 +0000\n"
+  lookalike | "DATE: by mail.county.example;\n 1 Jan 2027 00:00:00 +0000\n"
+  relay     | "Received: by relay.example; 2 Jan 2027 00:00:00 +0000\n"
+  subject   | "Subject: Deed\n"
+}
+
+// The proofs start from a header's fields, so this starts from its text.
+test "Dates above and below the office's stamp don't change it" (
+  above: List<Line>,
+  below: List<Line>,
+) {
+  top = above.map(line => line.text).join("")
+  bottom = below.map(line => line.text).join("")
+  expect stamp_of("{top}{office}{bottom}{forged}") == half_past_two()
+  expect stamp_of(top + bottom) == :missing
 }
