@@ -5,7 +5,6 @@ import ./messages { Message }
 // `parcel` is the normalized number, and `places` are positions in the queue.
 pub data Group { parcel: Text, places: List<Size> }
 
-// The groups are in the order of their earliest filings.
 pub fn competing(queue: [Filing]) -> List<Group> {
   // Any two filings for the same parcel are in one group.
   claim every j in 0..queue.size {
@@ -21,6 +20,22 @@ pub fn competing(queue: [Filing]) -> List<Group> {
     group.places.size >= 2 and is_for_one_parcel(group.places, group.parcel, queue)
   }
 
+  // A parcel has one group at most, and that has every filing for it.
+  claim every j in 0..result.size {
+    every i in 0..j { result[i].parcel != result[j].parcel }
+  }
+
+  claim every group in result {
+    every place, filing in queue {
+      group.places.has(place) == (filing.parcel.normalized == group.parcel)
+    }
+  }
+
+  // The groups are in the order of their earliest filings.
+  claim every j in 0..result.size {
+    every i in 0..j { result[i].places[0] < result[j].places[0] }
+  }
+
   var by_parcel = Map<Text, List<Size>>()
   for place, filing in queue {
     invariant every parcel, places in by_parcel {
@@ -29,6 +44,13 @@ pub fn competing(queue: [Filing]) -> List<Group> {
 
     invariant every i in 0..place {
       by_parcel.get(queue[i].parcel.normalized) is some(places) and places.has(i)
+    }
+
+    invariant every _, places in by_parcel { places.size > 0 }
+    invariant every j in 0..by_parcel.size {
+      every i in 0..j {
+        by_parcel.entry_list()[i].value[0] < by_parcel.entry_list()[j].value[0]
+      }
     }
 
     by_parcel.get_or_insert(filing.parcel.normalized, []).push(place)
@@ -44,6 +66,10 @@ pub fn competing(queue: [Filing]) -> List<Group> {
 // Returns the normalized parcel numbers that held messages name. One of those messages may turn out
 // to have come first, so the clerk has to see it before recording another deed for its parcel.
 pub fn held_parcels(export: [Message], held: [Hold]) -> Set<Text> {
+  claim every parcel: Text {
+    result.has(parcel) == held.any(hold => names(export[hold.index], parcel))
+  }
+
   var named = Set<Text>()
   for hold in held {
     for parcel in export[hold.index].details.parcels { named.add(parcel.normalized) }
@@ -56,4 +82,8 @@ spec fn is_for_one_parcel(places: [Size], parcel: Str, queue: [Filing]) -> Bool 
   (every place in places {
     place < queue.size and queue[place].parcel.normalized == parcel
   }) and every i in 1..places.size { places[i - 1] < places[i] }
+}
+
+pub spec fn names(message: Message, parcel: Str) -> Bool {
+  message.details.parcels.any(each => each.normalized == parcel)
 }
