@@ -1,11 +1,70 @@
 // Groups the queued filings that compete for one parcel.
-import ./docket { Filing, Hold }
+import ./docket { Docket, Filing, Hold }
 import ./messages { Message }
 
 // `parcel` is the normalized number, and `places` are positions in the queue.
 pub data Group { parcel: Text, places: List<Size> }
 
-pub fn competing(queue: [Filing]) -> List<Group> {
+// What a queued filing is flagged with. `group` is a position in the list of groups.
+pub data Flags { group: Size?, is_named_by_held: Bool }
+
+// `flags` has an item for each place in the queue.
+pub data Review { groups: List<Group>, flags: List<Flags> }
+
+pub fn review(export: [Message], arranged: Docket) -> Review {
+  spec queue = arranged.queue
+  claim result.groups == competing(queue) and result.flags.size == queue.size
+
+  // A filing is flagged with a group just when that group lists it.
+  claim every place, flags in result.flags {
+    (every index, group in result.groups { (flags.group == index) == group.places.has(place) })
+      and if flags.group is some(index) { index < result.groups.size }
+  }
+
+  // Rivals are always flagged, and with the same group. Filings for different parcels never are.
+  claim every j in 0..queue.size {
+    every i in 0..j {
+      (result.flags[i].group is not none and result.flags[i].group == result.flags[j].group)
+        == (queue[i].parcel.normalized == queue[j].parcel.normalized)
+    }
+  }
+
+  // A filing is flagged for the held list just when a held message names its parcel.
+  claim every place, flags in result.flags {
+    flags.is_named_by_held
+      == arranged.held.any(hold => names(export[hold.index], queue[place].parcel.normalized))
+  }
+
+  groups = competing(arranged.queue)
+  named = held_parcels(export, arranged.held)
+  numbers = group_by_place(groups, arranged.queue.size)
+  flags = List.filled_by(arranged.queue.size, place => Flags {
+    group: numbers[place],
+    is_named_by_held: named.has(arranged.queue[place].parcel.normalized),
+  })
+
+  Review { groups, flags }
+}
+
+fn group_by_place(groups: [Group], queue_size: Size) -> List<Size?> {
+  claim result.size == queue_size
+  claim every place, found in result {
+    if found is some(index) { index < groups.size and groups[index].places.has(place) }
+  }
+
+  claim every group in groups {
+    every place in group.places { place < queue_size and result[place] is not none }
+  }
+
+  var found = List<Size?>.filled(queue_size, none)
+  for index, group in groups {
+    for place in group.places { found[place] = index }
+  }
+
+  found
+}
+
+fn competing(queue: [Filing]) -> List<Group> {
   // Any two filings for the same parcel are in one group.
   claim every j in 0..queue.size {
     every i in 0..j {
@@ -65,7 +124,7 @@ pub fn competing(queue: [Filing]) -> List<Group> {
 
 // Returns the normalized parcel numbers that held messages name. One of those messages may turn out
 // to have come first, so the clerk has to see it before recording another deed for its parcel.
-pub fn held_parcels(export: [Message], held: [Hold]) -> Set<Text> {
+fn held_parcels(export: [Message], held: [Hold]) -> Set<Text> {
   claim every parcel: Text {
     result.has(parcel) == held.any(hold => names(export[hold.index], parcel))
   }
@@ -84,6 +143,6 @@ spec fn is_for_one_parcel(places: [Size], parcel: Str, queue: [Filing]) -> Bool 
   }) and every i in 1..places.size { places[i - 1] < places[i] }
 }
 
-pub spec fn names(message: Message, parcel: Str) -> Bool {
+spec fn names(message: Message, parcel: Str) -> Bool {
   message.details.parcels.any(each => each.normalized == parcel)
 }

@@ -3,7 +3,7 @@
 import unicode
 import zone
 import ./docket { Docket, Filing, Hold }
-import ./groups { Group }
+import ./groups { Flags, Group }
 import ./messages { Message }
 import ./parcels { Parcel }
 
@@ -11,31 +11,32 @@ import ./parcels { Parcel }
 const max_cell_columns = 40
 
 pub fn render(export: [Message], arranged: Docket) -> Text {
-  competing = groups.competing(arranged.queue)
-  flags = review_flags(arranged.queue, competing, groups.held_parcels(export, arranged.held))
+  // The queue's flags and the list of groups come from one review, of this docket.
+  spec checked = groups.review(export, arranged)
+  spec queued = queue_section(export, arranged.queue, checked.flags)
+  spec grouped = groups_section(export, arranged.queue, checked.groups)
+  claim result.starts_with("{queued}\n{grouped}\n")
+
+  review = groups.review(export, arranged)
   sections = [
-    queue_section(export, arranged.queue, flags),
-    groups_section(export, arranged.queue, competing),
+    queue_section(export, arranged.queue, review.flags),
+    groups_section(export, arranged.queue, review.groups),
     held_section(export, arranged.queue, arranged.held),
   ]
   sections.join("\n")
 }
 
-// Returns the Review column's cell for each place in the queue.
-fn review_flags(queue: [Filing], competing: [Group], held_parcels: Set<Text>) -> List<Text> {
-  var flags = List.filled(queue.size, List<Text>())
-  for index, group in competing {
-    for place in group.places { flags[place].push("group {index + 1}") }
+fn queue_section(export: [Message], queue: [Filing], flags: [Flags]) -> Text {
+  // The table has a row for each filing, in order, with that filing's own flags under "Review".
+  claim if queue.size > 0 {
+    any unicode.format_table(rows, _) returned text {
+      result.ends_with(text)
+        and rows.size == queue.size + 1
+        and rows[0].get(4) == "Review"
+        and every place, filing in queue { is_row_of(rows[place + 1], place, filing, flags[place]) }
+    }
   }
 
-  for place, filing in queue {
-    if held_parcels.has(filing.parcel.normalized) { flags[place].push("see held") }
-  }
-
-  flags.map(cell => cell.join(", "))
-}
-
-fn queue_section(export: [Message], queue: [Filing], flags: [Text]) -> Text {
   heading = "RECORDING QUEUE: {queue.size.with_noun("filing", "filings")}\n"
   if queue.is_empty() { return heading }
 
@@ -43,13 +44,16 @@ fn queue_section(export: [Message], queue: [Filing], flags: [Text]) -> Text {
     ["#", "Received (UTC)", "Message", "Parcel", "Review", "From", "Grantor"],
   ]
   for place, filing in queue {
+    invariant rows.size == place + 1 and rows[0].get(4) == "Review"
+    invariant every i in 0..place { is_row_of(rows[i + 1], i, queue[i], flags[i]) }
+
     message = export[filing.index]
     rows.push([
       "{place + 1}",
       time_text(filing.received),
       "{filing.index + 1}",
       shortened(filing.parcel.written),
-      flags[place],
+      flags_text(flags[place]),
       shortened(message.sender),
       message.details.grantors.join("; "),
     ])
@@ -58,20 +62,46 @@ fn queue_section(export: [Message], queue: [Filing], flags: [Text]) -> Text {
   heading + unicode.format_table(rows, [:right, :left, :right])
 }
 
-fn groups_section(export: [Message], queue: [Filing], competing: [Group]) -> Text {
-  var text = "COMPETING CLAIMS, FLAGGED FOR REVIEW: {competing.size.with_noun("group", "groups")}\n"
-  for index, group in competing {
-    rows: List<List<Text>> = group.places.map(place => [
-      "  #{place + 1}",
-      time_text(queue[place].received),
-      shortened(queue[place].parcel.written),
-      export[queue[place].index].details.grantors.join("; "),
-    ])
-    text.add("Group {index + 1}: parcel {group.parcel}\n")
-    text.add(unicode.format_table(rows, []))
+fn flags_text(flags: Flags) -> Text {
+  claim match (flags.group, flags.is_named_by_held) {
+    (some(index), true) => result == "group {index + 1}, see held"
+    (some(index), false) => result == "group {index + 1}"
+    (none, true) => result == "see held"
+    (none, false) => result == ""
   }
 
+  var words = List<Text>()
+  if flags.group is some(index) { words.push("group {index + 1}") }
+  if flags.is_named_by_held { words.push("see held") }
+  words.join(", ")
+}
+
+fn groups_section(export: [Message], queue: [Filing], competing: [Group]) -> Text {
+  // Each group is listed under the number that its flags have.
+  claim every index, group in competing {
+    result.contains(group_text(export, queue, index + 1, group))
+  }
+
+  var text = "COMPETING CLAIMS, FLAGGED FOR REVIEW: {competing.size.with_noun("group", "groups")}\n"
+  for index, group in competing { text.add(group_text(export, queue, index + 1, group)) }
   text
+}
+
+fn group_text(export: [Message], queue: [Filing], number: Int, group: Group) -> Text {
+  // Under its heading, a group has a row for each of its places in the queue.
+  claim any unicode.format_table(rows, _) returned table_text {
+    result == "Group {number}: parcel {group.parcel}\n{table_text}"
+      and rows.size == group.places.size
+      and every i, place in group.places { rows[i].first() == "  #{place + 1}" }
+  }
+
+  rows: List<List<Text>> = group.places.map(place => [
+    "  #{place + 1}",
+    time_text(queue[place].received),
+    shortened(queue[place].parcel.written),
+    export[queue[place].index].details.grantors.join("; "),
+  ])
+  "Group {number}: parcel {group.parcel}\n{unicode.format_table(rows, [])}"
 }
 
 fn held_section(export: [Message], queue: [Filing], held: [Hold]) -> Text {
@@ -120,3 +150,10 @@ fn reason_text(reason: docket.Reason) -> Text {
 fn time_text(moment: Moment) -> Text { zone.format("%F %T", moment) }
 
 fn shortened(cell: Str) -> Text { unicode.truncate(cell, max_cell_columns) }
+
+spec fn is_row_of(row: [Text], place: Size, filing: Filing, flags: Flags) -> Bool {
+  row.size == 7
+    and row[0] == "{place + 1}"
+    and row[2] == "{filing.index + 1}"
+    and row[4] == flags_text(flags)
+}
