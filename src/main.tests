@@ -90,6 +90,58 @@ test "a filing is flagged when a held message names its parcel" with scenarios {
   })
 }
 
+// Returns the Review cell of each row of the queue.
+fn flags_in(text: Str) -> List<Text> {
+  rows = text.cut_text("\n\n").0.lines()[1..]
+  start = rows[0].find_bytes("Review") else panic("a Review column")
+  end = rows[0].find_bytes("From") else panic("a From column")
+  rows[1..].map(row => copy row[start..end].trim())
+}
+
+test "a held message flags its parcel, whatever it's held for and wherever it is" with scenarios {
+  held = each(
+    mail("", "Parcel: r 12.345\nGrantor: Ann Lee"),
+    filing("noon", "R12345"),
+    filing("11:00", "R12-345", "Content-Transfer-Encoding: rot13\n"),
+    filing("09:00", "R12-345\nParcel: 7, 8"),
+    filing("09:00", "9\nParcel: R12-345"),
+    mail(stamp("11:00"), "APN: R12-345"),
+    typed_mail("09:00", "text/html", "<table><tr><th>Parcel<td>R12&ndash;345</table>"),
+  )
+  queued = filing("10:30", "R12-345") + filing("10:00", "7")
+  export = each(held + queued, queued + held, held + queued + held)
+  with_tool(() => {
+    text = report_on(export)
+    expect flags_in(text) == ["", "see held"]
+    expect text.contains("345 (also claimed by #2)\n")
+  })
+}
+
+test "a held message flags no parcel that it doesn't name" with scenarios {
+  held = each(
+    mail("", "Parcel: 012-345"),
+    mail("", "Parcel: 12-34"),
+    mail("", "Parcel: 12-345 A"),
+    mail("", "Parcel: 12-345 and 12-346"),
+    mail("", "Adjoining parcel: 12-345\nGrantor: Ann Lee"),
+    mail("", "> Parcel: 12-345"),
+    mail("Content-Type: application/pdf\n", "Parcel: 12-345"),
+  )
+  with_tool(() => {
+    text = report_on(filing("10:00", "12-345") + held)
+    expect flags_in(text) == [""]
+    expect text.contains("\nHELD: 1 message\n") and not text.contains("also claimed")
+  })
+}
+
+test "held messages for one parcel don't make a group" with scenarios {
+  held = mail("", "Parcel: 1\nGrantor: Ann Lee")
+  with_tool(() => {
+    text = report_on(held + held + filing("10:00", "2"))
+    expect flags_in(text) == [""] and text.contains("REVIEW: 0 groups\n")
+  })
+}
+
 test "prints what's known of each held message" with scenarios {
   export = mail("Date: 4 Jan 2027 09:00 -0500\n", "Parcel: 1\nGrantor: Ann Lee")
     + mail(stamp("09:00") + "Content-Type: application/pdf; name=deed.pdf\n", "%PDF")
