@@ -402,13 +402,30 @@ test "a reader that goes away ends the tool with 141" with scenarios {
 type Few = Int where 0 <= it <= 2
 type OfficeStamp = absent | garbled | hour(Few)
 
+type Flaw = damaged | second_lot | unreadable_lot | no_lot | no_grantor
+
 data Sample {
   office: OfficeStamp,
   zone_hours: Few,
   lot: Few,
   is_spaced: Bool,
+  flaw: Flaw?,
+  quoted_lot: Few?,
   date_day: Few,
+  is_date_on_top: Bool,
   has_forgery: Bool,
+}
+
+fn Sample.spelling(self, lot: Few) -> Text {
+  if @is_spaced { "r 7 {lot}" } else { "R7-{lot}" }
+}
+
+fn Sample.lots(self) -> List<Few> {
+  match @flaw {
+    some(:no_lot) => []
+    some(:second_lot) => [@lot, (@lot + 1) % 3]
+    else => [@lot]
+  }
 }
 
 fn sample_mail(sample: Sample) -> Text {
@@ -419,47 +436,141 @@ fn sample_mail(sample: Sample) -> Text {
       + "4 Jan 2027 {10 + hour + sample.zone_hours}:00:00 +0{sample.zone_hours}00\n"
   }
 
-  // What a sender writes is always below the office's stamp.
+  // A stamp that a sender writes is always below the office's.
   forgery = if sample.has_forgery and sample.office is not :absent { stamp("01:00") } else { "" }
-  parcel = if sample.is_spaced { "r 7 {sample.lot}" } else { "R7-{sample.lot}" }
-  mail(
-    "{received}{forgery}Date: {sample.date_day + 1} Jan 2027 00:00 +0000\n",
-    "Parcel: {parcel}\nGrantor: Ann Lee",
-  )
+  date = "Date: {sample.date_day + 1} Jan 2027 00:00 +0000\n"
+  var header = if sample.is_date_on_top {
+    date + received + forgery
+  } else {
+    received + forgery + date
+  }
+
+  if sample.flaw == :damaged { header.add("Content-Transfer-Encoding: rot13\n") }
+
+  var lines = sample.lots().map(lot => "Parcel: {sample.spelling(lot)}")
+  if sample.flaw == :unreadable_lot { lines.push("Parcel: R7-0, R7-1") }
+  if sample.flaw != :no_grantor { lines.push("Grantor: Ann Lee") }
+  if sample.quoted_lot is some(lot) { lines.push("> Parcel: R7-{lot}\n> Grantor: Bo Ek") }
+  mail(header, lines.join("\n"))
+}
+
+fn Sample.reason_held(self) -> Str? {
+  match (@office, @flaw) {
+    (:absent, _) => "no Received stamp from the office's server"
+    (:garbled, _) => "the office's Received stamp can't be read"
+    (_, some(:damaged)) => "the message is damaged: a part's Content-Transfer-Encoding isn't known"
+    (_, some(:second_lot)) => "it names more than one parcel"
+    (_, some(:unreadable_lot)) => `"R7-0, R7-1" can't be read as one parcel number`
+    (_, some(:no_lot)) => "no parcel number was found"
+    (_, some(:no_grantor)) => "no grantor was found"
+    (_, none) => none
+  }
+}
+
+data ModelRow { number: Int, time: Text, sample: Sample }
+
+fn model_queue(samples: [Sample]) -> List<ModelRow> {
+  var rows = List<ModelRow>()
+  for hour in 0..=2 {
+    for index, sample in samples {
+      if sample.office is :hour(h) and h == hour and sample.flaw is none {
+        rows.push(ModelRow { number: index + 1, time: "2027-01-04 1{hour}:00:00", sample })
+      }
+    }
+  }
+
+  rows
+}
+
+fn contested_lots(queue: [ModelRow]) -> List<Few> {
+  var lots = List<Few>()
+  for row in queue {
+    if queue.count(other => other.sample.lot == row.sample.lot) > 1 {
+      lots.push_unique(row.sample.lot)
+    }
+  }
+
+  lots
+}
+
+fn model_flags(samples: [Sample], lot: Few) -> Text {
+  var flags = List<Text>()
+  if contested_lots(model_queue(samples)).find(lot) is some(at) { flags.push("group {at + 1}") }
+  if samples.any(sample => sample.reason_held() is not none and sample.lots().has(lot)) {
+    flags.push("see held")
+  }
+
+  flags.join(", ")
+}
+
+fn model_hold(number: Int, sample: Sample, reason: Str, queue: [ModelRow]) -> Text {
+  var text = "Message {number}\nReason: {reason}\n"
+  if sample.office is :hour(hour) { text.add("Received: 2027-01-04 1{hour}:00:00 UTC\n") }
+  text.add("From: a@title.example\nSubject: Deed\n")
+  named = sample.lots().map(lot => match queue.find_where(row => row.sample.lot == lot) {
+    some(place) => "{sample.spelling(lot)} (also claimed by #{place + 1})"
+    none => sample.spelling(lot)
+  })
+
+  if not named.is_empty() { text.add("Parcel: {named.join("; ")}\n") }
+  if sample.flaw != :no_grantor { text.add("Grantor: Ann Lee\n") }
+  text
+}
+
+// The whole report, without its columns lined up.
+fn model_report(samples: [Sample]) -> Text {
+  queue = model_queue(samples)
+  var text = "RECORDING QUEUE: {queue.size.with_noun("filing", "filings")}\n"
+  if not queue.is_empty() {
+    text.add("# Received (UTC) Message Parcel Review From Grantor\n")
+  }
+
+  for place, row in queue {
+    text.add("{place + 1} {row.time} {row.number} {row.sample.spelling(row.sample.lot)} ")
+    text.add("{model_flags(samples, row.sample.lot)} a@title.example Ann Lee\n")
+  }
+
+  lots = contested_lots(queue)
+  text.add("\nCOMPETING CLAIMS, FLAGGED FOR REVIEW: {lots.size.with_noun("group", "groups")}\n")
+  for index, lot in lots {
+    text.add("Group {index + 1}: parcel R7{lot}\n")
+    for place, row in queue {
+      if row.sample.lot == lot {
+        text.add("#{place + 1} {row.time} {row.sample.spelling(lot)} Ann Lee\n")
+      }
+    }
+  }
+
+  text.add("\nHELD: {(samples.size - queue.size).with_noun("message", "messages")}\n")
+  for index, sample in samples {
+    if sample.reason_held() is some(reason) {
+      text.add(model_hold(index + 1, sample, reason, queue))
+    }
+  }
+
+  text
+}
+
+fn unpadded(text: Str) -> List<Text> { text.lines().map(line => line.words().list().join(" ")) }
+
+fn expect_model(samples: [Sample]) {
+  with_tool(() => {
+    text = report_on(samples.map(sample_mail).join(""))
+    expect unpadded(text) == unpadded(model_report(samples))
+
+    flags = model_queue(samples).map(row => model_flags(samples, row.sample.lot))
+    if not flags.is_empty() { expect flags_in(text) == flags }
+  })
 }
 
 test "the report matches a simple model" (samples: List<Sample>) with scenarios {
-  var queued = List<Size>(), held = List<Text>()
-  for hour in 0..=2 {
-    for index, sample in samples {
-      if sample.office is :hour(h) and h == hour { queued.push(index) }
-    }
-  }
+  expect_model(samples)
+}
 
-  for index, sample in samples {
-    if sample.office is not :hour(_) { held.push("Message {index + 1}") }
-  }
-
-  var grouped = List<Text>(), seen_lots = List<Few>()
-  for index in queued { seen_lots.push_unique(samples[index].lot) }
-  for lot in seen_lots {
-    if queued.count(index => samples[index].lot == lot) < 2 { continue }
-    grouped.push("R7{lot}")
-    for place, index in queued {
-      if samples[index].lot == lot { grouped.push("#{place + 1}") }
-    }
-  }
-
-  with_tool(() => {
-    text = report_on(samples.map(sample_mail).join(""))
-    [queue, groups, holds] = text.split_text("\n\n").list() else panic("three sections")
-    expect queue.lines().filter_map(line => (try line.words().get(3)).to_int())
-      == queued.map(index => index + 1)
-    expect groups.lines()[1..].map(line => {
-      words = line.words().list()
-      copy if words[0] == "Group" { words[3] } else { words[0] }
-    }) == grouped
-
-    expect holds.lines().filter(line => line.starts_with("Message")).map(line => copy line) == held
-  })
+// Most drawn messages are held, so groups would otherwise be rare, and nearly always "see held".
+test "so does one where most filings are queued" (drawn: List<(Sample, Few)>, other: Sample, at: u8)
+    with scenarios {
+  var samples = drawn.map(((sample, hour)) => Sample { ..sample, office: :hour(hour), flaw: none })
+  samples.insert(Int(at) % (samples.size + 1), other)
+  expect_model(samples)
 }
