@@ -40,7 +40,8 @@
   Other plain text is read line by line, even where a line ends in a space.
 - Both the plain and the HTML version of a body are read. A message that's attached to another isn't.
 - A parcel number is digits, with any ASCII letters. Spaces, dashes, invisible characters and
-  `. / _ : #` are separators, and full-width characters count as ASCII.
+  `. / _ : #` are separators, and full-width characters count as ASCII. No other character does,
+  so a raised `¹` or a `№` isn't part of a number.
 - Parcel numbers ignore case and separators, and nothing else. So `012-345` and `12-345` are
   different parcels, `12-345` and `123-45` are the same one, and two numbers with only a space or a
   slash between them are read as one.

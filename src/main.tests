@@ -183,6 +183,14 @@ test "words each of the other reasons" with scenarios {
   with_tool(() => { expect report_on(export).contains("  {reason}\n") })
 }
 
+test "a footnote's mark doesn't make a rival's parcel into another" with scenarios {
+  with_tool(() => {
+    text = report_on(filing("09:00", "12-345¹") + filing("10:00", "12-345"))
+    expect text.starts_with("RECORDING QUEUE: 1 filing\n")
+    expect text.contains("  \"12-345¹\" can't be read as one parcel number\n")
+  })
+}
+
 // A reply in both plain text and HTML, with a deed for 12-345 quoted below its own words.
 fn reply(time: Str, words: Str) -> Text {
   body = """

@@ -7,6 +7,7 @@ test "spellings of one parcel normalize alike" {
     "#R12:345_006",
     "R12\u{2013}345\u{2011}006",
     "R12\u{a0}345\u{200b}006",
+    "R12\u{fe63}345\u{3000}006",
     "Ｒ１２－３４５－００６",
   )
   expect parse(written) == Parcel { written, normalized: "R12345006" }
@@ -33,6 +34,10 @@ test "anything but one bare number is refused" {
     "12-345\u{1b}",
   )
   expect parse(written) is none
+}
+
+test "a sign that only looks like a letter or a digit is refused" {
+  expect parse(each("12-345¹", "№12-345", "12-345™", "12-345ª", "12-34⑤")) is none
 }
 
 test "separators never change the parcel" (groups: List<(u16, u8)>) {
