@@ -11,8 +11,25 @@ const joining_words: List<Text> = ["NO", "OR", "TO"]
 // That would normalize to a parcel of its own, and a competing claim would go unnoticed.
 // A look-alike from another alphabet or a footnote's raised digit would too, so they're refused.
 pub fn parse(written: Str) -> Parcel? {
+  // A number is read as its letters and digits, in order, and as nothing else.
+  claim if result is some(parcel) {
+    parcel.written == written and parcel.normalized == symbols(characters(written))
+  }
+
+  claim (result is not none) == is_bare_number(characters(written))
+
   var normalized = "", word = ""
+  spec var done = List<Char>()
   for each in written.chars {
+    invariant done + characters(_rest) == characters(written)
+    invariant normalized == symbols(done)
+    invariant word == last_word(done)
+    invariant every c in done { is_allowed(c) }
+    invariant every i in 0..done.size {
+      if done[i].is_space() { not is_word(last_word(done[..i])) }
+    }
+
+    spec done = done + [each]
     c = narrowed(each)
     if c is '0'..='9' | 'a'..='z' | 'A'..='Z' {
       normalized.push_char(c.upper_ascii())
@@ -49,3 +66,75 @@ fn is_prose(word: Str) -> Bool {
 fn has_ascii_digit(text: Str) -> Bool { text.bytes.any(c => c.is_digit()) }
 
 pub fn has_digit(text: Str) -> Bool { text.chars.any(unicode.is_digit) }
+
+spec fn characters(text: Str) -> [Char] { text.chars.remaining() }
+
+// What a character adds to a parcel number: a digit, a capital letter or nothing.
+spec fn symbol(c: Char) -> u8? {
+  match c {
+    '0'..='9' | 'A'..='Z' => u8(Int(c))
+    'a'..='z' => u8(Int(c) - 'a' + 'A')
+    '０'..='９' => u8(Int(c) - Int('０') + '0')
+    'Ａ'..='Ｚ' => u8(Int(c) - Int('Ａ') + 'A')
+    'ａ'..='ｚ' => u8(Int(c) - Int('ａ') + 'A')
+    else => none
+  }
+}
+
+spec fn symbols(spelling: [Char]) -> [u8] { spelling.filter_map(symbol) }
+
+spec fn is_allowed(c: Char) -> Bool {
+  symbol(c) is not none
+    or c.is_space()
+    or unicode.is_default_ignorable(c)
+    or c is '.' | '/' | '_' | ':' | '#' | '．' | '\u{ff0f}' | '＿' | '：' | '＃'
+    or c is '-' | '－' | '\u{2010}'..='\u{2015}' | '\u{2212}' | '\u{fe31}' | '\u{fe32}' | '\u{fe58}'
+      | '\u{fe63}'
+}
+
+// The symbols that come after the last space.
+spec fn last_word(spelling: [Char]) -> [u8] {
+  last = spelling.last() else return []
+  if last.is_space() { [] } else { last_word(spelling[..spelling.size - 1]) + symbols([last]) }
+}
+
+spec fn is_word(letters: [u8]) -> Bool {
+  letters.all(c => c is not '0'..='9')
+    and (letters.size > 2 or letters == "NO" or letters == "OR" or letters == "TO")
+}
+
+// It has a digit, only letters, digits and separators, and no word between its spaces.
+spec fn is_bare_number(spelling: [Char]) -> Bool {
+  symbols(spelling).any(c => c is '0'..='9')
+    and spelling.all(is_allowed)
+    and not is_word(last_word(spelling))
+    and every i in 0..spelling.size {
+      if spelling[i].is_space() { not is_word(last_word(spelling[..i])) }
+    }
+}
+
+// Two numbers are the same parcel just when they have the same letters and digits, in order.
+pub proof fn same_symbols_same_parcel(a: Str, b: Str) {
+  claim if parse(a) is some(first) and parse(b) is some(second) {
+    (first.normalized == second.normalized) == (symbols(characters(a)) == symbols(characters(b)))
+  }
+}
+
+// Adding a separator anywhere keeps the parcel. Adding a letter or a digit, even a 0, never does.
+pub proof fn one_more_character(a: Str, b: Str, before: [Char], added: Char, after: [Char]) {
+  require characters(a) == before + after, characters(b) == before + [added] + after
+
+  claim if parse(a) is some(first) and parse(b) is some(second) {
+    (first.normalized == second.normalized) == (symbol(added) is none)
+  }
+}
+
+// Changing a character's case or width, or one separator for another, keeps the parcel. Any other
+// change of one character gives another.
+pub proof fn one_other_character(a: Str, b: Str, before: [Char], x: Char, y: Char, after: [Char]) {
+  require characters(a) == before + [x] + after, characters(b) == before + [y] + after
+
+  claim if parse(a) is some(first) and parse(b) is some(second) {
+    (first.normalized == second.normalized) == (symbol(x) == symbol(y))
+  }
+}
