@@ -19,21 +19,48 @@ table label_for(letters: Str) -> Label? {
 
 const label_ends = ascii_set(":\t")
 
-pub fn find(texts: [Text]) -> Details {
+pub fn find(texts: [Text]) -> Details { collect(texts.flat_map(text => labeled_values(text))) }
+
+// Quoted lines can be added, removed or changed anywhere, and the same details are found.
+pub proof fn quoted_lines_are_ignored(a: [Text], b: [Text]) {
+  require a.size == b.size
+  require every i in 0..a.size { own_lines(a[i].lines()) == own_lines(b[i].lines()) }
+
+  claim find(a) == find(b)
+
+  prove every i in 0..a.size { labeled_values(a[i]) == labeled_values(b[i]) } by {
+    only_own_lines_have_labels(a[i].lines())
+    only_own_lines_have_labels(b[i].lines())
+  }
+
+  prove a.map(text => labeled_values(text)) == b.map(text => labeled_values(text))
+}
+
+proof fn only_own_lines_have_labels(lines: [Str]) {
+  claim own_lines(lines).filter_map(line => labeled_value(line))
+    == lines.filter_map(line => labeled_value(line))
+
+  if lines.size > 0 { only_own_lines_have_labels(lines[..lines.size - 1]) }
+}
+
+spec fn own_lines(lines: [Str]) -> [Str] { lines.filter(line => not is_quoted(line)) }
+
+fn labeled_values(text: Str) -> List<(Label, Str)> {
+  text.lines().filter_map(line => labeled_value(line))
+}
+
+fn collect(values: [(Label, Str)]) -> Details {
   var found = Details {}, seen_parcels = Set<Text>(), seen_grantors = Set<Text>()
-  for text in texts {
-    for line in text.lines() {
-      (label, value) = labeled_value(line) else continue
-      match label {
-        :parcel => if parcels.parse(value) is some(parcel) {
-          if seen_parcels.add(parcel.normalized) { found.parcels.push(parcel) }
-        } else if parcels.has_digit(value) {
-          // Without a digit, it's only a remark such as "see the attached sheet".
-          found.unreadable_parcel = value
-        }
-        :grantor => if is_filled_in(value) and seen_grantors.add(unicode.name_key(value)) {
-          found.grantors.push(value)
-        }
+  for (label, value) in values {
+    match label {
+      :parcel => if parcels.parse(value) is some(parcel) {
+        if seen_parcels.add(parcel.normalized) { found.parcels.push(parcel) }
+      } else if parcels.has_digit(value) {
+        // Without a digit, it's only a remark such as "see the attached sheet".
+        found.unreadable_parcel = value
+      }
+      :grantor => if is_filled_in(value) and seen_grantors.add(unicode.name_key(value)) {
+        found.grantors.push(value)
       }
     }
   }
@@ -43,7 +70,7 @@ pub fn find(texts: [Text]) -> Details {
 
 // A quoted line is from an earlier message, so it says nothing about this filing.
 fn labeled_value(line: Str) -> (Label, Str)? {
-  if unicode.trim(line).starts_with(">") { return none }
+  if is_quoted(line) { return none }
   (_bullet, rest) = unicode.split_prefix_where(line, c => not unicode.is_letter(c))
   end = try rest.find_in(label_ends)
   letters = rest[..end].bytes.filter(c => c.is_letter()).lower_ascii()
@@ -51,6 +78,17 @@ fn labeled_value(line: Str) -> (Label, Str)? {
 
   // Mail programs write bold text between asterisks.
   (label, unicode.trim_where(rest[end..], c => c.is_space() or c is ':' | '*' | '\u{a0}'))
+}
+
+fn is_quoted(line: Str) -> Bool {
+  claim if line.starts_with(">") { result }
+  claim if result { line.has('>') }
+
+  for c in line.chars {
+    if not c.is_space() { return c == '>' }
+  }
+
+  false
 }
 
 // A form that was left blank has only a line, as in "Grantor: ______".

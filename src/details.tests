@@ -8,6 +8,7 @@ test "finds a parcel number under each of its labels" {
     "Parcel #: 12-345",
     "parcel id\t12-345",
     "  1.\tAPN:\u{a0}12-345\u{2003}",
+    "-> Parcel: 12-345",
     "*Parcel:* *12-345*",
     "\u{feff}Parcel: 12-345",
   )
@@ -25,6 +26,8 @@ test "other lines give nothing" {
     "Adjoining parcel: 12-345",
     "This is about parcel 12-345.",
     "> Parcel: 12-345",
+    ">>Grantor: Bo Park",
+    " \t\u{a0}> Parcel: 12-345",
     "Parcel:",
     "Parcel: see the attached sheet",
     "Grantor: ______",
