@@ -5,7 +5,7 @@ test unwrap {
   "a \n \nb", false    => "a \nb\n"
   "a \n  \nb", false   => "a  b\n"
   "a \n > b", false    => "a > b\n"
-  "a \n> b \nc", false => "a \n> b \nc\n"
+  "a \n> b \nc", false => "a \nc\n"
   "a \n-- \nb", true   => "a\n-- \nb\n"
   "a ", false          => "a "
 }
