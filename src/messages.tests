@@ -295,3 +295,20 @@ test "a flowed line doesn't go on in the next part" {
     multipart("mixed", ["Content-Type: text/plain; format=flowed\n\nParcel: 12-345 ", "\n{body}"])
   expect parse(text, servers).details == wanted
 }
+
+// The proofs start from decoded text, so this goes from a message's bytes.
+test "a plain reply reads as its own lines would alone, whatever it quotes" (
+  pieces: List<(Line, List<Text>)>,
+  place: Place,
+) {
+  var sent = "", own_lines = ""
+  for (line, quoted) in pieces {
+    for words in quoted { sent.add(">{words.replace("\n", "\n>")}\n>{line.words}9 \n") }
+    sent.add("{line.words}\n")
+    own_lines.add("{line.words}\n")
+  }
+
+  format = each("fixed", "flowed", "flowed; delsp=yes")
+  expect parse(carrying(sent, "text/plain; charset=utf-8; format={format}", place), servers)
+    == parse("{stamp}\n{own_lines}", servers)
+}
