@@ -22,6 +22,8 @@ pub fn parse(written: Str) -> Parcel? {
   spec var done = List<Char>()
   for each in written.chars {
     invariant done + characters(_rest) == characters(written)
+
+    // `normalized` has the symbols of all that's been read, and `word` those since the last space.
     invariant normalized == symbols(done)
     invariant word == last_word(done)
     invariant every c in done { is_allowed(c) }

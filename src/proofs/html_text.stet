@@ -59,8 +59,6 @@ pub proof fn quotation_is_ignored(
 
   unclosed_quotation_is_ignored(before, start, quoted)
   spec through_end = before + [start] + quoted + [end]
-  prove depth_of(through_end) == 0
-  prove identical(own_tokens(through_end), own_tokens(before) + [start])
   reading_goes_on(through_end, after)
 }
 
