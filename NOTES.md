@@ -5,6 +5,12 @@
   has to be decoded before its quotations can be found. Broken transfer encoding holds the message
   wherever it is. And in a part that doesn't name its charset, a quoted `<meta>` or a quoted byte that
   isn't UTF-8 can change the guess, and so garble the accents and dashes in the sender's own lines.
+  A parcel number with such a dash then holds the message. Also, reading an export takes one `>` off a
+  line that begins `>From `. If the export didn't add that one, a quoted line loses its mark, and in
+  flowed text it can then swallow the sender's next line.
+- **Is `No.12-345` parcel 12-345?** We assume not, since letters that touch a number may be part of
+  it. It's queued as parcel NO12345, and isn't grouped with 12-345. With a space, as `No. 12-345`,
+  it's held.
 
 ## Rules that must always hold
 1. The queue is in the order in which the office's server received the filings. Neither a Date nor

@@ -54,21 +54,52 @@ an unreadable export, and 3 if the output couldn't be written.
 
 ## What's proved, and what's tested
 
-Proved, once a header has been split into fields:
-- Changing a Date field, or any field below the office's topmost stamp, doesn't change the stamp
-  that's found.
+**The stamp.** Proved, once a header has been split into fields:
+- Adding, removing, moving or changing Date fields, above or below the office's stamp, doesn't change
+  the stamp that's found. Nor does any field below the office's topmost stamp.
 
-Proved, once each message's stamp, parcel and grantor have been found:
+Splitting the header, recognizing the office's stamp and reading its time are only tested.
+
+**The queue.** Proved, once each message's stamp, parcel and grantor have been found:
 - The queue is in the order of the stamps, and equal stamps keep the order of the export.
 - A message whose stamp is missing or unreadable is never queued, and is held for that reason.
 - Every undamaged message with a stamp, one parcel and a grantor is queued. Every other one is held.
   None is listed twice.
-- Any two queued filings with the same normalized parcel number are in one group. A group has at
-  least two filings, all for its parcel.
 
-Only tested: splitting the export and decoding its messages, ignoring quotations, joining flowed
-lines, recognizing the office's stamp and reading its time, finding and normalizing parcel numbers,
-finding grantors, the `see held` flag, and printing the report. The report's order, groups and held
-list are also compared with a simple model on generated exports, and generated replies and flowed
-messages are compared with the lines that their senders typed. An export of 100,000 filings takes
-about a second.
+**Groups and flags.** Proved from the same point:
+- A parcel with two or more queued filings has exactly one group, which has all of them and no
+  others. No other parcel has a group. The groups are in the order of their earliest filings.
+- The queue's table has a row for each filing, in order. Its Review cell says `group N` just when
+  group N has that filing, and `see held` just when a held message names its parcel.
+- Each group is listed under that number, with the places of its filings.
+
+Those proofs stop at the cells. Lining them up, the cells for times, parcels and names, the held
+list's text and writing the report out are only tested.
+
+**Parcel numbers.** Proved, once a parcel line's value has been found:
+- Two numbers are the same parcel just when they have the same letters and digits in the same order,
+  whatever their case or width. So separators never tell two parcels apart, and one more letter or
+  digit always does, even a leading zero.
+- A value is accepted just when it has a digit, has only letters, digits and separators, and has no
+  word between its spaces. A word is three or more letters with no digit, or `no`, `or` or `to`.
+
+Which characters are spaces or invisible is taken from Unicode's tables. Finding the labeled lines,
+and collecting a message's parcels and grantors from them, are only tested.
+
+**Quotations and flowed text.** Proved, once a part has been decoded:
+- Adding, removing or changing lines that begin with `>` doesn't change the parcels or the grantors
+  that are found. In flowed text, such a line still ends the one before it, so whether there's a
+  quotation after a line that ends in a space can matter. What it says can't.
+- Flowed text that was sent as RFC 3676 says is read as it was typed, wherever it was wrapped, with
+  or without `delsp`.
+- Once HTML has been split into tags and text, nothing is read from inside a quotation, up to its
+  own end tag or else the end of the part. All that's outside quotations is passed on to be read.
+
+Splitting HTML, telling which blockquotes are quotations, laying out the rest as lines, and choosing
+a message's parts and their formats are only tested. So is splitting the export and decoding its
+messages, where a quotation can still make a difference: see the open questions in NOTES.md.
+
+The proofs are about runs that finish, so they don't rule out a crash. The whole report, with its
+Review column, is also compared with a simple model on generated exports. Generated replies and
+flowed messages are compared, from their bytes, with the lines that their senders typed. An export
+of 100,000 filings takes about a second.
