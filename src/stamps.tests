@@ -98,6 +98,12 @@ test "a sender can't backdate the office's stamp by continuing its line" {
   expect stamp_dated("{each("", "Mon, ")}4 Jan 2027 14:30:00 GMT\n {continuation}") == :unreadable
 }
 
+test "a sender can't backdate the office's stamp by wrapping it in a comment" {
+  written = "Received: from ( by mail.county.example; 4 Jan 2027 14:30:00 +0000\n"
+  continuation = " ) by mail.county.example; 1 Jan 2020 00:00:00 +0000\n"
+  expect stamp_of(written + continuation) == :unreadable
+}
+
 table Line  | text: Str {
   date      | "Date: Fri, 1 Jan 2027 00:00:00 +0000\n"
   lookalike | "DATE: by mail.county.example;\n 1 Jan 2027 00:00:00 +0000\n"
