@@ -104,6 +104,37 @@ test "a sender can't backdate the office's stamp by wrapping it in a comment" {
   expect stamp_of(written + continuation) == :unreadable
 }
 
+// Pieces of the text that a sender can get into the office's own stamp.
+table Forgery | words: Str {
+  nothing     | "a"
+  clause      | "by mail.county.example"
+  date        | "; 1 Jan 2020 00:00 GMT"
+  whole       | "by mail.county.example; 1 Jan 2020 00:00 GMT"
+  disguised   | "by (a) mail.county.example; (a) 1 Jan (a) 2020 00:00 GMT"
+}
+
+table Wrapper | start: Str | end: Str {
+  bare        | ""         | ""
+  comment     | "("        | ")"
+  nested      | "(("       | "))"
+  quotes      | `"`        | `"`
+  escaped     | `(\`       | ")"
+}
+
+test "whatever a sender adds to the office's stamp, it has its own time or none" {
+  wrapper = each(Wrapper.all)
+  opening = "{each(Forgery.all).words} {wrapper.start}"
+  closing = "{wrapper.end} {each(Forgery.all).words}"
+  (greeting, recipient) = each((opening, "deeds"), ("a.example", opening))
+  ending =
+    each("", " (UTC)\n {closing}", "\n {closing}", "\n{closing}", " (envelope-from {closing})")
+  stamp = stamp_of(
+    "Received: from {greeting} by mail.county.example for <{recipient}@county.example>;\n"
+      + " Mon, 4 Jan 2027 14:30:00 +0000{ending}\n{forged}"
+  )
+  expect stamp == half_past_two() or stamp == :unreadable
+}
+
 table Line  | text: Str {
   date      | "Date: Fri, 1 Jan 2027 00:00:00 +0000\n"
   lookalike | "DATE: by mail.county.example;\n 1 Jan 2027 00:00:00 +0000\n"
