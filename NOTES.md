@@ -31,7 +31,8 @@
 - The office's stamp is a Received field that says `by` and a `--server` name, in any case. If that's
   only inside a comment, or the field's parentheses or quotes don't balance, the stamp is unreadable.
 - A stamp's date needs a day, a month, a year, a time and a known zone, and nothing after them but a
-  comment. An unreadable stamp is never replaced by a lower one.
+  comment. If two different dates follow semicolons after the office's name, even in a comment or
+  quotes, the stamp is unreadable. An unreadable stamp is never replaced by a lower one.
 - Only labeled lines in plain text or HTML are read. A filing whose details are only in a PDF or a
   scan is held.
 - A label begins its line, apart from a bullet or a number, and ends at a colon, a tab or the end of

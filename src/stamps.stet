@@ -95,7 +95,24 @@ fn stamp_time(value: [u8], servers: [HostName]) -> Moment? {
   clauses = plain.split(';').list()
   office_clause = try clauses.find_where(clause => says_by_office(clause, servers))
   [date] = clauses[office_clause + 1..] else return none
-  parse_date(try date.utf8())
+  received = try parse_date(try date.utf8())
+
+  // A sender's text can come both before and after the real date, and so put it in a comment.
+  if dates_written(value, servers).any(other => other != received) { return none }
+  received
+}
+
+// Returns each date that follows a semicolon after the office's name, even in a comment or quotes.
+fn dates_written(value: [u8], servers: [HostName]) -> List<Moment> {
+  text = value.utf8_lossy()
+  clauses = text.split(';').list()
+  office_clause = clauses.find_where(clause => says_by_office(clause, servers)) else 0
+  clauses[office_clause + 1..].filter_map(clause => leading_date(clause))
+}
+
+fn leading_date(clause: Str) -> Moment? {
+  words = without_weekday(clause.cut('(').0).words().list()
+  parse_date(words.first_items(5).join(" "))
 }
 
 // Accepts only RFC 5322's five words, after an optional weekday. The library also reads looser
