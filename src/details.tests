@@ -51,3 +51,8 @@ test "an unreadable number is kept, even beside a good one" {
   expect find(["Parcel: 7, 8\nParcel: 12-345"])
     == Details { parcels: [parcel_a], unreadable_parcel: "7, 8" }
 }
+
+test "what follows a parcel's number isn't taken for the number" {
+  line = each("APN 12-345\t1/4/2027", "Parcel 12-345: 2.5 ac")
+  expect find([line]) == Details { unreadable_parcel: line }
+}
