@@ -56,3 +56,16 @@ test "what follows a parcel's number isn't taken for the number" {
   line = each("APN 12-345\t1/4/2027", "Parcel 12-345: 2.5 ac")
   expect find([line]) == Details { unreadable_parcel: line }
 }
+
+type Lot = Int where 100 <= it <= 999_999_999
+
+test "a line that names a parcel never gives another" (lot: Lot, other: Lot) {
+  label = each("Parcel", "Parcel No.", "APN", "Parcel 2")
+  line = "{label}{each("", " ", " #")}{lot}{each(": ", " 1/4 10:", "\t")}{other}"
+  expect find([line]) == Details { unreadable_parcel: line }
+}
+
+test "a label may count the parcels, or have a remark after its number" {
+  expect find([each("Parcel 1: 12-345", "APN #12\t12-345")]) == Details { parcels: [parcel_a] }
+  expect find(["Parcel 12-345: please record"]) == Details {}
+}
