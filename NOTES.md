@@ -37,6 +37,8 @@
   scan is held.
 - A label begins its line, apart from a bullet or a number, and ends at a colon, a tab or the end of
   an HTML cell. Its case and punctuation don't matter. Lines quoted with `>` are ignored.
+- A label may have a count, as in `Parcel 1`. If a parcel's label has three digits or more, as in
+  `APN 12-345: 2.5 ac`, a value with a digit holds the message, and any other is ignored.
 - In HTML, a blockquote is a quotation if its type is `cite`, in any case, or if `gmail_quote` is one
   of its classes. It runs to its own end tag, past any blockquotes inside it, or else to the end of
   that body or attachment. It ends the line before it, and all that's inside it is ignored. Any other

@@ -9,7 +9,8 @@ pub data Details {
   grantors: List<Text> = [],
 }
 
-type Label = parcel | grantor
+// A `numbered_parcel` has what may be the parcel's number in its label, as in "APN 12-345: 2.5 ac".
+type Label = parcel | numbered_parcel | grantor
 
 table label_for(letters: Str) -> Label? {
   "parcel" or "parcelnumber" or "parcelno" or "parcelid" or "apn" => :parcel
@@ -59,6 +60,7 @@ fn collect(values: [(Label, Str)]) -> Details {
         // Without a digit, it's only a remark such as "see the attached sheet".
         found.unreadable_parcel = value
       }
+      :numbered_parcel => found.unreadable_parcel = value
       :grantor => if is_filled_in(value) and seen_grantors.add(unicode.name_key(value)) {
         found.grantors.push(value)
       }
@@ -73,12 +75,22 @@ fn labeled_value(line: Str) -> (Label, Str)? {
   if is_quoted(line) { return none }
   (_bullet, rest) = unicode.split_prefix_where(line, c => not unicode.is_letter(c))
   end = try rest.find_in(label_ends)
-  letters = rest[..end].bytes.filter(c => c.is_letter()).lower_ascii()
-  label = try label_for(try letters.utf8())
+  label = try label_of(rest[..end])
+  if label is :parcel and has_long_number(rest[..end]) and parcels.has_digit(rest[end..]) {
+    return (:numbered_parcel, rest)
+  }
 
   // Mail programs write bold text between asterisks.
   (label, unicode.trim_where(rest[end..], c => c.is_space() or c is ':' | '*' | '\u{a0}'))
 }
+
+fn label_of(text: Str) -> Label? {
+  letters = text.bytes.filter(c => c.is_letter()).lower_ascii()
+  label_for(try letters.utf8())
+}
+
+// One or two digits only count the labels, as in "Parcel 1".
+fn has_long_number(label: Str) -> Bool { label.chars.filter(unicode.is_digit).size > 2 }
 
 fn is_quoted(line: Str) -> Bool {
   claim if line.starts_with(">") { result }
