@@ -73,6 +73,28 @@ test "a list's blank or quoted answer doesn't swallow the next label" {
   expect parse("{stamp}Content-Type: text/html\n\n{list}", servers).details == wanted
 }
 
+fn details_in_html(source: Str) -> Details {
+  parse("{stamp}Content-Type: text/html\n\n{source}", servers).details
+}
+
+test "the next cell isn't part of a parcel's number" {
+  source = each(
+    "<table><tr><td>Parcel<td>12-345<td>1/4/2027</table>",
+    "<table><tr><td><p>Parcel: 12-345</p></td><td><p>1/4/2027</p></td></tr></table>",
+    "<dl><dt>Parcel</dt><dd>12-345</dd><dd>1/4/2027</dd></dl>",
+  )
+  expect details_in_html(source) == Details { unreadable_parcel: "12-345 | 1/4/2027" }
+}
+
+test "the grantee isn't listed as a grantor" {
+  (cells, grantors): (Str, List<Text>) = each(
+    ("<td>Grantor<td>Ann Lee<td>Grantee<td>Bo Park", ["Ann Lee"]),
+    ("<td>Grantor:<td><td>Grantee:<td>Bo Park", []),
+    ("<th>Grantor<th>Grantee", []),
+  )
+  expect details_in_html("<table><tr>{cells}</table>").grantors == grantors
+}
+
 test "a body whose two versions disagree names both parcels" {
   text = multipart("alternative", ["\nParcel: 99", "Content-Type: text/html\n\n{page}"])
   expect parse(text, servers).details.parcels.map(parcel => parcel.normalized) == ["99", "12345"]
