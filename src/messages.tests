@@ -95,6 +95,44 @@ test "the grantee isn't listed as a grantor" {
   expect details_in_html("<table><tr>{cells}</table>").grantors == grantors
 }
 
+table Field    | label: Str   | answer: Str {
+  first_lot    | "Parcel"     | "12-345"
+  second_lot   | "APN 2:"     | "40 118"
+  two_lots     | "Parcel No." | "APN 12-345"
+  first_owner  | "Grantor 1"  | "Zoë Lee"
+  second_owner | "*Grantor:*" | "Sam Ruiz"
+  buyer        | "Grantee(s)" | "Bo Park"
+}
+
+// A field has either two cells, or one with a colon in it.
+test "fields in one row read as they would on lines of their own" (fields: List<(Field, Bool)>) {
+  var cells: List<Text> = ["Grantor", "Al Ek"], lines = "Grantor: Al Ek\n"
+  for (field, is_one_cell) in fields {
+    cells.append(
+      if is_one_cell { ["{field.label}: {field.answer}"] } else { [field.label, field.answer] }
+    )
+    lines.add("{field.label}: {field.answer}\n")
+  }
+
+  separate = parse("{stamp}\n{lines}", servers).details
+  expect details_in_html("<table><tr><td>{cells.join("<td>")}</table>") == separate
+  expect parse("{stamp}\n{cells.join("\t")}", servers).details == separate
+}
+
+test "a row of headings gives nothing" (fields: List<Field>) {
+  start = each("<th>Parcel<th>Grantor", "<th>APN<th>Address<th>Grantor", "<th>Grantee<th>Address")
+  headings = fields.map(field => "<th>{field.label}").join("")
+  expect details_in_html("<table><tr>{start}{headings}<th>Fee 1</table>") == Details {}
+}
+
+test "a parcel's number is never made from several cells" (numbers: List<u16>, last: u16) {
+  cells = numbers.map(number => "<td>{number}").join("")
+  found = details_in_html(
+    "<table><tr><td>Parcel<td>7{cells}<td>{each("", "-", "____")}<td>{last}</table>"
+  )
+  expect found.parcels.is_empty() and found.unreadable_parcel is not none
+}
+
 test "a body whose two versions disagree names both parcels" {
   text = multipart("alternative", ["\nParcel: 99", "Content-Type: text/html\n\n{page}"])
   expect parse(text, servers).details.parcels.map(parcel => parcel.normalized) == ["99", "12345"]
