@@ -37,6 +37,11 @@
   scan is held.
 - A label begins its line, apart from a bullet or a number, and ends at a colon, a tab or the end of
   an HTML cell. Its case and punctuation don't matter. Lines quoted with `>` are ignored.
+- Tabs and HTML cells split a line into cells. After a parcel or a grantor that has an answer, a cell
+  that begins with another label, or with `Grantee`, starts a new field. If the first has no answer,
+  such a row is taken for headings, and is ignored.
+- An answer that fills several cells is shown with ` | ` between them. If it's a parcel number, that
+  holds the message.
 - A label may have a count, as in `Parcel 1`. If a parcel's label has three digits or more, as in
   `APN 12-345: 2.5 ac`, a value with a digit holds the message, and any other is ignored.
 - In HTML, a blockquote is a quotation if its type is `cite`, in any case, or if `gmail_quote` is one

@@ -10,17 +10,24 @@ pub data Details {
 }
 
 // A `numbered_parcel` has what may be the parcel's number in its label, as in "APN 12-345: 2.5 ac".
-type Label = parcel | numbered_parcel | grantor
+type Label = parcel | numbered_parcel | grantor | grantee
 
 table label_for(letters: Str) -> Label? {
   "parcel" or "parcelnumber" or "parcelno" or "parcelid" or "apn" => :parcel
   "grantor" or "grantors" or "grantorname" or "grantorsname" or "grantornames" => :grantor
+  "grantee" or "grantees" or "granteename" or "granteesname" or "granteenames" => :grantee
   else => none
 }
 
 const label_ends = ascii_set(":\t")
 
-pub fn find(texts: [Text]) -> Details { collect(texts.flat_map(text => labeled_values(text))) }
+// No parcel number can have this in it, so one that's spread over several cells is refused.
+const between_cells = " | "
+
+pub fn find(texts: [Text]) -> Details {
+  rows = texts.flat_map(text => labeled_values(text))
+  collect(rows.flat_map(((label, rest)) => fields_in_row(label, rest)))
+}
 
 // Quoted lines can be added, removed or changed anywhere, and the same details are found.
 pub proof fn quoted_lines_are_ignored(a: [Text], b: [Text]) {
@@ -50,7 +57,7 @@ fn labeled_values(text: Str) -> List<(Label, Str)> {
   text.lines().filter_map(line => labeled_value(line))
 }
 
-fn collect(values: [(Label, Str)]) -> Details {
+fn collect(values: [(Label, Text)]) -> Details {
   var found = Details {}, seen_parcels = Set<Text>(), seen_grantors = Set<Text>()
   for (label, value) in values {
     match label {
@@ -61,27 +68,64 @@ fn collect(values: [(Label, Str)]) -> Details {
         found.unreadable_parcel = value
       }
       :numbered_parcel => found.unreadable_parcel = value
-      :grantor => if is_filled_in(value) and seen_grantors.add(unicode.name_key(value)) {
+      :grantor => if not value.is_empty() and seen_grantors.add(unicode.name_key(value)) {
         found.grantors.push(value)
       }
+      :grantee => {}
     }
   }
 
   found
 }
 
-// A quoted line is from an earlier message, so it says nothing about this filing.
+// Returns the label that begins the line, and the rest of it, or all of it for a `numbered_parcel`.
 fn labeled_value(line: Str) -> (Label, Str)? {
+  // A quoted line is from an earlier message, so it says nothing about this filing.
   if is_quoted(line) { return none }
   (_bullet, rest) = unicode.split_prefix_where(line, c => not unicode.is_letter(c))
   end = try rest.find_in(label_ends)
   label = try label_of(rest[..end])
+  if label is :grantee { return none }  // That label only serves to end the field before it.
   if label is :parcel and has_long_number(rest[..end]) and parcels.has_digit(rest[end..]) {
     return (:numbered_parcel, rest)
   }
 
-  // Mail programs write bold text between asterisks.
-  (label, unicode.trim_where(rest[end..], c => c.is_space() or c is ':' | '*' | '\u{a0}'))
+  (label, rest[end..])
+}
+
+// Splits the rest of a line at each cell that begins with another label. Tabs separate the cells.
+fn fields_in_row(first: Label, rest: Str) -> List<(Label, Text)> {
+  if first is :numbered_parcel { return [(first, trimmed(rest))] }
+
+  var fields = List<(Label, Text)>(), label = first, answers = List<Str>()
+  for cell in rest.split('\t') {
+    var answer = cell
+    (start, after_colon) = cell.cut(':')
+    if label_of(start) is some(next) and not has_long_number(start) {
+      value = answers.join(between_cells)
+
+      // If the first label has no answer, this may be a row of headings.
+      if fields.is_empty() and not is_answer(label, value) { return [] }
+      fields.push((label, value))
+      label = next
+      answers.clear()
+      answer = after_colon else ""
+    }
+
+    if is_filled_in(answer) { answers.push(trimmed(answer)) }
+  }
+
+  fields.push((label, answers.join(between_cells)))
+  fields
+}
+
+fn is_answer(label: Label, value: Str) -> Bool {
+  if label is :parcel { parcels.has_digit(value) } else { not value.is_empty() }
+}
+
+// Mail programs write bold text between asterisks.
+fn trimmed(value: Str) -> Str {
+  unicode.trim_where(value, c => c.is_space() or c is ':' | '*' | '\u{a0}')
 }
 
 fn label_of(text: Str) -> Label? {
