@@ -95,6 +95,11 @@ test "the grantee isn't listed as a grantor" {
   expect details_in_html("<table><tr>{cells}</table>").grantors == grantors
 }
 
+test "the next block isn't part of a parcel's number" {
+  source = "<p>Grantor: Zoë Lee</p><section>Parcel: 12-345</section><footer>1/4/2027</footer>"
+  expect details_in_html(source) == wanted
+}
+
 table Field    | label: Str   | answer: Str {
   first_lot    | "Parcel"     | "12-345"
   second_lot   | "APN 2:"     | "40 118"
