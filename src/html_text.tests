@@ -15,6 +15,16 @@ test "blocks and breaks make lines" {
   expect lines_of(source) == ["a b", "c"]
 }
 
+// These are from the HTML standard's chapter on rendering, apart from tables and their cells.
+const blocks = "address article aside blockquote center details dialog dir div dl fieldset "
+  + "figcaption figure footer form h1 h2 h3 h4 h5 h6 header hgroup legend li listing main menu nav "
+  + "ol p pre search section summary ul xmp"
+
+test "whatever a browser shows as a block has lines of its own" {
+  tag = each(blocks.words().list())
+  expect lines_of("1<{tag}>2</{tag}>3") == ["1", "2", "3"]
+}
+
 test "markup inside a number doesn't split it" {
   expect lines_of("12<span>3</span>&#45;4&amp;") == ["123-4&"]
 }
