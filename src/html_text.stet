@@ -1,18 +1,17 @@
 // Turns an HTML body or filing sheet into lines of text.
 import html
+import html/appearance
 
 part proofs/html_text
 
 type Role = block | row | cell | preformatted | hidden | running_text
 
 table role_of(tag: Str) -> Role {
-  "p" or "div" or "br" or "hr" or "li" or "ol" or "ul" or "blockquote" => :block
-  "h1" or "h2" or "h3" or "h4" or "h5" or "h6" or "dt" => :block
   "table" or "tr"                => :row
   "td" or "th" or "dd"           => :cell
   "pre"                          => :preformatted
   "script" or "style" or "title" => :hidden
-  else                           => :running_text
+  else                           => if appearance.separates_words(tag) { :block } else { :running_text }
 }
 
 // A line break waits for the next text, because a cell that begins first replaces it with a tab.

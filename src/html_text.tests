@@ -5,6 +5,7 @@ fn lines_of(source: Str) -> List<Text> {
 test "blocks and breaks make lines" {
   source = each(
     "a b<br>c",
+    "a b<hr>c",
     "<div>a\n   b</div>\n<div>c</div>",
     "<ul><li>a <i>b</i><li>c</ul>",
     "<pre>a b\nc</pre>",
