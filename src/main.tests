@@ -191,6 +191,15 @@ test "a footnote's mark doesn't make a rival's parcel into another" with scenari
   })
 }
 
+test "nor does a mark that's raised by HTML" with scenarios {
+  footnoted = typed_mail("09:00", "text/html", "Parcel: 12-345<sup>1</sup><br>Grantor: Ann Lee")
+  with_tool(() => {
+    text = report_on(footnoted + filing("10:00", "12-345"))
+    expect text.starts_with("RECORDING QUEUE: 1 filing\n")
+    expect text.contains("  \"12-345‸1\" can't be read as one parcel number\n")
+  })
+}
+
 // A reply in both plain text and HTML, with a deed for 12-345 quoted below its own words.
 fn reply(time: Str, words: Str) -> Text {
   body = """
