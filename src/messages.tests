@@ -100,6 +100,41 @@ test "the next block isn't part of a parcel's number" {
   expect details_in_html(source) == wanted
 }
 
+// Markup whose text a reader wouldn't take for part of a number.
+table Aside    | start: Str                                    | end: Str {
+  raised       | "<sup>"                                       | "</sup>"
+  lowered      | "<sub>"                                       | "</sub>"
+  linked       | `<sup><a href="#note">`                       | "</a></sup>"
+  deleted      | "<del>"                                       | "</del>"
+  struck       | "<s>"                                         | "</s>"
+  old_struck   | "<STRIKE>"                                    | "</STRIKE>"
+  hidden       | "<span hidden>"                               | "</span>"
+  template     | "<template>"                                  | "</template>"
+  style_raised | `<span style="vertical-align:super">`         | "</span>"
+  style_struck | `<span style="text-decoration:line-through">` | "</span>"
+  undisplayed  | `<span style="display: none">`                | "</span>"
+  invisible    | `<font style="visibility:hidden">`            | "</font>"
+}
+
+test "a raised, struck or hidden symbol is never read into a number" (aside: Aside, at: u8) {
+  split = Int(at) % 7
+  number = "12-345"[..split] + aside.start + each("1", "a", " 9") + aside.end + "12-345"[split..]
+  found = details_in_html(each("Parcel: {number}", "<table><tr><td>Parcel<td><p>{number}</table>"))
+  expect found.parcels.is_empty() and found.unreadable_parcel is not none
+}
+
+test "that markup changes nothing outside a number" {
+  aside = each(Aside.all)
+  (start, end) = (aside.start, aside.end)
+  source = each(
+    "Parcel{start}*{end}: 12-345<br>Grantor: Zo{start}ë{end} Lee",
+    "Parcel N{start}o{end}: 12-345{start}*{end}<br>Grantor{start}1{end}: {start}Zoë{end} Lee",
+    "Parcel: {start}{end}12-345<br>{start}&gt; Parcel: 9{end}<br>Grantor: Zoë Lee",
+    `Parcel: <img hidden><span style="vertical-align:baseline">12-345</span><br>Grantor: Zoë Lee`,
+  )
+  expect details_in_html(source) == wanted
+}
+
 table Field    | label: Str   | answer: Str {
   first_lot    | "Parcel"     | "12-345"
   second_lot   | "APN 2:"     | "40 118"
