@@ -48,6 +48,8 @@
   of its classes. It runs to its own end tag, past any blockquotes inside it, or else to the end of
   that body or attachment. It ends the line before it, and all that's inside it is ignored. Any other
   blockquote is read, and so is any other element, whatever its class.
+- In HTML, text that's raised, lowered, struck out or hidden is still read. But if it begins inside a
+  parcel number, or right at either end, the message is held, and `‸` shows where it begins.
 - Plain text that's marked `format=flowed` is read as RFC 3676 says. A line that ends in a space goes
   on in the next, and with `delsp=yes` that space is dropped. A line that has `>` as its very first
   character, or is just the signature separator `-- `, is never joined to the sender's own lines.

@@ -24,6 +24,10 @@ const label_ends = ascii_set(":\t")
 // No parcel number can have this in it, so one that's spread over several cells is refused.
 const between_cells = " | "
 
+// This goes before text that a page sets apart, such as a footnote's raised digit. No parcel number
+// can have it either, but it's left out of names, where "1st" often has raised letters.
+pub const aside_mark = "‸"
+
 pub fn find(texts: [Text]) -> Details {
   rows = texts.flat_map(text => labeled_values(text))
   collect(rows.flat_map(((label, rest)) => fields_in_row(label, rest)))
@@ -68,8 +72,11 @@ fn collect(values: [(Label, Text)]) -> Details {
         found.unreadable_parcel = value
       }
       :numbered_parcel => found.unreadable_parcel = value
-      :grantor => if not value.is_empty() and seen_grantors.add(unicode.name_key(value)) {
-        found.grantors.push(value)
+      :grantor => {
+        name = value.replace(aside_mark, "")
+        if not name.is_empty() and seen_grantors.add(unicode.name_key(name)) {
+          found.grantors.push(name)
+        }
       }
       :grantee => {}
     }

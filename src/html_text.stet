@@ -1,6 +1,8 @@
 // Turns an HTML body or filing sheet into lines of text.
 import html
+import unicode
 import html/appearance
+import ./details { aside_mark }
 
 part proofs/html_text
 
@@ -18,12 +20,14 @@ table role_of(tag: Str) -> Role {
 // That keeps a label beside its value when each cell holds a paragraph, as Word writes them.
 type Gap = nothing | new_line | next_cell
 
-// The text so far, and how more will be added to it.
+// The text so far, and how more will be added to it. `owes_mark` means that an aside has begun, and
+// hasn't had a letter or a digit yet.
 type Page {
   text: Text = "",
   gap: Gap = :nothing,
   is_hidden: Bool = false,
   is_preformatted: Bool = false,
+  owes_mark: Bool = false,
 }
 
 // A table's row becomes one line, with a tab before each cell. A quotation is read as an empty
@@ -53,6 +57,9 @@ pub fn extract(source: Str) -> Text {
 }
 
 fn Page.add(edit self, token: html.Token) {
+  if token is :start(tag) and is_aside(tag) { @owes_mark = true }
+  if token is :end(_) { @owes_mark = false }
+
   match token {
     :start(tag) => match role_of(tag.name) {
       :block => if @gap is :nothing { @gap = :new_line }
@@ -84,10 +91,34 @@ fn Page.add(edit self, token: html.Token) {
         :next_cell => @text.push('\t')
       }
 
-      if @is_preformatted { @text.add(words) } else { add_collapsed(edit @text, words) }
+      @add_words(words)
     }
     :comment(_) => {}
   }
+}
+
+fn Page.add_words(edit self, words: Str) {
+  for c in words.chars {
+    if @owes_mark and (unicode.is_letter(c) or unicode.is_digit(c)) {
+      @text.add(aside_mark)
+      @owes_mark = false
+    }
+
+    // Outside a <pre>, any run of whitespace is shown as one space.
+    if @is_preformatted or c is not ' ' | '\t' | '\r' | '\n' {
+      @text.push_char(c)
+    } else if not @text.ends_with(" ") {
+      @text.push(' ')
+    }
+  }
+}
+
+// An aside is text that's raised, lowered, struck out or hidden.
+fn is_aside(tag: html.Tag) -> Bool {
+  if tag.name[..] is "sup" | "sub" | "s" | "strike" | "del" | "template" { return true }
+  if html.is_void(tag.name) { return false }
+  style = appearance.read_style(tag.get("style") else "", tag.get("hidden"))
+  style.position is not none or style.is_struck or style.is_invisible or style.is_displayed == false
 }
 
 // The depth counts the blockquotes that are open, from the outermost quotation in.
@@ -104,15 +135,4 @@ fn is_quotation(tag: html.Tag) -> Bool {
   if tag.name != "blockquote" { return false }
   (tag.get("type") else "").equals_no_case_ascii("cite")
     or (tag.get("class") else "").words().has("gmail_quote")
-}
-
-// In HTML, any run of whitespace is shown as one space.
-fn add_collapsed(edit text: Text, words: Str) {
-  for c in words.chars {
-    if c is not ' ' | '\t' | '\r' | '\n' {
-      text.push_char(c)
-    } else if not text.ends_with(" ") {
-      text.push(' ')
-    }
-  }
 }
