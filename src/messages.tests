@@ -178,6 +178,12 @@ test "a body whose two versions disagree names both parcels" {
   expect parse(text, servers).details.parcels.map(parcel => parcel.normalized) == ["99", "12345"]
 }
 
+test "the plain version is read, even if the HTML one has plain text in it" {
+  rich = "Content-Type: multipart/mixed; boundary=c\n\n"
+    + "--c\nContent-Type: text/html\n\n<p>Hello</p>\n--c\n\nSent from my phone\n--c--"
+  expect parse(multipart("alternative", ["\n{body}", rich]), servers).details == wanted
+}
+
 test "a file in another format is named, and isn't read" {
   deed = attachment("application/pdf", "deed.pdf", "\nParcel: 99")
   message = parse(multipart("mixed", ["\n{body}", deed]), servers)
