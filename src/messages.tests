@@ -184,6 +184,51 @@ test "the plain version is read, even if the HTML one has plain text in it" {
   expect parse(multipart("alternative", ["\n{body}", rich]), servers).details == wanted
 }
 
+table Leaf | header: Str                                       | is_read: Bool {
+  plain    | "Content-Type: text/plain\n"                      | true
+  html     | "Content-Type: text/html\n"                       | true
+  sheet    | "Content-Disposition: attachment; filename=sheet.txt\n" | true
+  scan     | "Content-Type: application/pdf\n"                 | false
+  forward  | "Content-Type: message/rfc822\n\nSubject: Deed\n" | false
+}
+
+type Container = alternative | mixed | related
+type Tree = leaf(Leaf) | branch(Container, Tree, List<Tree>)
+
+// Each leaf names a parcel of its own, and `readable` gets those that should be found.
+fn tree_text(tree: Tree, edit count: Int, edit readable: Set<Text>) -> Text {
+  count += 1
+  number = count
+  match tree {
+    :leaf(leaf) => {
+      if leaf.is_read { readable.add("{number}") }
+      "{leaf.header}\nParcel: {number}"
+    }
+    :branch(container, first, others) => {
+      var text = "Content-Type: multipart/{container.name}; boundary=b{number}x\n\n"
+      for part in [first] + others {
+        text.add("--b{number}x\n{tree_text(part, edit count, edit readable)}\n")
+      }
+
+      text + "--b{number}x--"
+    }
+  }
+}
+
+test "every plain or HTML part is read, however the parts nest" (tree: Tree) {
+  var count = 0, readable = Set<Text>()
+  message = parse(stamp + tree_text(tree, edit count, edit readable), servers)
+  expect Set.of(message.details.parcels.map(parcel => parcel.normalized)) == readable
+}
+
+test "a file that's uuencoded in plain text is an attachment" {
+  sheet = "begin 644 sheet.txt\n.4&%R8V5L.B`Q,BTS-#4`\n`\nend\n"
+  scan = "begin 644 deed.pdf\n#86)C\n`\nend\n"
+  message = parse("{stamp}\n{sheet}{scan}Grantor: Zoë Lee\n", servers)
+  expect message.details == wanted and message.damage is none
+  expect message.unread_attachments == ["deed.pdf"]
+}
+
 test "a file in another format is named, and isn't read" {
   deed = attachment("application/pdf", "deed.pdf", "\nParcel: 99")
   message = parse(multipart("mixed", ["\n{body}", deed]), servers)
