@@ -64,3 +64,28 @@ grep -q 'the message is damaged' out
 } | "$PROGRAM" --server mail.county.example - > out
 grep -qx 'RECORDING QUEUE: 2 filings' out
 grep -qx 'Group 1: parcel 1' out
+
+# The work on a message grows with its size, and not with its header's size times its pieces. Each
+# of these is under 1 MB, and takes a small fraction of a second.
+expect_quick() {
+  {
+    begin_message
+    awk -v type="$1" -v padding="$2" -v piece="$3" -v ending="$4" 'BEGIN {
+      printf "Content-Type: %s", type
+      for (i = 0; i < 20000; i++) printf "\n%s", padding
+      print "\n"
+      for (i = 0; i < 8000; i++) print piece
+      print ending
+    }'
+  } > pieces
+  timeout 10 "$PROGRAM" --server mail.county.example pieces > out ||
+    { echo "too slow, or failed: $*"; exit 1; }
+  grep -qx 'RECORDING QUEUE: 1 filing' out
+}
+
+filing='Parcel: 1\nGrantor: A'
+for padding in 'X: y' ' ;x=y'; do
+  expect_quick 'text/plain' "$padding" 'x\nbegin 644 a.txt\n#86)C\n`\nend' "$filing"
+  expect_quick 'multipart/mixed; boundary=b' "$padding" "--b\n\n$filing" '--b--'
+  expect_quick 'multipart/alternative; boundary=b' "$padding" "--b\n\n$filing" '--b--'
+done
