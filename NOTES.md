@@ -54,7 +54,7 @@
   on in the next, and with `delsp=yes` that space is dropped. A line that has `>` as its very first
   character, or is just the signature separator `-- `, is never joined to the sender's own lines.
   Other plain text is read line by line, even where a line ends in a space.
-- Both the plain and the HTML version of a body are read. A message that's attached to another isn't.
+- Every plain or HTML version of a body is read. A message that's attached to another isn't.
 - A parcel number is digits, with any ASCII letters. Spaces, dashes, invisible characters and
   `. / _ : #` are separators, and full-width characters count as ASCII. No other character does,
   so a raised `¹` or a `№` isn't part of a number.

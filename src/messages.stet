@@ -20,33 +20,49 @@ pub data Message {
 
 type Format = plain | html
 
+// What's been found in a message's parts so far.
+type Contents { texts: List<Text> = [], unread: List<Text> = [], damage: Text? }
+
 pub fn parse(bytes: [u8], servers: [HostName]) -> Message {
   (root, problems) = mime.parse(bytes, mime.Limits { max_header_bytes: system.no_limit })
 
   // A stray header line is tolerated, or a malformed Date would take a filing out of the queue.
-  var damage = problems.first_where(each => each is not :stray_line).map(each => "{each}")
-  var texts = List<Text>()
-  for part in readable_parts(root) {
-    _ = part.decoded_body_strict() catch e { damage = "{e}" }
-    texts.push(text_of(part))
-  }
+  damage = problems.first_where(each => each is not :stray_line).map(each => "{each}")
+  var contents = Contents { damage }
+  contents.add(root)
 
   Message {
     stamp: stamps.find_stamp(root.headers.fields(), servers),
-    details: details.find(texts),
+    details: details.find(contents.texts),
     sender: sender_of(root.headers),
     subject: root.headers.get_text("subject") else "",
-    damage,
-    unread_attachments: root.attachments().filter(part => format_of(part) is none).map(name_of),
+    damage: contents.damage,
+    unread_attachments: contents.unread,
   }
 }
 
-// Both versions of the body are read, so that a sender can't show the clerk one parcel in HTML and
+// Every version of the body is read, so that a sender can't show the clerk one parcel in HTML and
 // be queued under another in plain text.
-fn readable_parts(root: mime.Part) -> List<mime.Part> {
-  root.body_parts("text/plain")
-    + root.body_parts("text/html").filter(part => format_of(part) == :html)
-    + root.attachments().filter(part => format_of(part) is not none)
+fn Contents.add(edit self, part: mime.Part) {
+  if part.is_multipart and not part.parts.is_empty() {
+    for inner in part.parts { @add(inner) }
+    return
+  }
+
+  if format_of(part) is none {
+    @unread.push(name_of(part))
+    return
+  }
+
+  _ = part.decoded_body_strict() catch e { @damage = "{e}" }
+  @texts.push(text_of(part))
+
+  // Plain text can have uuencoded files in it. They're looked for without the header, which the
+  // library would copy for each one, and which a sender can make very long.
+  if part.headers.content_type() == "text/plain" and part.headers.transfer_encoding() is :identity {
+    bare = mime.Part { ..part, headers: mime.Headers.parse("\n") }
+    for file in bare.attachments() { @add(file) }
+  }
 }
 
 fn text_of(part: mime.Part) -> Text {
