@@ -379,6 +379,16 @@ test "where the export writes Content-Length, a body can't pose as a message" wi
   })
 }
 
+test "a filing that the export cuts short is held" with scenarios {
+  export =
+    filing("09:00", "12-345") + separator + stamp("10:00") + "\nGrantor: Bo Ek\nParcel: 12-34"
+  with_tool(() => {
+    text = report_on(export)
+    expect text.starts_with("RECORDING QUEUE: 1 filing\n")
+    expect text.contains("  the message is damaged: the export ends in the middle of a line\n")
+  })
+}
+
 test "an empty export has an empty queue" with scenarios {
   with_tool(() => {
     expect report_on("")
