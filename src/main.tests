@@ -389,6 +389,16 @@ test "a filing that the export cuts short is held" with scenarios {
   })
 }
 
+test "wherever an export is cut, no filing is queued with part of a line" with scenarios {
+  last = each("Grantor: Bo Ek\nParcel: 12-345\n", "Parcel: 12-345\r\nGrantor: Bo Ek\r\n")
+  whole = "{separator}{stamp("10:00")}\n{last}"
+  size = each(whole.size - last.size - 5..=whole.size)
+  with_tool(() => {
+    text = report_on(filing("09:00", "12-345") + whole[..size])
+    expect flags_in(text).size == if size == whole.size { 2 } else { 1 }
+  })
+}
+
 test "an empty export has an empty queue" with scenarios {
   with_tool(() => {
     expect report_on("")
