@@ -68,7 +68,7 @@
 - Every different grantor that a message names is listed.
 - A message is held as damaged if its parts are cut short or malformed, if its text's transfer
   encoding is broken, or if it has over 10,000 parts or 100 levels of them. A stray header line
-  isn't damage.
+  isn't damage. The last message is also damaged if the export ends in the middle of a line.
 - A held message gets one reason: its stamp first, then damage, its parcel and its grantor.
 - Every message in the export counts, even a duplicate or one that's marked as deleted.
 - Times are printed in UTC, and control characters as U+FFFD. In the queue and the groups, a parcel

@@ -31,9 +31,15 @@ fn read_export(options: Options) -> List<Message> {
   // it is.
   reader.trusts_content_length = options.trust_content_length
 
-  var export = List<Message>()
+  var export = List<Message>(), is_mid_line = false
   while reader.next(() => input.next()) is some(message) {
     export.push(messages.parse(message.bytes, options.servers))
+    is_mid_line = not message.bytes.ends_with("\n")
+  }
+
+  // What's left of that line could pass for another parcel's number.
+  if is_mid_line {
+    export[export.size - 1].damage = "the export ends in the middle of a line"
   }
 
   export
