@@ -31,5 +31,11 @@ expect_text out '1  2027-01-04 14:00:00        1  12-345'
 expect_exit 2 "$PROGRAM" --server mail.county.example missing
 expect_text err 'no such file or folder'
 
+# Writing to /dev/full fails as a full disk does. Not every system has it.
+if [ -c /dev/full ]; then
+  expect_exit 3 sh -c '"$0" --server mail.county.example in > /dev/full' "$PROGRAM"
+  expect_text err 'the output is incomplete'
+fi
+
 expect_exit 0 "$PROGRAM" --help
 expect_text out usage
