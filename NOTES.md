@@ -7,10 +7,22 @@
   isn't UTF-8 can change the guess, and so garble the accents and dashes in the sender's own lines.
   A parcel number with such a dash then holds the message. Also, reading an export takes one `>` off a
   line that begins `>From `. If the export didn't add that one, a quoted line loses its mark, and in
-  flowed text it can then swallow the sender's next line.
+  flowed text it can then swallow the sender's next line, or be added to a grantor's name.
 - **Is `No.12-345` parcel 12-345?** We assume not, since letters that touch a number may be part of
   it. It's queued as parcel NO12345, and isn't grouped with 12-345. With a space, as `No. 12-345`,
-  it's held.
+  it's held. `Parcel: APN#12-345` and `Parcel: ID 12-345` are queued as parcels of their own too, and
+  so is `12-345 / 12-346`. In each case a rival goes unflagged, with no warning. Given the county's
+  format for parcel numbers, all that doesn't fit it could be held.
+- **Should a number that can't be read flag its likely rival?** We assume not. So if the first deed
+  for 12-345 is held for `12-345 (lot 4)`, a later one is queued without `see held`. The clerk has to
+  read the held list before recording.
+- **Should a second parcel that has no label of its own hold the message?** We assume not, since it
+  can't be told from other text. So a number on the line below `Parcel: 12-345` is ignored, as is a
+  line that begins `Parcels:`, and the filing is flagged only for 12-345.
+- **How closely must HTML be read as it looks?** We follow its tags, and an element's own style for
+  raised, struck and hidden text. We don't follow style sheets, or a layout that's made by styles.
+  So a digit that a class raises is still read into the number beside it, and a parcel line that's
+  struck out along with its label still counts.
 
 ## Rules that must always hold
 1. The queue is in the order in which the office's server received the filings. Neither a Date nor

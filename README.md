@@ -41,8 +41,9 @@ Message 4
 
 A filing needs a line such as `Parcel: 12-345-678` (or `Parcel Number`, `Parcel No.`, `Parcel ID` or
 `APN`) and a line such as `Grantor: Ann Lee`. They can be in the body or in an attachment, as plain
-text or HTML. PDFs and scans aren't read. Plain text that's marked `format=flowed` is read as its
-sender typed it, wherever their mail program wrapped it.
+text or HTML. In a table, the answer has to be beside its label, and not under it. PDFs and scans
+aren't read. Plain text that's marked `format=flowed` is read as its sender typed it, wherever their
+mail program wrapped it.
 
 What a reply quotes is ignored. That's a line that begins with `>`, and in HTML a blockquote whose
 type is `cite` or that has the class `gmail_quote`. Some mail programs copy the earlier message with
@@ -58,7 +59,8 @@ an unreadable export, and 3 if the output couldn't be written.
 - Adding, removing, moving or changing Date fields, above or below the office's stamp, doesn't change
   the stamp that's found. Nor does any field below the office's topmost stamp.
 
-Splitting the header, recognizing the office's stamp and reading its time are only tested.
+Splitting the header, recognizing the office's stamp and reading its time are only tested. So is the
+rule that text which a sender gets into the office's own stamp can't change that time.
 
 **The queue.** Proved, once each message's stamp, parcel and grantor have been found:
 - The queue is in the order of the stamps, and equal stamps keep the order of the export.
@@ -84,7 +86,8 @@ list's text and writing the report out are only tested.
   word between its spaces. A word is three or more letters with no digit, or `no`, `or` or `to`.
 
 Which characters are spaces or invisible is taken from Unicode's tables. Finding the labeled lines,
-and collecting a message's parcels and grantors from them, are only tested.
+telling where a value ends, noticing raised or struck HTML in it, and collecting a message's parcels
+and grantors are only tested.
 
 **Quotations and flowed text.** Proved, once a part has been decoded:
 - Adding, removing or changing lines that begin with `>` doesn't change the parcels or the grantors
