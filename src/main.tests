@@ -134,6 +134,65 @@ test "a held message flags no parcel that it doesn't name" with scenarios {
   })
 }
 
+test "a number that's refused still flags its rival" with scenarios {
+  export = filing("09:00", "12-345 (lot 4)")
+    + filing("10:00", "12 345")
+    + filing("11:00", "12-346")
+    + filing("12:00", "ID 40-118")
+  with_tool(() => {
+    expect report_on(export) == """
+      RECORDING QUEUE: 3 filings
+      #  Received (UTC)       Message  Parcel     Review    From             Grantor
+      1  2027-01-04 15:00:00        2  12 345     see held  a@title.example  Ann Lee
+      2  2027-01-04 16:00:00        3  12-346               a@title.example  Ann Lee
+      3  2027-01-04 17:00:00        4  ID 40-118            a@title.example  Ann Lee
+
+      COMPETING CLAIMS, FLAGGED FOR REVIEW: 0 groups
+
+      HELD: 1 message
+      Message 1
+        Reason:    "12-345 (lot 4)" can't be read as one parcel number
+        Received:  2027-01-04 14:00:00 UTC
+        From:      a@title.example
+        Subject:   Deed
+        May name:  #1
+        Grantor:   Ann Lee
+
+      """
+  })
+}
+
+test "so does each refused value of a message that's held for something else" with scenarios {
+  lines = "Parcel: 7-1 (portion)\nParcel: 40-118\nParcel: part of r-55\n> Parcel: 12-345 (lot 4)"
+  export = mail("", "{lines}\nGrantor: Ann Lee")
+    + filing("10:00", "R 55")
+    + filing("11:00", "12-345")
+    + filing("12:00", "7-1")
+    + filing("13:00", "40-118")
+  with_tool(() => {
+    expect report_on(export) == """
+      RECORDING QUEUE: 4 filings
+      #  Received (UTC)       Message  Parcel  Review    From             Grantor
+      1  2027-01-04 15:00:00        2  R 55    see held  a@title.example  Ann Lee
+      2  2027-01-04 16:00:00        3  12-345            a@title.example  Ann Lee
+      3  2027-01-04 17:00:00        4  7-1     see held  a@title.example  Ann Lee
+      4  2027-01-04 18:00:00        5  40-118  see held  a@title.example  Ann Lee
+
+      COMPETING CLAIMS, FLAGGED FOR REVIEW: 0 groups
+
+      HELD: 1 message
+      Message 1
+        Reason:    no Received stamp from the office's server
+        From:      a@title.example
+        Subject:   Deed
+        Parcel:    40-118 (also claimed by #4)
+        May name:  #1, #3
+        Grantor:   Ann Lee
+
+      """
+  })
+}
+
 test "held messages for one parcel don't make a group" with scenarios {
   held = mail("", "Parcel: 1\nGrantor: Ann Lee")
   with_tool(() => {
