@@ -122,7 +122,8 @@ test "a held message flags no parcel that it doesn't name" with scenarios {
     mail("", "Parcel: 012-345"),
     mail("", "Parcel: 12-34"),
     mail("", "Parcel: 12-345 A"),
-    mail("", "Parcel: 12-345 and 12-346"),
+    mail("", "Parcel: 12-344 and 12-346"),
+    mail("", "Parcel: lot 12\nParcel: 345 (part)"),
     mail("", "Adjoining parcel: 12-345\nGrantor: Ann Lee"),
     mail("", "> Parcel: 12-345"),
     mail("Content-Type: application/pdf\n", "Parcel: 12-345"),
@@ -131,6 +132,7 @@ test "a held message flags no parcel that it doesn't name" with scenarios {
     text = report_on(filing("10:00", "12-345") + held)
     expect flags_in(text) == [""]
     expect text.contains("\nHELD: 1 message\n") and not text.contains("also claimed")
+    expect not text.contains("May name")
   })
 }
 
@@ -524,6 +526,10 @@ fn Sample.lots(self) -> List<Few> {
   }
 }
 
+fn Sample.refused_lots(self) -> List<Few> {
+  if @flaw == :unreadable_lot { [0, 1] } else { [] }
+}
+
 fn sample_mail(sample: Sample) -> Text {
   received = match sample.office {
     :absent => ""
@@ -592,12 +598,15 @@ fn contested_lots(queue: [ModelRow]) -> List<Few> {
 fn model_flags(samples: [Sample], lot: Few) -> Text {
   var flags = List<Text>()
   if contested_lots(model_queue(samples)).find(lot) is some(at) { flags.push("group {at + 1}") }
-  if samples.any(sample => sample.reason_held() is not none and sample.lots().has(lot)) {
+  held = samples.filter(sample => sample.reason_held() is not none)
+  if held.any(sample => sample.lots().has(lot) or sample.refused_lots().has(lot)) {
     flags.push("see held")
   }
 
   flags.join(", ")
 }
+
+fn places_text(places: [Int]) -> Text { places.map(place => "#{place + 1}").join(", ") }
 
 fn model_hold(number: Int, sample: Sample, reason: Str, queue: [ModelRow]) -> Text {
   var text = "Message {number}\nReason: {reason}\n"
@@ -609,6 +618,8 @@ fn model_hold(number: Int, sample: Sample, reason: Str, queue: [ModelRow]) -> Te
   })
 
   if not named.is_empty() { text.add("Parcel: {named.join("; ")}\n") }
+  places = sample.refused_lots().filter_map(lot => queue.find_where(row => row.sample.lot == lot))
+  if not places.is_empty() { text.add("May name: {places_text(places.sorted())}\n") }
   if sample.flaw != :no_grantor { text.add("Grantor: Ann Lee\n") }
   text
 }
@@ -669,4 +680,76 @@ test "so does one where most filings are queued" (drawn: List<(Sample, Few)>, ot
   var samples = drawn.map(((sample, hour)) => Sample { ..sample, office: :hour(hour), flaw: none })
   samples.insert(Int(at) % (samples.size + 1), other)
   expect_model(samples)
+}
+
+// There are few symbols and they come in short runs, so that numbers often overlap and nest.
+table Symbol | plain: Str | other: Str {
+  one        | "1"        | "１"
+  two        | "2"        | "２"
+  letter     | "R"        | "r"
+  wide       | "R"        | "ｒ"
+}
+
+table Noise | between: Str {
+  nothing   | ""
+  hyphen    | "-"
+  brackets  | ") ("
+  footnote  | "¹"
+  accent    | "é"
+}
+
+data Typed { symbol: Symbol, is_plain: Bool, noise: Noise }
+type Number = List<Symbol> where it.size <= 3
+type Value = List<Typed> where it.size <= 8
+type Values = List<Value> where it.size <= 3
+data HeldSample { values: Values, has_stamp: Bool }
+
+fn number_text(symbols: [Symbol]) -> Text { symbols.map(symbol => symbol.plain).join("") }
+
+// The comma gets it refused.
+fn value_line(value: [Typed]) -> Text {
+  var line = "Parcel: ,"
+  for typed in value {
+    line.add(typed.noise.between)
+    line.add(if typed.is_plain { typed.symbol.plain } else { typed.symbol.other })
+  }
+
+  line + "\n"
+}
+
+fn HeldSample.has(self, number: Str) -> Bool {
+  @values.any(value => number_text(value.map(typed => typed.symbol)).contains(number))
+}
+
+// Returns the May name cell of each held message, which is empty if it has no such row.
+fn may_name_cells(text: Str) -> List<Text> {
+  text.split_text("\nMessage ").list()[1..].map(hold => {
+    copy (hold.cut_text("  May name:").1 else "").cut('\n').0.trim()
+  })
+}
+
+test "a filing is flagged just when a refused value has its number" (
+  drawn: List<Number>,
+  held: List<HeldSample>,
+) with scenarios {
+  numbers = ["1"] + drawn.map(number_text).filter(number => number.has('1') or number.has('2'))
+  var export = numbers.map(number => filing("10:00", number)).join("")
+  for sample in held {
+    header = if sample.has_stamp { stamp("09:00") } else { "" }
+    export.add(mail(header, sample.values.map(value => value_line(value)).join("")))
+  }
+
+  with_tool(() => {
+    text = report_on(export)
+    expect flags_in(text).map(cell => cell.ends_with("see held"))
+      == numbers.map(number => held.any(sample => sample.has(number)))
+    expect may_name_cells(text) == held.map(sample => {
+      var places = List<Int>()
+      for place, number in numbers {
+        if sample.has(number) and not numbers[..place].has(number) { places.push(place) }
+      }
+
+      places_text(places)
+    })
+  })
 }
