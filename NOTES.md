@@ -13,9 +13,6 @@
   it's held. `Parcel: APN#12-345` and `Parcel: ID 12-345` are queued as parcels of their own too, and
   so is `12-345 / 12-346`. In each case a rival goes unflagged, with no warning. Given the county's
   format for parcel numbers, all that doesn't fit it could be held.
-- **Should a number that can't be read flag its likely rival?** We assume not. So if the first deed
-  for 12-345 is held for `12-345 (lot 4)`, a later one is queued without `see held`. The clerk has to
-  read the held list before recording.
 - **Should a second parcel that has no label of its own hold the message?** We assume not, since it
   can't be told from other text. So a number on the line below `Parcel: 12-345` is ignored, as is a
   line that begins `Parcels:`, and the filing is flagged only for 12-345.
@@ -35,6 +32,8 @@
 6. What a message quotes, with `>` or in an HTML quotation, never changes whether it's queued, its
    parcel, its grantors or any filing's flags.
 7. Where a flowed message was wrapped never changes the report.
+8. A queued filing says `see held` just when a held message names its parcel, or has its number in a
+   refused value.
 
 ## Other rules
 - If several stamps are in the office's name, the topmost counts, since a sender can forge the lower
@@ -75,8 +74,11 @@
   slash between them are read as one.
 - A message that names two different parcels is held.
 - A parcel line with no digit, such as `see the attached sheet`, is ignored. One with a digit and any
-  other character or a word, such as `12-345 and 12-346`, holds the message. Such a line doesn't
-  flag other filings with `see held`.
+  other character or a word, such as `12-345 and 12-346`, is refused, and holds the message.
+- A refused value is the text that a reason would quote, so it includes a label that has a long
+  number in it. If a message has several, each is searched by itself, and the last gives the reason.
+- A refused value has a number if the number's letters and digits come in a row in it, ignoring
+  case, width and all other characters. So `112-34 (lot 5)` doesn't flag 12-345, but `112-34, 5` does.
 - Every different grantor that a message names is listed.
 - A message is held as damaged if its parts are cut short or malformed, if its text's transfer
   encoding is broken, or if it has over 10,000 parts or 100 levels of them. A stray header line

@@ -30,7 +30,10 @@ Message 4
   Grantor:  Sam Ruiz
 ```
 
-`Message` is the position in the export. `see held` means that a held message names the same parcel.
+`Message` is the position in the export. `see held` means that a held message names the same parcel,
+or has its number in a value that was refused, such as `12-345 (lot 4)`. In that case the message has
+a row such as `May name:  #1, #3`, with the first place in the queue of each such parcel. The number
+may be there only by chance, as part of a longer one.
 
 - `--server` is the name after `by` in the office's Received stamps. Repeat it for **every** server
   that takes mail from outside. Otherwise, mail that came through another one could be dated by a
@@ -72,7 +75,8 @@ rule that text which a sender gets into the office's own stamp can't change that
 - A parcel with two or more queued filings has exactly one group, which has all of them and no
   others. No other parcel has a group. The groups are in the order of their earliest filings.
 - The queue's table has a row for each filing, in order. Its Review cell says `group N` just when
-  group N has that filing, and `see held` just when a held message names its parcel.
+  group N has that filing, and `see held` just when a held message names its parcel, or has its
+  number in a refused value.
 - Each group is listed under that number, with the places of its filings.
 
 Those proofs stop at the cells. Lining them up, the cells for times, parcels and names, the held

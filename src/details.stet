@@ -2,12 +2,9 @@
 import unicode
 import ./parcels { Parcel }
 
-// Each parcel and grantor is listed once, as it was first spelled.
-pub data Details {
-  parcels: List<Parcel> = [],
-  unreadable_parcel: Text? = none,
-  grantors: List<Text> = [],
-}
+// Each parcel and grantor is listed once, as it was first spelled. `refused` has every value of a
+// parcel's label that holds the message, in order.
+pub data Details { parcels: List<Parcel> = [], refused: List<Text> = [], grantors: List<Text> = [] }
 
 // A `numbered_parcel` has what may be the parcel's number in its label, as in "APN 12-345: 2.5 ac".
 type Label = parcel | numbered_parcel | grantor | grantee
@@ -69,9 +66,9 @@ fn collect(values: [(Label, Text)]) -> Details {
         if seen_parcels.add(parcel.normalized) { found.parcels.push(parcel) }
       } else if parcels.has_digit(value) {
         // Without a digit, it's only a remark such as "see the attached sheet".
-        found.unreadable_parcel = value
+        found.refused.push(value)
       }
-      :numbered_parcel => found.unreadable_parcel = value
+      :numbered_parcel => found.refused.push(value)
       :grantor => {
         name = value.replace(aside_mark, "")
         if not name.is_empty() and seen_grantors.add(unicode.name_key(name)) {

@@ -49,12 +49,12 @@ test "every different parcel is kept" {
 
 test "an unreadable number is kept, even beside a good one" {
   expect find(["Parcel: 7, 8\nParcel: 12-345"])
-    == Details { parcels: [parcel_a], unreadable_parcel: "7, 8" }
+    == Details { parcels: [parcel_a], refused: ["7, 8"] }
 }
 
 test "what follows a parcel's number isn't taken for the number" {
   line = each("APN 12-345\t1/4/2027", "Parcel 12-345: 2.5 ac")
-  expect find([line]) == Details { unreadable_parcel: line }
+  expect find([line]) == Details { refused: [line] }
 }
 
 type Lot = Int where 100 <= it <= 999_999_999
@@ -62,7 +62,7 @@ type Lot = Int where 100 <= it <= 999_999_999
 test "a line that names a parcel never gives another" (lot: Lot, other: Lot) {
   label = each("Parcel", "Parcel No.", "APN", "Parcel 2")
   line = "{label}{each("", " ", " #")}{lot}{each(": ", " 1/4 10:", "\t")}{other}"
-  expect find([line]) == Details { unreadable_parcel: line }
+  expect find([line]) == Details { refused: [line] }
 }
 
 test "a label may count the parcels, or have a remark after its number" {

@@ -72,7 +72,7 @@ fn judge(message: Message) -> Verdict {
   }
 
   if message.damage is some(why) { return :held(:damaged(why)) }
-  if message.details.unreadable_parcel is some(text) { return :held(:unreadable_parcel(text)) }
+  if message.details.refused.last() is some(text) { return :held(:unreadable_parcel(text)) }
   parcel = message.details.parcels.first() else return :held(:no_parcel)
   if message.details.parcels.size > 1 { return :held(:several_parcels) }
   if message.details.grantors.is_empty() { return :held(:no_grantor) }
@@ -82,7 +82,7 @@ fn judge(message: Message) -> Verdict {
 spec fn is_complete(message: Message) -> Bool {
   message.stamp is :at(_)
     and message.damage is none
-    and message.details.unreadable_parcel is none
+    and message.details.refused.is_empty()
     and message.details.parcels.size == 1
     and message.details.grantors.size > 0
 }

@@ -25,7 +25,7 @@ test "each flaw has its own reason" {
     (Message { ..good, stamp: :unreadable }, Reason.unreadable_stamp),
     (Message { ..good, damage: "cut short" }, Reason.damaged("cut short")),
     (
-      Message { ..good, details: Details { ..good.details, unreadable_parcel: "7, 8" } },
+      Message { ..good, details: Details { ..good.details, refused: ["5, 6", "7, 8"] } },
       Reason.unreadable_parcel("7, 8"),
     ),
     (Message { ..good, details: Details { ..good.details, parcels: [] } }, Reason.no_parcel),

@@ -1,6 +1,8 @@
 // Groups the queued filings that compete for one parcel.
 import ./docket { Docket, Filing, Hold }
 import ./messages { Message }
+import ./number_search { Numbers }
+import ./parcels
 
 // `parcel` is the normalized number, and `places` are positions in the queue.
 pub data Group { parcel: Text, places: List<Size> }
@@ -8,8 +10,9 @@ pub data Group { parcel: Text, places: List<Size> }
 // What a queued filing is flagged with. `group` is a position in the list of groups.
 pub data Flags { group: Size?, is_named_by_held: Bool }
 
-// `flags` has an item for each place in the queue.
-pub data Review { groups: List<Group>, flags: List<Flags> }
+// `flags` has an item for each place in the queue. `may_name` has one for each held message, with
+// the queued numbers that are in its refused values.
+pub data Review { groups: List<Group>, flags: List<Flags>, may_name: List<Set<Text>> }
 
 pub fn review(export: [Message], arranged: Docket) -> Review {
   spec queue = arranged.queue
@@ -29,21 +32,37 @@ pub fn review(export: [Message], arranged: Docket) -> Review {
     }
   }
 
-  // A filing is flagged for the held list just when a held message names its parcel.
+  // A filing is flagged for the held list just when a held message names its parcel, or has its
+  // number in a refused value.
   claim every place, flags in result.flags {
     flags.is_named_by_held
-      == arranged.held.any(hold => names(export[hold.index], queue[place].parcel.normalized))
+      == (arranged.held.any(hold => names(export[hold.index], queue[place].parcel.normalized))
+        or arranged.held.any(hold => mentions(export[hold.index], queue[place].parcel.normalized)))
+  }
+
+  // Each held message is given just the queued numbers that are in its own refused values.
+  claim result.may_name.size == arranged.held.size
+  claim every at, hold in arranged.held {
+    every number: Text {
+      result.may_name[at].has(number)
+        == (queue.any(filing => filing.parcel.normalized == number)
+          and mentions(export[hold.index], number))
+    }
   }
 
   groups = competing(arranged.queue)
   named = held_parcels(export, arranged.held)
+  queued = numbers_of(arranged.queue)
+  may_name = arranged.held.map(hold => mentioned(export[hold.index], queued))
+  in_refused = union_of(may_name)
   numbers = group_by_place(groups, arranged.queue.size)
   flags = List.filled_by(arranged.queue.size, place => Flags {
     group: numbers[place],
-    is_named_by_held: named.has(arranged.queue[place].parcel.normalized),
+    is_named_by_held: named.has(arranged.queue[place].parcel.normalized)
+      or in_refused.has(arranged.queue[place].parcel.normalized),
   })
 
-  Review { groups, flags }
+  Review { groups, flags, may_name }
 }
 
 fn group_by_place(groups: [Group], queue_size: Size) -> List<Size?> {
@@ -137,6 +156,35 @@ fn held_parcels(export: [Message], held: [Hold]) -> Set<Text> {
   named
 }
 
+fn numbers_of(queue: [Filing]) -> Numbers {
+  claim every number: Text {
+    result.has(number) == queue.any(filing => filing.parcel.normalized == number)
+  }
+
+  var numbers = Numbers.new()
+  for filing in queue { numbers.add(filing.parcel.normalized) }
+  numbers
+}
+
+// Returns the queued numbers that are in any of the message's refused values.
+fn mentioned(message: Message, queued: Numbers) -> Set<Text> {
+  claim every number: Text {
+    result.has(number) == (queued.has(number) and mentions(message, number))
+  }
+
+  var found = Set<Text>()
+  for value in message.details.refused { found.add_all(queued.find_in(parcels.normalize(value))) }
+  found
+}
+
+fn union_of(sets: [Set<Text>]) -> Set<Text> {
+  claim every number: Text { result.has(number) == sets.any(set => set.has(number)) }
+
+  var all = Set<Text>()
+  for set in sets { all.add_all(set) }
+  all
+}
+
 spec fn is_for_one_parcel(places: [Size], parcel: Str, queue: [Filing]) -> Bool {
   (every place in places {
     place < queue.size and queue[place].parcel.normalized == parcel
@@ -145,4 +193,8 @@ spec fn is_for_one_parcel(places: [Size], parcel: Str, queue: [Filing]) -> Bool 
 
 spec fn names(message: Message, parcel: Str) -> Bool {
   message.details.parcels.any(each => each.normalized == parcel)
+}
+
+spec fn mentions(message: Message, number: Str) -> Bool {
+  message.details.refused.any(value => parcels.normalize(value).contains(number))
 }

@@ -103,7 +103,7 @@ test "a held message flags its parcel, whatever it's held for and wherever it is
     mail("", "Parcel: r 12.345\nGrantor: Ann Lee"),
     filing("noon", "R12345"),
     filing("11:00", "R12-345", "Content-Transfer-Encoding: rot13\n"),
-    filing("09:00", "R12-345\nParcel: 7, 8"),
+    filing("09:00", "R12-345\nParcel: 6, 8"),
     filing("09:00", "9\nParcel: R12-345"),
     mail(stamp("11:00"), "APN: R12-345"),
     typed_mail("09:00", "text/html", "<table><tr><th>Parcel<td>R12&ndash;345</table>"),
@@ -192,6 +192,21 @@ test "so does each refused value of a message that's held for something else" wi
         Grantor:   Ann Lee
 
       """
+  })
+}
+
+test "each kind of refused value flags its rival" with scenarios {
+  held = each(
+    filing("09:00", "12-345 and 12-346"),
+    filing("09:00", "12-345¹"),
+    filing("09:00", "12-345\t1/4/2027"),
+    filing("09:00", "12-345 (lot 4)", "Content-Transfer-Encoding: rot13\n"),
+    mail(stamp("09:00"), "APN 12-345: 2.5 ac"),
+    typed_mail("09:00", "text/html", "Parcel: 12-<s>345</s>"),
+  )
+  with_tool(() => {
+    text = report_on(filing("10:00", "12-345") + held)
+    expect flags_in(text) == ["see held"] and may_name_cells(text) == ["#1"]
   })
 }
 

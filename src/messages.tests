@@ -83,7 +83,7 @@ test "the next cell isn't part of a parcel's number" {
     "<table><tr><td><p>Parcel: 12-345</p></td><td><p>1/4/2027</p></td></tr></table>",
     "<dl><dt>Parcel</dt><dd>12-345</dd><dd>1/4/2027</dd></dl>",
   )
-  expect details_in_html(source) == Details { unreadable_parcel: "12-345 | 1/4/2027" }
+  expect details_in_html(source) == Details { refused: ["12-345 | 1/4/2027"] }
 }
 
 test "the grantee isn't listed as a grantor" {
@@ -120,7 +120,7 @@ test "a raised, struck or hidden symbol is never read into a number" (aside: Asi
   split = Int(at) % 7
   number = "12-345"[..split] + aside.start + each("1", "a", " 9") + aside.end + "12-345"[split..]
   found = details_in_html(each("Parcel: {number}", "<table><tr><td>Parcel<td><p>{number}</table>"))
-  expect found.parcels.is_empty() and found.unreadable_parcel is not none
+  expect found.parcels.is_empty() and not found.refused.is_empty()
 }
 
 test "that markup changes nothing outside a number" {
@@ -170,7 +170,7 @@ test "a parcel's number is never made from several cells" (numbers: List<u16>, l
   found = details_in_html(
     "<table><tr><td>Parcel<td>7{cells}<td>{each("", "-", "____")}<td>{last}</table>"
   )
-  expect found.parcels.is_empty() and found.unreadable_parcel is not none
+  expect found.parcels.is_empty() and not found.refused.is_empty()
 }
 
 test "a body whose two versions disagree names both parcels" {

@@ -48,6 +48,23 @@ pub fn parse(written: Str) -> Parcel? {
   Parcel { written, normalized }
 }
 
+// Returns the letters and digits of any text, as a parcel's `normalized` has them.
+pub fn normalize(text: Str) -> Text {
+  claim result == symbols(characters(text))
+
+  var normalized = ""
+  spec var done = List<Char>()
+  for each in text.chars {
+    invariant done + characters(_rest) == characters(text) and normalized == symbols(done)
+
+    spec done = done + [each]
+    c = narrowed(each)
+    if c is '0'..='9' | 'a'..='z' | 'A'..='Z' { normalized.push_char(c.upper_ascii()) }
+  }
+
+  normalized
+}
+
 // Returns the ASCII character for a full-width one. NFKC would also turn "¹" into "1".
 fn narrowed(c: Char) -> Char {
   if c is '\u{ff01}'..='\u{ff5e}' { Char(u8(Int(c) - 0xfee0)) } else { c }

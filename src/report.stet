@@ -21,7 +21,7 @@ pub fn render(export: [Message], arranged: Docket) -> Text {
   sections = [
     queue_section(export, arranged.queue, review.flags),
     groups_section(export, arranged.queue, review.groups),
-    held_section(export, arranged.queue, arranged.held),
+    held_section(export, arranged.queue, arranged.held, review.may_name),
   ]
   sections.join("\n")
 }
@@ -104,12 +104,12 @@ fn group_text(export: [Message], queue: [Filing], number: Int, group: Group) -> 
   "Group {number}: parcel {group.parcel}\n{unicode.format_table(rows, [])}"
 }
 
-fn held_section(export: [Message], queue: [Filing], held: [Hold]) -> Text {
+fn held_section(export: [Message], queue: [Filing], held: [Hold], may_name: [Set<Text>]) -> Text {
   var first_places = Map<Text, Size>()
   for place, filing in reverse queue { first_places[filing.parcel.normalized] = place }
 
   var text = "HELD: {held.size.with_noun("message", "messages")}\n"
-  for hold in held {
+  for at, hold in held {
     message = export[hold.index]
     facts: List<List<Text>> = [
       ["  Reason:", reason_text(hold.reason)],
@@ -120,6 +120,7 @@ fn held_section(export: [Message], queue: [Filing], held: [Hold]) -> Text {
         "  Parcel:",
         message.details.parcels.map(parcel => parcel_text(parcel, first_places)).join("; "),
       ],
+      ["  May name:", places_text(may_name[at], first_places)],
       ["  Grantor:", message.details.grantors.join("; ")],
       ["  Not read:", message.unread_attachments.join("; ")],
     ]
@@ -133,6 +134,10 @@ fn held_section(export: [Message], queue: [Filing], held: [Hold]) -> Text {
 fn parcel_text(parcel: Parcel, first_places: Map<Text, Size>) -> Text {
   place = first_places.get(parcel.normalized) else return parcel.written
   "{parcel.written} (also claimed by #{place + 1})"
+}
+
+fn places_text(queued: Set<Text>, first_places: Map<Text, Size>) -> Text {
+  queued.map(number => first_places[number]).sorted().map(place => "#{place + 1}").join(", ")
 }
 
 fn reason_text(reason: docket.Reason) -> Text {

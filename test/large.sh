@@ -22,6 +22,31 @@ begin_message() {
   echo 'Received: by mail.county.example; 4 Jan 2027 09:00:00 +0000'
 }
 
+# A tenth of the filings are refused, and each of those has the next one's number in it.
+awk 'BEGIN {
+  for (i = 0; i < 100000; i++) {
+    print "From a@title.example Mon Jan  4 00:00:00 2027"
+    print "Received: by mail.county.example; 4 Jan 2027 09:00:00 +0000\n"
+    printf i % 10 ? "Parcel: R-%06d\n" : "Parcel: R-%06d (lot 4)\n", i % 10 ? i : i + 1
+    print "Grantor: A\n"
+  }
+}' > refused
+timeout 20 "$PROGRAM" --server mail.county.example refused > out
+grep -qx 'RECORDING QUEUE: 90,000 filings' out
+[ "$(grep -c 'see held' out)" = 10000 ]
+grep 'May name:' out | awk '$0 != "  May name:  #" 9 * NR - 8 { exit 1 } END { if (NR != 10000) exit 1 }'
+
+# A very long refused value, among many short numbers and two very long ones that nearly match it.
+{
+  ones=$(head -c 1000000 /dev/zero | tr '\0' 1)
+  for value in "$ones" "${ones}2" "$ones, $ones" $(seq 20000); do
+    begin_message
+    printf '\nParcel: %s\nGrantor: A\n\n' "$value"
+  done
+} > long
+timeout 20 "$PROGRAM" --server mail.county.example long > out
+grep -qx '  May name:  #1, #3, #13, #113, #1113, #11113' out
+
 {
   # A scan that's over the mbox library's default limit on one message.
   begin_message
