@@ -24,8 +24,9 @@ fn typed_mail(time: Str, content_type: Str, body: Str) -> Text {
   mail("{stamp(time)}Content-Type: {content_type}\n", body)
 }
 
-fn report_on(export: Str) -> Text {
-  outcome = run_command("{command} -", input: export)
+fn report_on(export: Str, formats: [Text] = []) -> Text {
+  options = formats.map(format => " --parcel-format '{format}'").join("")
+  outcome = run_command("{command}{options} -", input: export)
   expect outcome.exit_code == 0 and outcome.stderr == ""
   outcome.stdout
 }
@@ -273,6 +274,76 @@ test "nor does a mark that's raised by HTML" with scenarios {
     text = report_on(footnoted + filing("10:00", "12-345"))
     expect text.starts_with("RECORDING QUEUE: 1 filing\n")
     expect text.contains("  \"12-345‸1\" can't be read as one parcel number\n")
+  })
+}
+
+test "text that doesn't fit the format is held, and flags its rival" with scenarios {
+  value = each("No.12-345", "APN#12-345", "ID 12-345", "12-345 / 12-346")
+  with_tool(() => {
+    expect report_on(filing("09:00", value) + filing("10:00", "12-345"), ["99-999"]) == """
+      RECORDING QUEUE: 1 filing
+      #  Received (UTC)       Message  Parcel  Review    From             Grantor
+      1  2027-01-04 15:00:00        2  12-345  see held  a@title.example  Ann Lee
+
+      COMPETING CLAIMS, FLAGGED FOR REVIEW: 0 groups
+
+      HELD: 1 message
+      Message 1
+        Reason:    "{value}" doesn't fit the parcel format
+        Received:  2027-01-04 14:00:00 UTC
+        From:      a@title.example
+        Subject:   Deed
+        May name:  #1
+        Grantor:   Ann Lee
+
+      """
+  })
+}
+
+test "a number may fit any of the formats" with scenarios {
+  export = filing("09:00", "12-345 / 12-346")
+    + filing("11:00", "12345")
+    + filing("10:00", "12.346")
+    + filing("12:00", "1-2345")
+    + filing("13:00", "r-12-34")
+    + filing("14:00", "12-34")
+    + filing("15:00", "12-34R")
+  with_tool(() => {
+    expect report_on(export, ["99-999", "A 99.99"]) == """
+      RECORDING QUEUE: 4 filings
+      #  Received (UTC)       Message  Parcel   Review             From             Grantor
+      1  2027-01-04 15:00:00        3  12.346   see held           a@title.example  Ann Lee
+      2  2027-01-04 16:00:00        2  12345    group 1, see held  a@title.example  Ann Lee
+      3  2027-01-04 17:00:00        4  1-2345   group 1, see held  a@title.example  Ann Lee
+      4  2027-01-04 18:00:00        5  r-12-34                     a@title.example  Ann Lee
+
+      COMPETING CLAIMS, FLAGGED FOR REVIEW: 1 group
+      Group 1: parcel 12345
+        #2  2027-01-04 16:00:00  12345   Ann Lee
+        #3  2027-01-04 17:00:00  1-2345  Ann Lee
+
+      HELD: 3 messages
+      Message 1
+        Reason:    "12-345 / 12-346" doesn't fit the parcel format
+        Received:  2027-01-04 14:00:00 UTC
+        From:      a@title.example
+        Subject:   Deed
+        May name:  #1, #2
+        Grantor:   Ann Lee
+      Message 6
+        Reason:    "12-34" doesn't fit the parcel format
+        Received:  2027-01-04 19:00:00 UTC
+        From:      a@title.example
+        Subject:   Deed
+        Grantor:   Ann Lee
+      Message 7
+        Reason:    "12-34R" doesn't fit the parcel format
+        Received:  2027-01-04 20:00:00 UTC
+        From:      a@title.example
+        Subject:   Deed
+        Grantor:   Ann Lee
+
+      """
   })
 }
 
