@@ -839,3 +839,44 @@ test "a filing is flagged just when a refused value has its number" (
     })
   })
 }
+
+type Formats = List<(Number, Few)> where it.size <= 3
+type Answers = List<Answer> where it.size <= 3
+data Answer { number: Number, is_plain: Bool, separator: Few, is_readable: Bool }
+
+fn shape_of(number: [Symbol]) -> List<Text> {
+  number.map(symbol => if symbol is :one | :two { "9" } else { "A" })
+}
+
+fn Answer.text(self) -> Text {
+  symbols = @number.map(symbol => if @is_plain { symbol.plain } else { symbol.other })
+  symbols.join(["-", " / ", "#"][@separator]) + if @is_readable { "" } else { " (lot)" }
+}
+
+test "a number is refused just when it's unreadable or fits no format" (
+  drawn: Formats,
+  answers: Answers,
+) with scenarios {
+  usable = drawn.filter(((number, _)) => shape_of(number).has("9"))
+  formats = usable.map(((number, gap)) => shape_of(number).join(["", "-", ". "][gap]))
+  shapes = usable.map(((number, _)) => shape_of(number))
+
+  var reason: Text? = none, accepted = Set<Text>()
+  for answer in answers.filter(answer => shape_of(answer.number).has("9")) {
+    if not answer.is_readable {
+      reason = "\"{answer.text()}\" can't be read as one parcel number"
+    } else if shapes.is_empty() or shapes.has(shape_of(answer.number)) {
+      accepted.add(number_text(answer.number))
+    } else {
+      reason = "\"{answer.text()}\" doesn't fit the parcel format"
+    }
+  }
+
+  export = filing("09:00", answers.map(answer => answer.text()).join("\nParcel: "))
+  with_tool(() => {
+    text = report_on(export, formats)
+    expect text.starts_with("RECORDING QUEUE: 1 filing\n")
+      == (reason is none and accepted.size == 1)
+    if reason is some(words) { expect text.contains("  Reason:    {words}\n") }
+  })
+}
