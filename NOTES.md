@@ -8,11 +8,6 @@
   A parcel number with such a dash then holds the message. Also, reading an export takes one `>` off a
   line that begins `>From `. If the export didn't add that one, a quoted line loses its mark, and in
   flowed text it can then swallow the sender's next line, or be added to a grantor's name.
-- **Is `No.12-345` parcel 12-345?** We assume not, since letters that touch a number may be part of
-  it. It's queued as parcel NO12345, and isn't grouped with 12-345. With a space, as `No. 12-345`,
-  it's held. `Parcel: APN#12-345` and `Parcel: ID 12-345` are queued as parcels of their own too, and
-  so is `12-345 / 12-346`. In each case a rival goes unflagged, with no warning. Given the county's
-  format for parcel numbers, all that doesn't fit it could be held.
 - **Should a second parcel that has no label of its own hold the message?** We assume not, since it
   can't be told from other text. So a number on the line below `Parcel: 12-345` is ignored, as is a
   line that begins `Parcels:`, and the filing is flagged only for 12-345.
@@ -34,6 +29,8 @@
 7. Where a flowed message was wrapped never changes the report.
 8. A queued filing says `see held` just when a held message names its parcel, or has its number in a
    refused value.
+9. When formats are given, every queued filing's number fits one of them, and the formats never
+   refuse a number that fits.
 
 ## Other rules
 - If several stamps are in the office's name, the topmost counts, since a sender can forge the lower
@@ -71,7 +68,9 @@
   so a raised `¹` or a `№` isn't part of a number.
 - Parcel numbers ignore case and separators, and nothing else. So `012-345` and `12-345` are
   different parcels, `12-345` and `123-45` are the same one, and two numbers with only a space or a
-  slash between them are read as one.
+  slash between them are read as one, which then has to fit any formats that were given.
+- A number that fits no format is a refused value, so it isn't listed under `Parcel:`. A value that
+  can't be read keeps that reason, whether or not its letters and digits would fit.
 - A message that names two different parcels is held.
 - A parcel line with no digit, such as `see the attached sheet`, is ignored. One with a digit and any
   other character or a word, such as `12-345 and 12-346`, is refused, and holds the message.

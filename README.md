@@ -7,7 +7,7 @@ Messages that can't be dated or read are listed as held, with the reason.
 ## Running it
 
     stet build -o tmp/deed-queue
-    tmp/deed-queue --server mail.county.example examples/filings.mbox
+    tmp/deed-queue --server mail.county.example --parcel-format 99-999-999 examples/filings.mbox
 
 ```text
 RECORDING QUEUE: 3 filings
@@ -38,6 +38,10 @@ may be there only by chance, as part of a longer one.
 - `--server` is the name after `by` in the office's Received stamps. Repeat it for **every** server
   that takes mail from outside. Otherwise, mail that came through another one could be dated by a
   forged stamp.
+- `--parcel-format` is the county's format for parcel numbers, with `9` for a digit and `A` for a
+  letter. It needs a `9`, and may also have hyphens, dots and spaces, which are ignored. Repeat it if
+  the county has several. A number fits if its letters and digits match one format, one for one,
+  whatever its case, width or separators. Any other is refused, and its message is held.
 - Add `--trust-content-length` if, and only if, Mutt or Dovecot wrote the export. They mark where a
   message ends with that field. With the wrong choice, a sender can fake a message or hide one.
 - Give `-` as the file to read standard input.
@@ -55,6 +59,11 @@ read, and such a reply can be queued as a second deed or held for naming two par
 
 The exit code is 0 if the report was printed, even with held messages, 2 for a wrong command line or
 an unreadable export, and 3 if the output couldn't be written.
+
+## Limits
+
+- Without `--parcel-format`, `No.12-345`, `APN#12-345`, `ID 12-345` and `12-345 / 12-346` are each
+  queued as a parcel of its own, and a rival for 12-345 isn't flagged.
 
 ## What's proved, and what's tested
 

@@ -4,7 +4,14 @@ import ./parcels { Parcel }
 
 // Each parcel and grantor is listed once, as it was first spelled. `refused` has every value of a
 // parcel's label that holds the message, in order.
-pub data Details { parcels: List<Parcel> = [], refused: List<Text> = [], grantors: List<Text> = [] }
+pub data Details {
+  parcels: List<Parcel> = [],
+  refused: List<Refusal> = [],
+  grantors: List<Text> = [],
+}
+
+pub data Refusal { value: Text, fault: Fault }
+pub type Fault = unreadable | wrong_format
 
 // A `numbered_parcel` has what may be the parcel's number in its label, as in "APN 12-345: 2.5 ac".
 type Label = parcel | numbered_parcel | grantor | grantee
@@ -25,17 +32,17 @@ const between_cells = " | "
 // can have it either, but it's left out of names, where "1st" often has raised letters.
 pub const aside_mark = "‸"
 
-pub fn find(texts: [Text]) -> Details {
+pub fn find(texts: [Text], formats: [parcels.Format] = []) -> Details {
   rows = texts.flat_map(text => labeled_values(text))
-  collect(rows.flat_map(((label, rest)) => fields_in_row(label, rest)))
+  collect(rows.flat_map(((label, rest)) => fields_in_row(label, rest)), formats)
 }
 
 // Quoted lines can be added, removed or changed anywhere, and the same details are found.
-pub proof fn quoted_lines_are_ignored(a: [Text], b: [Text]) {
+pub proof fn quoted_lines_are_ignored(a: [Text], b: [Text], formats: [parcels.Format]) {
   require a.size == b.size
   require every i in 0..a.size { own_lines(a[i].lines()) == own_lines(b[i].lines()) }
 
-  claim find(a) == find(b)
+  claim find(a, formats) == find(b, formats)
 
   prove every i in 0..a.size { labeled_values(a[i]) == labeled_values(b[i]) } by {
     only_own_lines_have_labels(a[i].lines())
@@ -58,17 +65,21 @@ fn labeled_values(text: Str) -> List<(Label, Str)> {
   text.lines().filter_map(line => labeled_value(line))
 }
 
-fn collect(values: [(Label, Text)]) -> Details {
+fn collect(values: [(Label, Text)], formats: [parcels.Format]) -> Details {
   var found = Details {}, seen_parcels = Set<Text>(), seen_grantors = Set<Text>()
   for (label, value) in values {
     match label {
       :parcel => if parcels.parse(value) is some(parcel) {
-        if seen_parcels.add(parcel.normalized) { found.parcels.push(parcel) }
+        if not parcel.fits(formats) {
+          found.refused.push(Refusal { value, fault: :wrong_format })
+        } else if seen_parcels.add(parcel.normalized) {
+          found.parcels.push(parcel)
+        }
       } else if parcels.has_digit(value) {
         // Without a digit, it's only a remark such as "see the attached sheet".
-        found.refused.push(value)
+        found.refused.push(Refusal { value, fault: :unreadable })
       }
-      :numbered_parcel => found.refused.push(value)
+      :numbered_parcel => found.refused.push(Refusal { value, fault: :unreadable })
       :grantor => {
         name = value.replace(aside_mark, "")
         if not name.is_empty() and seen_grantors.add(unicode.name_key(name)) {

@@ -1,5 +1,7 @@
 const parcel_a = Parcel { written: "12-345", normalized: "12345" }
 
+fn unreadable(value: Str) -> Refusal { Refusal { value, fault: :unreadable } }
+
 test "finds a parcel number under each of its labels" {
   line = each(
     "Parcel: 12-345",
@@ -49,12 +51,12 @@ test "every different parcel is kept" {
 
 test "an unreadable number is kept, even beside a good one" {
   expect find(["Parcel: 7, 8\nParcel: 12-345"])
-    == Details { parcels: [parcel_a], refused: ["7, 8"] }
+    == Details { parcels: [parcel_a], refused: [unreadable("7, 8")] }
 }
 
 test "what follows a parcel's number isn't taken for the number" {
   line = each("APN 12-345\t1/4/2027", "Parcel 12-345: 2.5 ac")
-  expect find([line]) == Details { refused: [line] }
+  expect find([line]) == Details { refused: [unreadable(line)] }
 }
 
 type Lot = Int where 100 <= it <= 999_999_999
@@ -62,10 +64,15 @@ type Lot = Int where 100 <= it <= 999_999_999
 test "a line that names a parcel never gives another" (lot: Lot, other: Lot) {
   label = each("Parcel", "Parcel No.", "APN", "Parcel 2")
   line = "{label}{each("", " ", " #")}{lot}{each(": ", " 1/4 10:", "\t")}{other}"
-  expect find([line]) == Details { refused: [line] }
+  expect find([line]) == Details { refused: [unreadable(line)] }
 }
 
 test "a label may count the parcels, or have a remark after its number" {
   expect find([each("Parcel 1: 12-345", "APN #12\t12-345")]) == Details { parcels: [parcel_a] }
   expect find(["Parcel 12-345: please record"]) == Details {}
+}
+
+test "a value that's refused without a format keeps its fault, even if its symbols fit" {
+  (line, value) = each(("Parcel: 12,345", "12,345"), ("APN123: 45", "APN123: 45"))
+  expect find([line], ["99-999", "AAA99999"]) == Details { refused: [unreadable(value)] }
 }

@@ -1,4 +1,5 @@
 // Decides which messages are queued, in what order, and which are held.
+import ./details { Refusal }
 import ./messages { Message }
 import ./parcels { Parcel }
 
@@ -10,7 +11,7 @@ pub type Reason =
   | no_stamp
   | unreadable_stamp
   | damaged(Text)
-  | unreadable_parcel(Text)
+  | refused(Refusal)
   | no_parcel
   | several_parcels
   | no_grantor
@@ -72,7 +73,7 @@ fn judge(message: Message) -> Verdict {
   }
 
   if message.damage is some(why) { return :held(:damaged(why)) }
-  if message.details.refused.last() is some(text) { return :held(:unreadable_parcel(text)) }
+  if message.details.refused.last() is some(refusal) { return :held(:refused(refusal)) }
   parcel = message.details.parcels.first() else return :held(:no_parcel)
   if message.details.parcels.size > 1 { return :held(:several_parcels) }
   if message.details.grantors.is_empty() { return :held(:no_grantor) }

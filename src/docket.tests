@@ -19,15 +19,14 @@ test "the earliest stamp goes first, and ties keep the export's order" {
 
 test "each flaw has its own reason" {
   good = filed(10)
+  last = Refusal { value: "7", fault: :wrong_format }
+  refused = [Refusal { value: "5, 6", fault: :unreadable }, last]
   two_parcels = [parcel_named("1"), parcel_named("2")]
   (message, reason) = each(
     (Message { stamp: :missing, details: Details {} }, Reason.no_stamp),
     (Message { ..good, stamp: :unreadable }, Reason.unreadable_stamp),
     (Message { ..good, damage: "cut short" }, Reason.damaged("cut short")),
-    (
-      Message { ..good, details: Details { ..good.details, refused: ["5, 6", "7, 8"] } },
-      Reason.unreadable_parcel("7, 8"),
-    ),
+    (Message { ..good, details: Details { ..good.details, refused } }, Reason.refused(last)),
     (Message { ..good, details: Details { ..good.details, parcels: [] } }, Reason.no_parcel),
     (
       Message { ..good, details: Details { ..good.details, parcels: two_parcels } },

@@ -173,7 +173,10 @@ fn mentioned(message: Message, queued: Numbers) -> Set<Text> {
   }
 
   var found = Set<Text>()
-  for value in message.details.refused { found.add_all(queued.find_in(parcels.normalize(value))) }
+  for refusal in message.details.refused {
+    found.add_all(queued.find_in(parcels.normalize(refusal.value)))
+  }
+
   found
 }
 
@@ -196,5 +199,5 @@ spec fn names(message: Message, parcel: Str) -> Bool {
 }
 
 spec fn mentions(message: Message, number: Str) -> Bool {
-  message.details.refused.any(value => parcels.normalize(value).contains(number))
+  message.details.refused.any(refusal => parcels.normalize(refusal.value).contains(number))
 }

@@ -1,4 +1,4 @@
-// deed-queue --server HOST MAILBOX
+// deed-queue --server HOST [--parcel-format FORMAT] MAILBOX
 //
 // Reads an exported mailbox one message at a time, and prints the recording queue.
 import cli
@@ -7,6 +7,7 @@ import system
 import extra/mbox
 import ./docket
 import ./messages { Message }
+import ./parcels
 import ./report
 import ./stamps { HostName }
 
@@ -14,12 +15,15 @@ type Servers = List<HostName> where it.size > 0, "name the office's mail server"
 
 // Prints the recording queue for a mailbox of deed filings.
 data Options {
-  mailbox: cli.FileOrDash,     // the exported mbox file, or - for standard input
-  servers: Servers,            // the name after "by" in the office's Received stamps
+  mailbox: cli.FileOrDash,  // the exported mbox file, or - for standard input
+  servers: Servers,  // the name after "by" in the office's Received stamps
+  parcel_formats: List<parcels.Format>,  // the county's, such as 99-999 or A-99-99
   trust_content_length: Bool,  // for an export from Mutt or Dovecot, which write that field
 }
 
-Options is cli.Cli { mailbox as "MAILBOX", servers as "--server HOST" }
+Options is cli.Cli {
+  mailbox as "MAILBOX", servers as "--server HOST", parcel_formats as "--parcel-format FORMAT"
+}
 
 fn read_export(options: Options) -> List<Message> {
   var input = io.reader_or_stdin(options.mailbox.path()), reader = mbox.Reader.new()
@@ -33,7 +37,7 @@ fn read_export(options: Options) -> List<Message> {
 
   var export = List<Message>(), is_mid_line = false
   while reader.next(() => input.next()) is some(message) {
-    export.push(messages.parse(message.bytes, options.servers))
+    export.push(messages.parse(message.bytes, options.servers, options.parcel_formats))
     is_mid_line = not message.bytes.ends_with("\n")
   }
 

@@ -574,6 +574,15 @@ test "a wrong command line or an unreadable export prints no queue" with scenari
   })
 }
 
+test "a format needs a 9, and may only have As, hyphens, dots and spaces too" with scenarios {
+  format = each("12-345", "", "A-AA", "-. ", "a99", "99/999", "99\t999", "９９", "99\u{2013}999")
+  with_tool(() => {
+    outcome = run_command("{command} --parcel-format 9 '--parcel-format={format}' in")
+    expect outcome.exit_code == 2 and outcome.stdout == ""
+    expect outcome.stderr.contains("--parcel-format") and outcome.stderr.contains("like 99-999")
+  })
+}
+
 test "a reader that goes away ends the tool with 141" with scenarios {
   with_tool(() => {
     process = start_command("{command} in")

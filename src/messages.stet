@@ -4,6 +4,7 @@ import extra/mime
 import ./details { Details }
 import ./flowed
 import ./html_text
+import ./parcels
 import ./stamps { HostName, Stamp }
 
 // There's no Date here, so nothing that comes later can depend on it.
@@ -23,7 +24,7 @@ type Format = plain | html
 // What's been found in a message's parts so far.
 type Contents { texts: List<Text> = [], unread: List<Text> = [], damage: Text? }
 
-pub fn parse(bytes: [u8], servers: [HostName]) -> Message {
+pub fn parse(bytes: [u8], servers: [HostName], parcel_formats: [parcels.Format] = []) -> Message {
   (root, problems) = mime.parse(bytes, mime.Limits { max_header_bytes: system.no_limit })
 
   // A stray header line is tolerated, or a malformed Date would take a filing out of the queue.
@@ -33,7 +34,7 @@ pub fn parse(bytes: [u8], servers: [HostName]) -> Message {
 
   Message {
     stamp: stamps.find_stamp(root.headers.fields(), servers),
-    details: details.find(contents.texts),
+    details: details.find(contents.texts, parcel_formats),
     sender: sender_of(root.headers),
     subject: root.headers.get_text("subject") else "",
     damage: contents.damage,

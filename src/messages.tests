@@ -83,7 +83,8 @@ test "the next cell isn't part of a parcel's number" {
     "<table><tr><td><p>Parcel: 12-345</p></td><td><p>1/4/2027</p></td></tr></table>",
     "<dl><dt>Parcel</dt><dd>12-345</dd><dd>1/4/2027</dd></dl>",
   )
-  expect details_in_html(source) == Details { refused: ["12-345 | 1/4/2027"] }
+  expect details_in_html(source)
+    == Details { refused: [details.Refusal { value: "12-345 | 1/4/2027", fault: :unreadable }] }
 }
 
 test "the grantee isn't listed as a grantor" {

@@ -5,6 +5,10 @@ import unicode
 // by.
 pub data Parcel { written: Text, normalized: Text }
 
+// The county's format for its numbers. A 9 stands for a digit, and an A for a letter.
+pub type Format = Text
+  where is_format(it), "must be like 99-999, with a 9 for each digit and an A for each letter"
+
 const joining_words: List<Text> = ["NO", "OR", "TO"]
 
 // Returns none for anything that may be more than one bare number, such as "12-345 and 12-346".
@@ -46,6 +50,20 @@ pub fn parse(written: Str) -> Parcel? {
 
   if is_prose(word) or not has_ascii_digit(normalized) { return none }
   Parcel { written, normalized }
+}
+
+pub fn is_format(text: Str) -> Bool {
+  text.has('9') and text.bytes.all(c => c is '9' | 'A' | '-' | '.' | ' ')
+}
+
+// Any number will do if the clerk gave no format.
+pub fn Parcel.fits(self, formats: [Format]) -> Bool {
+  claim if parse(@written) == self { result == fits_formats(@written, formats) }
+
+  formats.is_empty() or formats.any(format => {
+    format.bytes.filter(c => c is '9' | 'A')
+      == @normalized.bytes.map(c => if c.is_digit() { u8('9') } else { u8('A') })
+  })
 }
 
 // Returns the letters and digits of any text, as a parcel's `normalized` has them.
@@ -130,6 +148,18 @@ spec fn is_bare_number(spelling: [Char]) -> Bool {
     and every i in 0..spelling.size {
       if spelling[i].is_space() { not is_word(last_word(spelling[..i])) }
     }
+}
+
+pub spec fn fits_formats(written: Str, formats: [Format]) -> Bool {
+  formats.is_empty() or any format in formats {
+    matches(symbols(characters(written)), format.bytes.filter(c => c is not '-' | '.' | ' '))
+  }
+}
+
+spec fn matches(number: [u8], slots: [u8]) -> Bool {
+  number.size == slots.size and every i in 0..slots.size {
+    (slots[i] == '9' and number[i] is '0'..='9') or (slots[i] == 'A' and number[i] is 'A'..='Z')
+  }
 }
 
 // Two numbers are the same parcel just when they have the same letters and digits, in order.

@@ -145,7 +145,10 @@ fn reason_text(reason: docket.Reason) -> Text {
     :no_stamp => "no Received stamp from the office's server"
     :unreadable_stamp => "the office's Received stamp can't be read"
     :damaged(why) => "the message is damaged: {why}"
-    :unreadable_parcel(text) => "\"{text}\" can't be read as one parcel number"
+    :refused(refusal) => match refusal.fault {
+      :unreadable => "\"{refusal.value}\" can't be read as one parcel number"
+      :wrong_format => "\"{refusal.value}\" doesn't fit the parcel format"
+    }
     :no_parcel => "no parcel number was found"
     :several_parcels => "it names more than one parcel"
     :no_grantor => "no grantor was found"

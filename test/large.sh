@@ -31,7 +31,7 @@ awk 'BEGIN {
     print "Grantor: A\n"
   }
 }' > refused
-timeout 20 "$PROGRAM" --server mail.county.example refused > out
+timeout 20 "$PROGRAM" --server mail.county.example --parcel-format A-999999 refused > out
 grep -qx 'RECORDING QUEUE: 90,000 filings' out
 [ "$(grep -c 'see held' out)" = 10000 ]
 grep 'May name:' out | awk '$0 != "  May name:  #" 9 * NR - 8 { exit 1 } END { if (NR != 10000) exit 1 }'
