@@ -1,6 +1,6 @@
 // Finds a filing's parcel number and grantor in lines such as "Parcel No.: 12-345".
 import unicode
-import ./parcels { Parcel }
+import ./parcels { Parcel, fits_formats }
 
 // Each parcel and grantor is listed once, as it was first spelled. `refused` has every value of a
 // parcel's label that holds the message, in order.
@@ -33,8 +33,14 @@ const between_cells = " | "
 pub const aside_mark = "‸"
 
 pub fn find(texts: [Text], formats: [parcels.Format] = []) -> Details {
+  claim result.all_fit(formats)
+
   rows = texts.flat_map(text => labeled_values(text))
   collect(rows.flat_map(((label, rest)) => fields_in_row(label, rest)), formats)
+}
+
+pub spec fn Details.all_fit(self, formats: [parcels.Format]) -> Bool {
+  every parcel in @parcels { fits_formats(parcel.written, formats) }
 }
 
 // Quoted lines can be added, removed or changed anywhere, and the same details are found.
@@ -66,6 +72,33 @@ fn labeled_values(text: Str) -> List<(Label, Str)> {
 }
 
 fn collect(values: [(Label, Text)], formats: [parcels.Format]) -> Details {
+  claim result.all_fit(formats)
+
+  // A number that fits is always kept, and the formats never refuse it.
+  claim every (label, value) in values {
+    if label is :parcel and parcels.parse(value) is some(parcel) and fits_formats(value, formats) {
+      result.parcels.any(kept => kept.normalized == parcel.normalized)
+    }
+  }
+
+  claim every refusal in result.refused {
+    match refusal.fault {
+      :wrong_format =>
+        parcels.parse(refusal.value) is not none and not fits_formats(refusal.value, formats)
+      :unreadable =>
+        parcels.parse(refusal.value) is none or values.has((:numbered_parcel, refusal.value))
+    }
+  }
+
+  // No value with a digit is dropped: if it isn't kept as a number, it's kept as refused.
+  claim every (label, value) in values {
+    is_number = parcels.parse(value) is not none and fits_formats(value, formats)
+    if label is :numbered_parcel
+        or (label is :parcel and parcels.has_digit(value) and not is_number) {
+      result.refused.any(refusal => refusal.value == value)
+    }
+  }
+
   var found = Details {}, seen_parcels = Set<Text>(), seen_grantors = Set<Text>()
   for (label, value) in values {
     match label {

@@ -26,6 +26,10 @@ Options is cli.Cli {
 }
 
 fn read_export(options: Options) -> List<Message> {
+  claim if succeeds {
+    every message in result { message.details.all_fit(options.parcel_formats) }
+  }
+
   var input = io.reader_or_stdin(options.mailbox.path()), reader = mbox.Reader.new()
   reader.max_message_bytes = system.no_limit
 
@@ -50,6 +54,15 @@ fn read_export(options: Options) -> List<Message> {
 }
 
 fn main() -> u8 {
+  // Every filing in the report's queue fits the formats that the clerk gave.
+  claim before report.render(_, arranged) {
+    any cli.read<Options>(_, _, _, _, _) returned given {
+      every filing in arranged.queue {
+        parcels.fits_formats(filing.parcel.written, given.parcel_formats)
+      }
+    }
+  }
+
   options = cli.read<Options>("deed-queue") catch e { return cli.report(e) }
 
   // Nothing is printed until all is read, since the last message could be first in the queue.

@@ -25,6 +25,8 @@ type Format = plain | html
 type Contents { texts: List<Text> = [], unread: List<Text> = [], damage: Text? }
 
 pub fn parse(bytes: [u8], servers: [HostName], parcel_formats: [parcels.Format] = []) -> Message {
+  claim result.details.all_fit(parcel_formats)
+
   (root, problems) = mime.parse(bytes, mime.Limits { max_header_bytes: system.no_limit })
 
   // A stray header line is tolerated, or a malformed Date would take a filing out of the queue.
