@@ -347,6 +347,33 @@ test "a number may fit any of the formats" with scenarios {
   })
 }
 
+test "parcels under a plural label hold the message, and flag their rivals" with scenarios {
+  export = filing("09:00", "12-345\nParcels: 12-346, 12-347")
+    + mail(stamp("10:00"), "APN(s): 12-346\nGrantor: Ann Lee")
+    + mail(stamp("11:00"), "Parcel Nos.: 12-345\nGrantor: Ann Lee")
+  with_tool(() => {
+    expect report_on(export) == """
+      RECORDING QUEUE: 2 filings
+      #  Received (UTC)       Message  Parcel  Review    From             Grantor
+      1  2027-01-04 15:00:00        2  12-346  see held  a@title.example  Ann Lee
+      2  2027-01-04 16:00:00        3  12-345  see held  a@title.example  Ann Lee
+
+      COMPETING CLAIMS, FLAGGED FOR REVIEW: 0 groups
+
+      HELD: 1 message
+      Message 1
+        Reason:    "12-346, 12-347" can't be read as one parcel number
+        Received:  2027-01-04 14:00:00 UTC
+        From:      a@title.example
+        Subject:   Deed
+        Parcel:    12-345 (also claimed by #2)
+        May name:  #1
+        Grantor:   Ann Lee
+
+      """
+  })
+}
+
 // A reply in both plain text and HTML, with a deed for 12-345 quoted below its own words.
 fn reply(time: Str, words: Str) -> Text {
   body = """
