@@ -76,3 +76,27 @@ test "a value that's refused without a format keeps its fault, even if its symbo
   (line, value) = each(("Parcel: 12,345", "12,345"), ("APN123: 45", "APN123: 45"))
   expect find([line], ["99-999", "AAA99999"]) == Details { refused: [unreadable(value)] }
 }
+
+// Each of these is a line with a place for a label, at the @.
+table Use  | line: Str {
+  one      | "@: 12-345"
+  several  | "@: 12-345, 12-346"
+  bulleted | "1. *@.:* 40 118"
+  counted  | "@ 2\t7-1"
+  numbered | "@ 12-345: 2.5 ac"
+  remark   | "@: see the sheet"
+  in_a_row | "Grantor\tAnn Lee\t@\t55"
+  heading  | "Grantor\t@\tAddress"
+  quoted   | "> @: 99"
+}
+
+test "a plural label reads as its singular does" (uses: List<Use>) {
+  singular = each("Parcel", "Parcel Number", "Parcel No", "Parcel ID", "APN")
+  plural = singular + each("s", "S", "(s)")
+  text = uses.map(use => use.line).join("\n")
+  var found = find([text.replace("@", plural)])
+
+  // A label that has a long number in it is quoted as it was written.
+  for edit refusal in found.refused { refusal.value = refusal.value.replace(plural, singular) }
+  expect found == find([text.replace("@", singular)])
+}
