@@ -9,8 +9,8 @@
   line that begins `>From `. If the export didn't add that one, a quoted line loses its mark, and in
   flowed text it can then swallow the sender's next line, or be added to a grantor's name.
 - **Should a second parcel that has no label of its own hold the message?** We assume not, since it
-  can't be told from other text. So a number on the line below `Parcel: 12-345` is ignored, as is a
-  line that begins `Parcels:`, and the filing is flagged only for 12-345.
+  can't be told from other text. So a number on the line below `Parcel: 12-345` is ignored, and the
+  filing is flagged only for 12-345.
 - **How closely must HTML be read as it looks?** We follow its tags, and an element's own style for
   raised, struck and hidden text. We don't follow style sheets, or a layout that's made by styles.
   So a digit that a class raises is still read into the number beside it, and a parcel line that's

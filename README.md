@@ -47,10 +47,10 @@ may be there only by chance, as part of a longer one.
 - Give `-` as the file to read standard input.
 
 A filing needs a line such as `Parcel: 12-345-678` (or `Parcel Number`, `Parcel No.`, `Parcel ID` or
-`APN`) and a line such as `Grantor: Ann Lee`. They can be in the body or in an attachment, as plain
-text or HTML. In a table, the answer has to be beside its label, and not under it. PDFs and scans
-aren't read. Plain text that's marked `format=flowed` is read as its sender typed it, wherever their
-mail program wrapped it.
+`APN`, each also with `s` or `(s)`) and a line such as `Grantor: Ann Lee`. They can be in the body or
+in an attachment, as plain text or HTML. In a table, the answer has to be beside its label, and not
+under it. PDFs and scans aren't read. Plain text that's marked `format=flowed` is read as its sender
+typed it, wherever their mail program wrapped it.
 
 What a reply quotes is ignored. That's a line that begins with `>`, and in HTML a blockquote whose
 type is `cite` or that has the class `gmail_quote`. Some mail programs copy the earlier message with

@@ -18,6 +18,7 @@ type Label = parcel | numbered_parcel | grantor | grantee
 
 table label_for(letters: Str) -> Label? {
   "parcel" or "parcelnumber" or "parcelno" or "parcelid" or "apn" => :parcel
+  "parcels" or "parcelnumbers" or "parcelnos" or "parcelids" or "apns" => :parcel
   "grantor" or "grantors" or "grantorname" or "grantorsname" or "grantornames" => :grantor
   "grantee" or "grantees" or "granteename" or "granteesname" or "granteenames" => :grantee
   else => none
