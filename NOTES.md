@@ -1,20 +1,9 @@
 # Notes
 
 ## Open questions
-- **Does rule 6 cover a quotation that spoils how its part is decoded?** We assume not, since a part
-  has to be decoded before its quotations can be found. Broken transfer encoding holds the message
-  wherever it is. And in a part that doesn't name its charset, a quoted `<meta>` or a quoted byte that
-  isn't UTF-8 can change the guess, and so garble the accents and dashes in the sender's own lines.
-  A parcel number with such a dash then holds the message. Also, reading an export takes one `>` off a
-  line that begins `>From `. If the export didn't add that one, a quoted line loses its mark, and in
-  flowed text it can then swallow the sender's next line, or be added to a grantor's name.
-- **Should a second parcel that has no label of its own hold the message?** We assume not, since it
-  can't be told from other text. So a number on the line below `Parcel: 12-345` is ignored, and the
-  filing is flagged only for 12-345.
-- **How closely must HTML be read as it looks?** We follow its tags, and an element's own style for
-  raised, struck and hidden text. We don't follow style sheets, or a layout that's made by styles.
-  So a digit that a class raises is still read into the number beside it, and a parcel line that's
-  struck out along with its label still counts.
+- **Should `Parcel 12-345: also conveyed` flag a rival for 12-345?** We assume not. Its number is in
+  its label and its value has no digit, so the line is ignored as a remark, and nothing is refused.
+  A message that also has `Parcel: 12-344` is queued for 12-344 alone.
 
 ## Rules that must always hold
 1. The queue is in the order in which the office's server received the filings. Neither a Date nor
@@ -25,7 +14,7 @@
 4. Any two queued filings for the same parcel are in the same flagged group.
 5. No message is lost or listed twice. Each is either queued or held.
 6. What a message quotes, with `>` or in an HTML quotation, never changes whether it's queued, its
-   parcel, its grantors or any filing's flags.
+   parcel, its grantors or any filing's flags. README.md gives the two exceptions, under Limits.
 7. Where a flowed message was wrapped never changes the report.
 8. A queued filing says `see held` just when a held message names its parcel, or has its number in a
    refused value.
@@ -77,7 +66,7 @@
 - A refused value is the text that a reason would quote, so it includes a label that has a long
   number in it. If a message has several, each is searched by itself, and the last gives the reason.
 - A refused value has a number if the number's letters and digits come in a row in it, ignoring
-  case, width and all other characters. So `112-34 (lot 5)` doesn't flag 12-345, but `112-34, 5` does.
+  case, width and all other characters. So `112-34, 5` flags 12-345, and `12-34 (lot 5)` doesn't.
 - Every different grantor that a message names is listed.
 - A message is held as damaged if its parts are cut short or malformed, if its text's transfer
   encoding is broken, or if it has over 10,000 parts or 100 levels of them. A stray header line

@@ -64,6 +64,15 @@ an unreadable export, and 3 if the output couldn't be written.
 
 - Without `--parcel-format`, `No.12-345`, `APN#12-345`, `ID 12-345` and `12-345 / 12-346` are each
   queued as a parcel of its own, and a rival for 12-345 isn't flagged.
+- A number with no label of its own isn't read. So one on the line below `Parcel: 12-345` is ignored,
+  and its rivals aren't flagged.
+- Style sheets aren't followed, only tags and an element's own style. So a digit that a class raises
+  is read into the number beside it. A parcel line that's struck out along with its label counts.
+- A quotation isn't ignored if it spoils how its part is decoded. Broken transfer encoding holds the
+  message wherever it is. In a part that names no charset, a quoted `<meta>` or a quoted byte that
+  isn't UTF-8 can garble the sender's own accents and dashes, which can hold the message too.
+- Nor is a quoted `>From ` line that the export didn't escape. It loses its `>`, and in flowed text
+  it can then swallow the sender's next line, or be added to a grantor's name.
 
 ## What's proved, and what's tested
 
@@ -85,22 +94,29 @@ rule that text which a sender gets into the office's own stamp can't change that
   others. No other parcel has a group. The groups are in the order of their earliest filings.
 - The queue's table has a row for each filing, in order. Its Review cell says `group N` just when
   group N has that filing, and `see held` just when a held message names its parcel, or has its
-  number in a refused value.
+  number in a refused value. That is, the number's letters and digits come in a row in that value,
+  ignoring case, width and all other characters.
+- The parcels that are found for a held message's `May name` row are just the queued ones whose
+  numbers are in its own refused values.
 - Each group is listed under that number, with the places of its filings.
 
 Those proofs stop at the cells. Lining them up, the cells for times, parcels and names, the held
-list's text and writing the report out are only tested.
+list's text, including the places under `May name`, and writing the report out are only tested.
 
 **Parcel numbers.** Proved, once a parcel line's value has been found:
 - Two numbers are the same parcel just when they have the same letters and digits in the same order,
   whatever their case or width. So separators never tell two parcels apart, and one more letter or
   digit always does, even a leading zero.
-- A value is accepted just when it has a digit, has only letters, digits and separators, and has no
+- A value can be read just when it has a digit, has only letters, digits and separators, and has no
   word between its spaces. A word is three or more letters with no digit, or `no`, `or` or `to`.
+- When formats are given, every queued filing's number fits one of them. A number that can be read
+  and that fits always counts as one of its message's parcels, and the formats never refuse it.
+- Every other value with a digit is kept as a refused one.
 
 Which characters are spaces or invisible is taken from Unicode's tables. Finding the labeled lines,
-telling where a value ends, noticing raised or struck HTML in it, and collecting a message's parcels
-and grantors are only tested.
+telling where a value ends, noticing raised or struck HTML in it, listing each parcel once, choosing
+the refused value that gives the reason, collecting the grantors and rejecting a wrong format are
+only tested.
 
 **Quotations and flowed text.** Proved, once a part has been decoded:
 - Adding, removing or changing lines that begin with `>` doesn't change the parcels or the grantors
@@ -113,9 +129,10 @@ and grantors are only tested.
 
 Splitting HTML, telling which blockquotes are quotations, laying out the rest as lines, and choosing
 a message's parts and their formats are only tested. So is splitting the export and decoding its
-messages, where a quotation can still make a difference: see the open questions in NOTES.md.
+messages, where a quotation can still make a difference: see Limits.
 
 The proofs are about runs that finish, so they don't rule out a crash. The whole report, with its
 Review column, is also compared with a simple model on generated exports. Generated replies and
 flowed messages are compared, from their bytes, with the lines that their senders typed. An export
-of 100,000 filings takes about a second.
+of 100,000 filings takes about a second, even with a tenth of them refused. Searching the refused
+values takes longer the more lengths the queued numbers have, which `--parcel-format` limits.
