@@ -109,8 +109,9 @@ list's text, including the places under `May name`, and writing the report out a
   digit always does, even a leading zero.
 - A value can be read just when it has a digit, has only letters, digits and separators, and has no
   word between its spaces. A word is three or more letters with no digit, or `no`, `or` or `to`.
-- When formats are given, every queued filing's number fits one of them. A number that can be read
-  and that fits always counts as one of its message's parcels, and the formats never refuse it.
+- When formats are given, every queued filing's number fits one of them. The formats never refuse a
+  number that fits. One that can be read and that fits always counts as one of its message's parcels,
+  unless its label has a long number too, as in `APN 12-345: 2.5 ac`.
 - Every other value with a digit is kept as a refused one.
 
 Which characters are spaces or invisible is taken from Unicode's tables. Finding the labeled lines,
