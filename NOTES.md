@@ -1,9 +1,8 @@
 # Notes
 
 ## Open questions
-- **Should `Parcel 12-345: also conveyed` flag a rival for 12-345?** We assume not. Its number is in
-  its label and its value has no digit, so the line is ignored as a remark, and nothing is refused.
-  A message that also has `Parcel: 12-344` is queued for 12-344 alone.
+- **Should a line that's only `Parcel 12-345`, with no colon or tab after it, hold its message?** We
+  assume not, since it has no label. It's ignored as prose is, so a rival for 12-345 isn't flagged.
 
 ## Rules that must always hold
 1. The queue is in the order in which the office's server received the filings. Neither a Date nor
@@ -11,15 +10,17 @@
 2. Two filings with the same stamp stay in the order of the export.
 3. A message with no stamp from the office's server, or whose stamp can't be read, is never queued.
    It's always listed as held, with the reason.
-4. Any two queued filings for the same parcel are in the same flagged group.
-5. No message is lost or listed twice. Each is either queued or held.
+4. Any two queued filings that share a parcel are both in that parcel's flagged group.
+5. Every message is listed just once: queued, held or set aside.
 6. What a message quotes, with `>` or in an HTML quotation, never changes whether it's queued, its
    parcel, its grantors or any filing's flags. README.md gives the two exceptions, under Limits.
 7. Where a flowed message was wrapped never changes the report.
-8. A queued filing says `see held` just when a held message names its parcel, or has its number in a
-   refused value.
-9. When formats are given, every queued filing's number fits one of them, and the formats never
-   refuse a number that fits.
+8. A queued filing says `see held` just when a held message names one of its parcels, or has such a
+   number in a refused value.
+9. When formats are given, every queued number fits one of them, even if the clerk typed it, and the
+   formats never refuse a number that fits.
+10. Corrections never change a message's time or the order of two filings that stay queued, and
+    never take an undated message off the held list.
 
 ## Other rules
 - If several stamps are in the office's name, the topmost counts, since a sender can forge the lower
@@ -40,7 +41,8 @@
 - An answer that fills several cells is shown with ` | ` between them. If it's a parcel number, that
   holds the message.
 - A label may have a count, as in `Parcel 1`. If a parcel's label has three digits or more, as in
-  `APN 12-345: 2.5 ac`, a value with a digit holds the message, and any other is ignored.
+  `APN 12-345: 2.5 ac` or `Parcel 12-345: also conveyed`, it's refused and holds the message,
+  whatever follows it. So is one that comes later in a row, as after a grantor.
 - In HTML, a blockquote is a quotation if its type is `cite`, in any case, or if `gmail_quote` is one
   of its classes. It runs to its own end tag, past any blockquotes inside it, or else to the end of
   that body or attachment. It ends the line before it, and all that's inside it is ignored. Any other
@@ -60,7 +62,7 @@
   slash between them are read as one, which then has to fit any formats that were given.
 - A number that fits no format is a refused value, so it isn't listed under `Parcel:`. A value that
   can't be read keeps that reason, whether or not its letters and digits would fit.
-- A message that names two different parcels is held.
+- A message that names two different parcels is held. Only a correction can give a filing several.
 - A parcel line with no digit, such as `see the attached sheet`, is ignored. One with a digit and any
   other character or a word, such as `12-345 and 12-346`, is refused, and holds the message.
 - A refused value is the text that a reason would quote, so it includes a label that has a long
@@ -74,4 +76,14 @@
 - A held message gets one reason: its stamp first, then damage, its parcel and its grantor.
 - Every message in the export counts, even a duplicate or one that's marked as deleted.
 - Times are printed in UTC, and control characters as U+FFFD. In the queue and the groups, a parcel
-  or a sender that's wider than 40 columns is shortened.
+  or a sender that's wider than 40 columns is shortened. Each of a filing's parcels is shortened by
+  itself.
+- A correction's label is followed at once by its colon, and has no other spelling, such as `APN`.
+  Its `Message:` is only digits, and its `Received:` has to match the report's letter for letter.
+- A correction's parcel is read as it would be in a message. So asterisks around it are dropped, and
+  a tab can't be a separator. Its repeated parcels and grantors count once, as first spelled.
+- If a corrections file has several mistakes, only one is reported.
+- A filing with several parcels has a row in the group of each that has a rival, which shows that
+  parcel alone. Groups with the same earliest filing are in the order of its entry. `also claimed by`
+  and `May name` apply to each of its parcels, and `May name` gives a place only once.
+- Review lists a filing's groups in rising order, then `see held`, then `corrected`.
