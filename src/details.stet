@@ -135,10 +135,7 @@ fn labeled_value(line: Str) -> (Label, Str)? {
   end = try rest.find_in(label_ends)
   label = try label_of(rest[..end])
   if label is :grantee { return none }  // That label only serves to end the field before it.
-  if label is :parcel and has_long_number(rest[..end]) and parcels.has_digit(rest[end..]) {
-    return (:numbered_parcel, rest)
-  }
-
+  if label is :parcel and has_long_number(rest[..end]) { return (:numbered_parcel, rest) }
   (label, rest[end..])
 }
 
@@ -150,15 +147,18 @@ fn fields_in_row(first: Label, rest: Str) -> List<(Label, Text)> {
   for cell in rest.split('\t') {
     var answer = cell
     (start, after_colon) = cell.cut(':')
-    if label_of(start) is some(next) and not has_long_number(start) {
+    if next_label(label, start) is some(next) {
       value = answers.join(between_cells)
 
       // If the first label has no answer, this may be a row of headings.
-      if fields.is_empty() and not is_answer(label, value) { return [] }
+      if fields.is_empty() and not is_answer(label, value) and next is not :numbered_parcel {
+        return []
+      }
+
       fields.push((label, value))
       label = next
       answers.clear()
-      answer = after_colon else ""
+      if next is not :numbered_parcel { answer = after_colon else "" }
     }
 
     if is_filled_in(answer) { answers.push(trimmed(answer)) }
@@ -166,6 +166,14 @@ fn fields_in_row(first: Label, rest: Str) -> List<(Label, Text)> {
 
   fields.push((label, answers.join(between_cells)))
   fields
+}
+
+// After a parcel's label, a cell such as "APN 12-345" is part of its answer, and is refused as
+// that.
+fn next_label(current: Label, cell_start: Str) -> Label? {
+  label = try label_of(cell_start)
+  if not has_long_number(cell_start) { return label }
+  if label is :parcel and current is not :parcel { :numbered_parcel } else { none }
 }
 
 fn is_answer(label: Label, value: Str) -> Bool {

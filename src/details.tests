@@ -67,9 +67,27 @@ test "a line that names a parcel never gives another" (lot: Lot, other: Lot) {
   expect find([line]) == Details { refused: [unreadable(line)] }
 }
 
-test "a label may count the parcels, or have a remark after its number" {
+test "a label may count the parcels" {
   expect find([each("Parcel 1: 12-345", "APN #12\t12-345")]) == Details { parcels: [parcel_a] }
-  expect find(["Parcel 12-345: please record"]) == Details {}
+  expect find(["Parcel 12: please record"]) == Details {}
+}
+
+test "a parcel's label with three digits is refused, whatever follows it" (lot: Lot) {
+  label = "{each("Parcel", "APNs", "Parcel No.")} {lot}"
+  (ending, quoted) = each((": please record", ": please record"), (":", ""), ("\t___", "\t___"))
+  expect find([label + ending]) == Details { refused: [unreadable(label + quoted)] }
+}
+
+test "so is one that comes later in a row" {
+  (cells, value) = each(
+    ("Parcel 12-345: also conveyed", "Parcel 12-345: also conveyed"),
+    ("Grantee: Bo Ek\tAPN 12-345\t2.5 ac", "APN 12-345 | 2.5 ac"),
+    ("Parcel: 7\tAPN 12-345: also", "7 | APN 12-345: also"),
+  )
+  expect find(["Grantor: Ann Lee\t{cells}"])
+    == Details { refused: [unreadable(value)], grantors: ["Ann Lee"] }
+  expect find(["Grantor\tAPN 12-345: also"])
+    == Details { refused: [unreadable("APN 12-345: also")] }
 }
 
 test "a value that's refused without a format keeps its fault, even if its symbols fit" {

@@ -374,6 +374,30 @@ test "parcels under a plural label hold the message, and flag their rivals" with
   })
 }
 
+test "a number in a parcel's label holds the message, and flags its rival" with scenarios {
+  export = filing("09:00", "12-344\nParcel 12-345: also conveyed") + filing("10:00", "12-345")
+  with_tool(() => {
+    expect report_on(export) == """
+      RECORDING QUEUE: 1 filing
+      #  Received (UTC)       Message  Parcel  Review    From             Grantor
+      1  2027-01-04 15:00:00        2  12-345  see held  a@title.example  Ann Lee
+
+      COMPETING CLAIMS, FLAGGED FOR REVIEW: 0 groups
+
+      HELD: 1 message
+      Message 1
+        Reason:    "Parcel 12-345: also conveyed" can't be read as one parcel number
+        Received:  2027-01-04 14:00:00 UTC
+        From:      a@title.example
+        Subject:   Deed
+        Parcel:    12-344
+        May name:  #1
+        Grantor:   Ann Lee
+
+      """
+  })
+}
+
 // A reply in both plain text and HTML, with a deed for 12-345 quoted below its own words.
 fn reply(time: Str, words: Str) -> Text {
   body = """
