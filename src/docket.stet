@@ -4,7 +4,7 @@ import ./messages { Message }
 import ./parcels { Parcel }
 
 // In both of these, `index` is the message's position in the export.
-pub data Filing { index: Size, received: Moment, parcel: Parcel }
+pub data Filing { index: Size, received: Moment, parcels: List<Parcel> }
 pub data Hold { index: Size, reason: Reason }
 
 pub type Reason =
@@ -18,10 +18,10 @@ pub type Reason =
 
 pub data Docket { queue: List<Filing>, held: List<Hold> }
 
-type Verdict = accepted(Moment, Parcel) | held(Reason)
+type Verdict = accepted(Moment) | held(Reason)
 
 pub fn arrange(export: [Message]) -> Docket {
-  // A filing has its own message's stamp and parcel, so an undated message is never queued.
+  // A filing has its own message's stamp and parcels, so an undated message is never queued.
   claim every filing in result.queue { is_filing_of(filing, export) }
 
   // An earlier stamp goes first, and a tie keeps the order of the export. So none is there twice.
@@ -56,7 +56,8 @@ pub fn arrange(export: [Message]) -> Docket {
     invariant every hold in held { hold.index < index }
 
     match judge(message) {
-      :accepted(received, parcel) => queue.push(Filing { index, received, parcel })
+      :accepted(received) =>
+        queue.push(Filing { index, received, parcels: message.details.parcels })
       :held(reason) => held.push(Hold { index, reason })
     }
   }
@@ -74,24 +75,32 @@ fn judge(message: Message) -> Verdict {
 
   if message.damage is some(why) { return :held(:damaged(why)) }
   if message.details.refused.last() is some(refusal) { return :held(:refused(refusal)) }
-  parcel = message.details.parcels.first() else return :held(:no_parcel)
-  if message.details.parcels.size > 1 { return :held(:several_parcels) }
+  if message.details.parcels.is_empty() { return :held(:no_parcel) }
+  if message.details.parcels.size > 1 and message.clerk_action is not :corrected {
+    return :held(:several_parcels)
+  }
+
   if message.details.grantors.is_empty() { return :held(:no_grantor) }
-  :accepted(received, parcel)
+  :accepted(received)
 }
 
 spec fn is_complete(message: Message) -> Bool {
   message.stamp is :at(_)
     and message.damage is none
     and message.details.refused.is_empty()
-    and message.details.parcels.size == 1
+    and (message.details.parcels.size == 1
+      or (message.details.parcels.size > 1 and message.clerk_action is :corrected))
     and message.details.grantors.size > 0
 }
 
 spec fn is_filing_of(filing: Filing, export: [Message]) -> Bool {
   filing.index < export.size
     and export[filing.index].stamp == :at(filing.received)
-    and export[filing.index].details.parcels.first() == filing.parcel
+    and export[filing.index].details.parcels == filing.parcels
+}
+
+pub spec fn Filing.is_for(self, number: Str) -> Bool {
+  @parcels.any(parcel => parcel.normalized == number)
 }
 
 spec fn goes_before(a: Filing, b: Filing) -> Bool {

@@ -37,3 +37,11 @@ test "each flaw has its own reason" {
   expect order_of([good, message]) == [0]
   expect arrange([good, message]).held == [Hold { index: 1, reason }]
 }
+
+test "only a corrected message is queued with several parcels" {
+  several = Details { parcels: [parcel_named("2"), parcel_named("1")], grantors: ["Ann Lee"] }
+  as_sent = Message { ..filed(10), details: several }
+  arranged = arrange([as_sent, Message { ..as_sent, clerk_action: :corrected }])
+  expect arranged.queue.map(filing => (filing.index, filing.parcels)) == [(1, several.parcels)]
+  expect arranged.held == [Hold { index: 0, reason: :several_parcels }]
+}

@@ -4,11 +4,14 @@ import ./messages { Message }
 import ./number_search { Numbers }
 import ./parcels
 
-// `parcel` is the normalized number, and `places` are positions in the queue.
-pub data Group { parcel: Text, places: List<Size> }
+// `parcel` is the normalized number.
+pub data Group { parcel: Text, members: List<Member> }
 
-// What a queued filing is flagged with. `group` is a position in the list of groups.
-pub data Flags { group: Size?, is_named_by_held: Bool }
+// `place` is a filing's position in the queue, and `written` is how it spells the group's parcel.
+pub data Member { place: Size, written: Text }
+
+// What a queued filing is flagged with. `groups` are positions in the list of groups.
+pub data Flags { groups: List<Size>, is_named_by_held: Bool, is_corrected: Bool }
 
 // `flags` has an item for each place in the queue. `may_name` has one for each held message, with
 // the queued numbers that are in its refused values.
@@ -18,26 +21,32 @@ pub fn review(export: [Message], arranged: Docket) -> Review {
   spec queue = arranged.queue
   claim result.groups == competing(queue) and result.flags.size == queue.size
 
-  // A filing is flagged with a group just when that group lists it.
+  // A filing is flagged with a group just when that group lists it, and in rising order.
   claim every place, flags in result.flags {
-    (every index, group in result.groups { (flags.group == index) == group.places.has(place) })
-      and if flags.group is some(index) { index < result.groups.size }
+    (every index, group in result.groups { flags.groups.has(index) == lists(group.members, place) })
+      and (every index in flags.groups { index < result.groups.size })
+      and is_rising(flags.groups)
   }
 
-  // Rivals are always flagged, and with the same group. Filings for different parcels never are.
+  // Rivals are always flagged, and with the same group. Filings that share no parcel never are.
   claim every j in 0..queue.size {
     every i in 0..j {
-      (result.flags[i].group is not none and result.flags[i].group == result.flags[j].group)
-        == (queue[i].parcel.normalized == queue[j].parcel.normalized)
+      result.flags[i].groups.any(index => result.flags[j].groups.has(index))
+        == queue[i].parcels.any(parcel => queue[j].is_for(parcel.normalized))
     }
   }
 
-  // A filing is flagged for the held list just when a held message names its parcel, or has its
-  // number in a refused value.
+  // A filing is flagged for the held list just when a held message names one of its parcels, or has
+  // such a number in a refused value.
   claim every place, flags in result.flags {
-    flags.is_named_by_held
-      == (arranged.held.any(hold => names(export[hold.index], queue[place].parcel.normalized))
-        or arranged.held.any(hold => mentions(export[hold.index], queue[place].parcel.normalized)))
+    flags.is_named_by_held == queue[place].parcels.any(parcel => {
+      arranged.held.any(hold => names(export[hold.index], parcel.normalized))
+        or arranged.held.any(hold => mentions(export[hold.index], parcel.normalized))
+    })
+  }
+
+  claim every place, flags in result.flags {
+    flags.is_corrected == (export[queue[place].index].clerk_action is :corrected)
   }
 
   // Each held message is given just the queued numbers that are in its own refused values.
@@ -45,8 +54,7 @@ pub fn review(export: [Message], arranged: Docket) -> Review {
   claim every at, hold in arranged.held {
     every number: Text {
       result.may_name[at].has(number)
-        == (queue.any(filing => filing.parcel.normalized == number)
-          and mentions(export[hold.index], number))
+        == (queue.any(filing => filing.is_for(number)) and mentions(export[hold.index], number))
     }
   }
 
@@ -55,47 +63,55 @@ pub fn review(export: [Message], arranged: Docket) -> Review {
   queued = numbers_of(arranged.queue)
   may_name = arranged.held.map(hold => mentioned(export[hold.index], queued))
   in_refused = union_of(may_name)
-  numbers = group_by_place(groups, arranged.queue.size)
+  numbers = groups_by_place(groups, arranged.queue.size)
   flags = List.filled_by(arranged.queue.size, place => Flags {
-    group: numbers[place],
-    is_named_by_held: named.has(arranged.queue[place].parcel.normalized)
-      or in_refused.has(arranged.queue[place].parcel.normalized),
+    groups: numbers[place],
+    is_named_by_held: arranged.queue[place].parcels.any(parcel => {
+      named.has(parcel.normalized) or in_refused.has(parcel.normalized)
+    }),
+    is_corrected: export[arranged.queue[place].index].clerk_action is :corrected,
   })
 
   Review { groups, flags, may_name }
 }
 
-fn group_by_place(groups: [Group], queue_size: Size) -> List<Size?> {
+fn groups_by_place(groups: [Group], queue_size: Size) -> List<List<Size>> {
+  proved require every group in groups { is_in_queue_order(group.members) }
+
   claim result.size == queue_size
   claim every place, found in result {
-    if found is some(index) { index < groups.size and groups[index].places.has(place) }
+    (every index, group in groups { found.has(index) == lists(group.members, place) })
+      and (every index in found { index < groups.size })
+      and is_rising(found)
   }
 
-  claim every group in groups {
-    every place in group.places { place < queue_size and result[place] is not none }
-  }
-
-  var found = List<Size?>.filled(queue_size, none)
+  var found = List<List<Size>>.filled(queue_size, [])
   for index, group in groups {
-    for place in group.places { found[place] = index }
+    for member in group.members { found[member.place].push(index) }
   }
 
   found
 }
 
 fn competing(queue: [Filing]) -> List<Group> {
-  // Any two filings for the same parcel are in one group.
+  // Any two filings that share a parcel are both in that parcel's group.
   claim every j in 0..queue.size {
     every i in 0..j {
-      if queue[i].parcel.normalized == queue[j].parcel.normalized {
-        any group in result { group.places.has(i) and group.places.has(j) }
+      every parcel in queue[i].parcels {
+        if queue[j].is_for(parcel.normalized) {
+          any group in result {
+            group.parcel == parcel.normalized
+              and lists(group.members, i)
+              and lists(group.members, j)
+          }
+        }
       }
     }
   }
 
   // Nobody is flagged without a rival: a group has several filings for its parcel, in queue order.
   claim every group in result {
-    group.places.size >= 2 and is_for_one_parcel(group.places, group.parcel, queue)
+    group.members.size >= 2 and is_for_one_parcel(group.members, group.parcel, queue)
   }
 
   // A parcel has one group at most, and that has every filing for it.
@@ -104,38 +120,34 @@ fn competing(queue: [Filing]) -> List<Group> {
   }
 
   claim every group in result {
-    every place, filing in queue {
-      group.places.has(place) == (filing.parcel.normalized == group.parcel)
-    }
+    every place, filing in queue { lists(group.members, place) == filing.is_for(group.parcel) }
   }
 
-  // The groups are in the order of their earliest filings.
+  // The groups are in the order of their earliest filings, and then of that filing's parcels.
   claim every j in 0..result.size {
-    every i in 0..j { result[i].places[0] < result[j].places[0] }
+    every i in 0..j {
+      comes_up_before(
+        result[i].members,
+        result[i].parcel,
+        result[j].members,
+        result[j].parcel,
+        queue,
+      )
+    }
   }
 
-  var by_parcel = Map<Text, List<Size>>()
+  var by_parcel = Map<Text, List<Member>>()
   for place, filing in queue {
-    invariant every parcel, places in by_parcel {
-      is_for_one_parcel(places, parcel, queue[..place])
-    }
+    for parcel in filing.parcels {
+      edit members = by_parcel.get_or_insert(parcel.normalized, [])
 
-    invariant every i in 0..place {
-      by_parcel.get(queue[i].parcel.normalized) is some(places) and places.has(i)
+      // A filing is never its own rival.
+      if members.last()?.place != place { members.push(Member { place, written: parcel.written }) }
     }
-
-    invariant every _, places in by_parcel { places.size > 0 }
-    invariant every j in 0..by_parcel.size {
-      every i in 0..j {
-        by_parcel.entry_list()[i].value[0] < by_parcel.entry_list()[j].value[0]
-      }
-    }
-
-    by_parcel.get_or_insert(filing.parcel.normalized, []).push(place)
   }
 
-  by_parcel.filter_map((parcel, places) => if places.size >= 2 {
-    Group { parcel, places }
+  by_parcel.filter_map((parcel, members) => if members.size >= 2 {
+    Group { parcel, members }
   } else {
     none
   })
@@ -158,11 +170,14 @@ fn held_parcels(export: [Message], held: [Hold]) -> Set<Text> {
 
 fn numbers_of(queue: [Filing]) -> Numbers {
   claim every number: Text {
-    result.has(number) == queue.any(filing => filing.parcel.normalized == number)
+    result.has(number) == queue.any(filing => filing.is_for(number))
   }
 
   var numbers = Numbers.new()
-  for filing in queue { numbers.add(filing.parcel.normalized) }
+  for filing in queue {
+    for parcel in filing.parcels { numbers.add(parcel.normalized) }
+  }
+
   numbers
 }
 
@@ -188,10 +203,42 @@ fn union_of(sets: [Set<Text>]) -> Set<Text> {
   all
 }
 
-spec fn is_for_one_parcel(places: [Size], parcel: Str, queue: [Filing]) -> Bool {
-  (every place in places {
-    place < queue.size and queue[place].parcel.normalized == parcel
-  }) and every i in 1..places.size { places[i - 1] < places[i] }
+spec fn lists(members: [Member], place: Int) -> Bool {
+  members.any(member => member.place == place)
+}
+
+spec fn is_for_one_parcel(members: [Member], number: Str, queue: [Filing]) -> Bool {
+  is_in_queue_order(members) and every member in members {
+    member.place < queue.size and any parcel in queue[member.place].parcels {
+      parcel.normalized == number and parcel.written == member.written
+    }
+  }
+}
+
+spec fn is_in_queue_order(members: [Member]) -> Bool {
+  every j in 0..members.size {
+    every i in 0..j { members[i].place < members[j].place }
+  }
+}
+
+spec fn is_rising(indexes: [Size]) -> Bool {
+  every i in 1..indexes.size { indexes[i - 1] < indexes[i] }
+}
+
+spec fn comes_up_before(
+  a: [Member],
+  number_a: Str,
+  b: [Member],
+  number_b: Str,
+  queue: [Filing],
+) -> Bool {
+  a[0].place < b[0].place
+    or (a[0].place == b[0].place
+      and position(queue[a[0].place], number_a) < position(queue[a[0].place], number_b))
+}
+
+spec fn position(filing: Filing, number: Str) -> Int {
+  filing.parcels.find_where(parcel => parcel.normalized == number) else filing.parcels.size
 }
 
 spec fn names(message: Message, parcel: Str) -> Bool {

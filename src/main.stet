@@ -58,7 +58,9 @@ fn main() -> u8 {
   claim before report.render(_, arranged) {
     any cli.read<Options>(_, _, _, _, _) returned given {
       every filing in arranged.queue {
-        parcels.fits_formats(filing.parcel.written, given.parcel_formats)
+        every parcel in filing.parcels {
+          parcels.fits_formats(parcel.written, given.parcel_formats)
+        }
       }
     }
   }

@@ -17,7 +17,11 @@ pub data Message {
   subject: Text = "",
   damage: Text? = none,
   unread_attachments: List<Text> = [],
+  clerk_action: ClerkAction = :untouched,
 }
+
+// If a message is `corrected`, its details are the clerk's.
+pub type ClerkAction = untouched | corrected
 
 type Format = plain | html
 

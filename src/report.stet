@@ -52,7 +52,7 @@ fn queue_section(export: [Message], queue: [Filing], flags: [Flags]) -> Text {
       "{place + 1}",
       time_text(filing.received),
       "{filing.index + 1}",
-      shortened(filing.parcel.written),
+      filing.parcels.map(parcel => shortened(parcel.written)).join("; "),
       flags_text(flags[place]),
       shortened(message.sender),
       message.details.grantors.join("; "),
@@ -63,16 +63,17 @@ fn queue_section(export: [Message], queue: [Filing], flags: [Flags]) -> Text {
 }
 
 fn flags_text(flags: Flags) -> Text {
-  claim match (flags.group, flags.is_named_by_held) {
-    (some(index), true) => result == "group {index + 1}, see held"
-    (some(index), false) => result == "group {index + 1}"
-    (none, true) => result == "see held"
-    (none, false) => result == ""
+  spec numbered = flags.groups.map(index => "group {index + 1}")
+  claim match (flags.is_named_by_held, flags.is_corrected) {
+    (true, true) => result == (numbered + ["see held", "corrected"]).join(", ")
+    (true, false) => result == (numbered + ["see held"]).join(", ")
+    (false, true) => result == (numbered + ["corrected"]).join(", ")
+    (false, false) => result == numbered.join(", ")
   }
 
-  var words = List<Text>()
-  if flags.group is some(index) { words.push("group {index + 1}") }
+  var words = flags.groups.map(index => "group {index + 1}")
   if flags.is_named_by_held { words.push("see held") }
+  if flags.is_corrected { words.push("corrected") }
   words.join(", ")
 }
 
@@ -91,22 +92,24 @@ fn group_text(export: [Message], queue: [Filing], number: Int, group: Group) -> 
   // Under its heading, a group has a row for each of its places in the queue.
   claim any unicode.format_table(rows, _) returned table_text {
     result == "Group {number}: parcel {group.parcel}\n{table_text}"
-      and rows.size == group.places.size
-      and every i, place in group.places { rows[i].first() == "  #{place + 1}" }
+      and rows.size == group.members.size
+      and every i, member in group.members { rows[i].first() == "  #{member.place + 1}" }
   }
 
-  rows: List<List<Text>> = group.places.map(place => [
-    "  #{place + 1}",
-    time_text(queue[place].received),
-    shortened(queue[place].parcel.written),
-    export[queue[place].index].details.grantors.join("; "),
+  rows: List<List<Text>> = group.members.map(member => [
+    "  #{member.place + 1}",
+    time_text(queue[member.place].received),
+    shortened(member.written),
+    export[queue[member.place].index].details.grantors.join("; "),
   ])
   "Group {number}: parcel {group.parcel}\n{unicode.format_table(rows, [])}"
 }
 
 fn held_section(export: [Message], queue: [Filing], held: [Hold], may_name: [Set<Text>]) -> Text {
   var first_places = Map<Text, Size>()
-  for place, filing in reverse queue { first_places[filing.parcel.normalized] = place }
+  for place, filing in reverse queue {
+    for parcel in filing.parcels { first_places[parcel.normalized] = place }
+  }
 
   var text = "HELD: {held.size.with_noun("message", "messages")}\n"
   for at, hold in held {
@@ -137,7 +140,9 @@ fn parcel_text(parcel: Parcel, first_places: Map<Text, Size>) -> Text {
 }
 
 fn places_text(queued: Set<Text>, first_places: Map<Text, Size>) -> Text {
-  queued.map(number => first_places[number]).sorted().map(place => "#{place + 1}").join(", ")
+  var places = queued.map(number => first_places[number]).sorted()
+  places.dedup()  // One filing can be the first for several of the parcels.
+  places.map(place => "#{place + 1}").join(", ")
 }
 
 fn reason_text(reason: docket.Reason) -> Text {
