@@ -14,7 +14,7 @@ pub data Refusal { value: Text, fault: Fault }
 pub type Fault = unreadable | wrong_format
 
 // A `numbered_parcel` has what may be the parcel's number in its label, as in "APN 12-345: 2.5 ac".
-type Label = parcel | numbered_parcel | grantor | grantee
+pub type Label = parcel | numbered_parcel | grantor | grantee
 
 table label_for(letters: Str) -> Label? {
   "parcel" or "parcelnumber" or "parcelno" or "parcelid" or "apn" => :parcel
@@ -72,7 +72,7 @@ fn labeled_values(text: Str) -> List<(Label, Str)> {
   text.lines().filter_map(line => labeled_value(line))
 }
 
-fn collect(values: [(Label, Text)], formats: [parcels.Format]) -> Details {
+pub fn collect(values: [(Label, Text)], formats: [parcels.Format]) -> Details {
   claim result.all_fit(formats)
 
   // A number that fits is always kept, and the formats never refuse it.
@@ -125,6 +125,13 @@ fn collect(values: [(Label, Text)], formats: [parcels.Format]) -> Details {
   }
 
   found
+}
+
+// Reads `value` as it would be read after "Parcel:" in a message, where it has to be the only
+// field.
+pub fn parcel_in(value: Str) -> Parcel? {
+  [(_, answer)] = fields_in_row(:parcel, ":{value}") else return none
+  parcels.parse(answer)
 }
 
 // Returns the label that begins the line, and the rest of it, or all of it for a `numbered_parcel`.
@@ -205,6 +212,6 @@ fn is_quoted(line: Str) -> Bool {
 }
 
 // A form that was left blank has only a line, as in "Grantor: ______".
-fn is_filled_in(value: Str) -> Bool {
+pub fn is_filled_in(value: Str) -> Bool {
   value.chars.any(c => unicode.is_letter(c) or unicode.is_digit(c))
 }

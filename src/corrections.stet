@@ -1,0 +1,105 @@
+// Reads the clerk's corrections, and applies them to the export.
+import unicode
+import ./details
+import ./parcels { Parcel, fits_formats }
+
+// `line_number` is that of the entry's first line, and `received` is as the clerk wrote it.
+pub data Entry { line_number: Int, received: Text, parcels: List<Parcel>, grantors: List<Text> }
+
+// The keys are positions in the export, counted from 1 as in the report.
+pub type Entries = Map<Int, Entry>
+
+pub data Mistake { line_number: Int, fault: Fault }
+
+pub table Fault | message: LogLine {
+  unknown_line  | "a line has to begin with Message:, Received:, Parcel: or Grantor:"
+  no_value      | "the value has no letter or digit"
+  outside_entry | "an entry has to begin with Message:"
+  bad_position  | "Message: has to be a position in the export, such as 4"
+  bad_parcel    | "the value can't be read as one parcel number"
+  wrong_format  | "the number doesn't fit the parcel format"
+  wrong_lines   | "an entry needs one Received:, and one or more each of Parcel: and Grantor:"
+  second_entry  | "that message already has an entry"
+}
+
+type Label = message | received | parcel | grantor
+data Line { number: Int, label: Label, value: Text }
+
+table label_for(name: Str) -> Label? {
+  "message"  => :message
+  "received" => :received
+  "parcel"   => :parcel
+  "grantor"  => :grantor
+  else       => none
+}
+
+pub fn parse(text: Str, formats: [parcels.Format] = []) -> Entries {
+  claim if succeeds {
+    every _, entry in result { entry.is_usable(formats) }
+  }
+
+  var entries = Entries()
+  for lines in lines_by_entry(text) {
+    first = lines[0]
+    position = first.value.parse_digits(10) else fail first.mistake(:bad_position)
+    if entries.has(position) { fail first.mistake(:second_entry) }
+    entries[position] = entry_of(lines, formats)
+  }
+
+  entries
+}
+
+fn lines_by_entry(text: Str) -> List<List<Line>> {
+  var entries = List<List<Line>>()
+  for index, written in text.lines() {
+    if unicode.trim(written).is_empty() { continue }
+    line = parse_line(index + 1, written)
+    if line.label is :message { entries.push([]) }
+    if entries.is_empty() { fail line.mistake(:outside_entry) }
+    entries[entries.size - 1].push(line)
+  }
+
+  entries
+}
+
+fn parse_line(number: Int, written: Str) -> Line {
+  unknown = Mistake { line_number: number, fault: :unknown_line }
+  (name, some(value)) = unicode.trim(written).cut(':') else fail unknown
+  label = label_for(name.lower_ascii()) else fail unknown
+  line = Line { number, label, value: unicode.trim(value) }
+  if not details.is_filled_in(value) { fail line.mistake(:no_value) }
+  line
+}
+
+fn entry_of(lines: [Line], formats: [parcels.Format]) -> Entry {
+  claim if succeeds { result.is_usable(formats) }
+
+  var times = List<Text>(), values = List<(details.Label, Text)>()
+  for line in lines {
+    match line.label {
+      :message => {}
+      :received => times.push(line.value)
+      :parcel => values.push((:parcel, parcel_on(line, formats).written))
+      :grantor => values.push((:grantor, line.value))
+    }
+  }
+
+  found = details.collect(values, formats)
+  [received] = times else fail lines[0].mistake(:wrong_lines)
+  if found.parcels.is_empty() or found.grantors.is_empty() { fail lines[0].mistake(:wrong_lines) }
+  Entry { line_number: lines[0].number, received, parcels: found.parcels, grantors: found.grantors }
+}
+
+fn parcel_on(line: Line, formats: [parcels.Format]) -> Parcel {
+  parcel = details.parcel_in(line.value) else fail line.mistake(:bad_parcel)
+  if not parcel.fits(formats) { fail line.mistake(:wrong_format) }
+  parcel
+}
+
+fn Line.mistake(self, fault: Fault) -> Mistake { Mistake { line_number: @number, fault } }
+
+pub spec fn Entry.is_usable(self, formats: [parcels.Format]) -> Bool {
+  @parcels.size > 0
+    and @grantors.size > 0
+    and every parcel in @parcels { fits_formats(parcel.written, formats) }
+}
