@@ -1,7 +1,9 @@
 // Reads the clerk's corrections, and applies them to the export.
 import unicode
-import ./details
+import ./details { Details }
+import ./messages { Message }
 import ./parcels { Parcel, fits_formats }
+import ./stamps { time_text }
 
 // `line_number` is that of the entry's first line, and `received` is as the clerk wrote it.
 pub data Entry { line_number: Int, received: Text, parcels: List<Parcel>, grantors: List<Text> }
@@ -20,6 +22,9 @@ pub table Fault | message: LogLine {
   wrong_format  | "the number doesn't fit the parcel format"
   wrong_lines   | "an entry needs one Received:, and one or more each of Parcel: and Grantor:"
   second_entry  | "that message already has an entry"
+  not_in_export | "that message isn't in the export"
+  undated       | "that message has no readable stamp, so it can't have an entry"
+  wrong_time    | "Received: isn't that message's time as the report prints it"
 }
 
 type Label = message | received | parcel | grantor
@@ -47,6 +52,53 @@ pub fn parse(text: Str, formats: [parcels.Format] = []) -> Entries {
   }
 
   entries
+}
+
+pub fn apply(take export: List<Message>, entries: Entries) -> List<Message> {
+  // No message is added, lost or moved, and none has its time changed.
+  claim if succeeds {
+    result.size == (old export).size
+      and every index, message in result { message.stamp == (old export)[index].stamp }
+  }
+
+  // An entry changes its own message and no other.
+  claim if succeeds {
+    every index, message in result {
+      match entries.get(index + 1) {
+        some(entry) => message == amended((old export)[index], entry)
+        none => message == (old export)[index]
+      }
+    }
+  }
+
+  // The entries are accepted just when each names a dated message, and gives its time.
+  claim succeeds == every position, entry in entries {
+    1 <= position <= (old export).size
+      and (old export)[position - 1].stamp is :at(moment)
+      and (entry.received == time_text(moment) or entry.received == "{time_text(moment)} UTC")
+  }
+
+  for position, entry in entries {
+    if position < 1 or position > export.size { fail entry.mistake(:not_in_export) }
+    :at(moment) = export[position - 1].stamp else fail entry.mistake(:undated)
+
+    // Positions can shift between exports, and the entry would then change another's deed.
+    time = time_text(moment)
+    if entry.received != time and entry.received != "{time} UTC" { fail entry.mistake(:wrong_time) }
+    export[position - 1] = amended(export[position - 1], entry)
+  }
+
+  export
+}
+
+fn amended(message: Message, entry: Entry) -> Message {
+  // The entry replaces all that was read, including refused values and damage.
+  claim result.details.parcels == entry.parcels and result.details.grantors == entry.grantors
+  claim result.details.refused.is_empty() and result.damage is none
+  claim result.clerk_action is :corrected
+
+  given = Details { parcels: entry.parcels, grantors: entry.grantors }
+  Message { ..message, details: given, damage: none, clerk_action: :corrected }
 }
 
 fn lines_by_entry(text: Str) -> List<List<Line>> {
@@ -97,6 +149,8 @@ fn parcel_on(line: Line, formats: [parcels.Format]) -> Parcel {
 }
 
 fn Line.mistake(self, fault: Fault) -> Mistake { Mistake { line_number: @number, fault } }
+
+fn Entry.mistake(self, fault: Fault) -> Mistake { Mistake { line_number: @line_number, fault } }
 
 pub spec fn Entry.is_usable(self, formats: [parcels.Format]) -> Bool {
   @parcels.size > 0

@@ -1,10 +1,11 @@
-// deed-queue --server HOST [--parcel-format FORMAT] MAILBOX
+// deed-queue --server HOST [--parcel-format FORMAT] [--corrections FILE] MAILBOX
 //
 // Reads an exported mailbox one message at a time, and prints the recording queue.
 import cli
 import io
 import system
 import extra/mbox
+import ./corrections
 import ./docket
 import ./messages { Message }
 import ./parcels
@@ -18,11 +19,23 @@ data Options {
   mailbox: cli.FileOrDash,  // the exported mbox file, or - for standard input
   servers: Servers,  // the name after "by" in the office's Received stamps
   parcel_formats: List<parcels.Format>,  // the county's, such as 99-999 or A-99-99
+  corrections_file: cli.File?,  // the clerk's entries for messages that were held or misread
   trust_content_length: Bool,  // for an export from Mutt or Dovecot, which write that field
 }
 
 Options is cli.Cli {
-  mailbox as "MAILBOX", servers as "--server HOST", parcel_formats as "--parcel-format FORMAT"
+  mailbox as "MAILBOX",
+  servers as "--server HOST",
+  parcel_formats as "--parcel-format FORMAT",
+  corrections_file as "--corrections FILE"
+}
+
+type WrongCorrection { file: Text, mistake: corrections.Mistake }
+
+WrongCorrection is Shown {
+  fn text(self) -> LogLine {
+    "{@file}: line {@mistake.line_number}: {@mistake.fault.message}"
+  }
 }
 
 fn read_export(options: Options) -> List<Message> {
@@ -53,6 +66,20 @@ fn read_export(options: Options) -> List<Message> {
   export
 }
 
+fn read_corrected_export(options: Options) -> List<Message> {
+  claim if succeeds {
+    every message in result { message.details.all_fit(options.parcel_formats) }
+  }
+
+  file = options.corrections_file else return read_export(options)
+  {
+    entries = corrections.parse(io.read_text(file.path()), options.parcel_formats)
+    corrections.apply(read_export(options), entries)
+  } catch corrections.Mistake(mistake) {
+    fail WrongCorrection { file: file.text(), mistake }
+  }
+}
+
 fn main() -> u8 {
   // Every filing in the report's queue fits the formats that the clerk gave.
   claim before report.render(_, arranged) {
@@ -68,7 +95,7 @@ fn main() -> u8 {
   options = cli.read<Options>("deed-queue") catch e { return cli.report(e) }
 
   // Nothing is printed until all is read, since the last message could be first in the queue.
-  export = read_export(options) catch e {
+  export = read_corrected_export(options) catch e {
     return io.report(2, "deed-queue: {system.unquoted_line("{e}")}")
   }
 

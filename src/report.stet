@@ -1,11 +1,11 @@
 // Writes the docket for the clerk. All that a sender wrote goes through `format_table`, which
 // replaces control characters, so that it can't add a line of its own or redraw the terminal.
 import unicode
-import zone
 import ./docket { Docket, Filing, Hold }
 import ./groups { Flags, Group }
 import ./messages { Message }
 import ./parcels { Parcel }
+import ./stamps { time_text }
 
 // One long cell would otherwise widen every row of its table.
 const max_cell_columns = 40
@@ -159,8 +159,6 @@ fn reason_text(reason: docket.Reason) -> Text {
     :no_grantor => "no grantor was found"
   }
 }
-
-fn time_text(moment: Moment) -> Text { zone.format("%F %T", moment) }
 
 fn shortened(cell: Str) -> Text { unicode.truncate(cell, max_cell_columns) }
 

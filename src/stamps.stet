@@ -13,6 +13,9 @@ pub fn is_host_name(name: Str) -> Bool {
   not name.is_empty() and name.bytes.all(c => host_name_bytes.has(c))
 }
 
+// The report prints a time like this, in UTC, and a correction has to give it the same way.
+pub fn time_text(moment: Moment) -> Text { zone.format("%F %T", moment) }
+
 // Each server adds its stamp above the fields that it was sent, so the sender could have written
 // any stamp below the office's topmost. That one decides even if it can't be read.
 pub fn find_stamp(fields: [mime.Field], servers: [HostName]) -> Stamp {
