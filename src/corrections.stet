@@ -6,7 +6,9 @@ import ./parcels { Parcel, fits_formats }
 import ./stamps { time_text }
 
 // `line_number` is that of the entry's first line, and `received` is as the clerk wrote it.
-pub data Entry { line_number: Int, received: Text, parcels: List<Parcel>, grantors: List<Text> }
+pub data Entry { line_number: Int, received: Text, action: Action }
+pub type Action = correct(Correction) | set_aside(reason: Text)
+pub data Correction { parcels: List<Parcel>, grantors: List<Text> }
 
 // The keys are positions in the export, counted from 1 as in the report.
 pub type Entries = Map<Int, Entry>
@@ -14,28 +16,29 @@ pub type Entries = Map<Int, Entry>
 pub data Mistake { line_number: Int, fault: Fault }
 
 pub table Fault | message: LogLine {
-  unknown_line  | "a line has to begin with Message:, Received:, Parcel: or Grantor:"
+  unknown_line  | "a line has to begin with Message:, Received:, Parcel:, Grantor: or Set aside:"
   no_value      | "the value has no letter or digit"
   outside_entry | "an entry has to begin with Message:"
   bad_position  | "Message: has to be a position in the export, such as 4"
   bad_parcel    | "the value can't be read as one parcel number"
   wrong_format  | "the number doesn't fit the parcel format"
-  wrong_lines   | "an entry needs one Received:, and one or more each of Parcel: and Grantor:"
+  wrong_lines   | "an entry needs one Received:, and either one Set aside: or both Parcel: and Grantor:"
   second_entry  | "that message already has an entry"
   not_in_export | "that message isn't in the export"
   undated       | "that message has no readable stamp, so it can't have an entry"
   wrong_time    | "Received: isn't that message's time as the report prints it"
 }
 
-type Label = message | received | parcel | grantor
+type Label = message | received | parcel | grantor | set_aside
 data Line { number: Int, label: Label, value: Text }
 
 table label_for(name: Str) -> Label? {
-  "message"  => :message
-  "received" => :received
-  "parcel"   => :parcel
-  "grantor"  => :grantor
-  else       => none
+  "message"   => :message
+  "received"  => :received
+  "parcel"    => :parcel
+  "grantor"   => :grantor
+  "set aside" => :set_aside
+  else        => none
 }
 
 pub fn parse(text: Str, formats: [parcels.Format] = []) -> Entries {
@@ -92,13 +95,25 @@ pub fn apply(take export: List<Message>, entries: Entries) -> List<Message> {
 }
 
 fn amended(message: Message, entry: Entry) -> Message {
-  // The entry replaces all that was read, including refused values and damage.
-  claim result.details.parcels == entry.parcels and result.details.grantors == entry.grantors
-  claim result.details.refused.is_empty() and result.damage is none
-  claim result.clerk_action is :corrected
+  // A correction replaces all that was read, including refused values and damage.
+  claim match entry.action {
+    :correct(given) => result.clerk_action is :corrected
+      and result.details.parcels == given.parcels
+      and result.details.grantors == given.grantors
+      and result.details.refused.is_empty()
+      and result.damage is none
+    :set_aside(reason) => result.clerk_action == :set_aside(reason)
+  }
 
-  given = Details { parcels: entry.parcels, grantors: entry.grantors }
-  Message { ..message, details: given, damage: none, clerk_action: :corrected }
+  match entry.action {
+    :correct(given) => Message {
+      ..message,
+      details: Details { parcels: given.parcels, grantors: given.grantors },
+      damage: none,
+      clerk_action: :corrected,
+    }
+    :set_aside(reason) => Message { ..message, clerk_action: :set_aside(reason) }
+  }
 }
 
 fn lines_by_entry(text: Str) -> List<List<Line>> {
@@ -126,20 +141,27 @@ fn parse_line(number: Int, written: Str) -> Line {
 fn entry_of(lines: [Line], formats: [parcels.Format]) -> Entry {
   claim if succeeds { result.is_usable(formats) }
 
-  var times = List<Text>(), values = List<(details.Label, Text)>()
+  var times = List<Text>(), reasons = List<Text>(), values = List<(details.Label, Text)>()
   for line in lines {
     match line.label {
       :message => {}
       :received => times.push(line.value)
       :parcel => values.push((:parcel, parcel_on(line, formats).written))
       :grantor => values.push((:grantor, line.value))
+      :set_aside => reasons.push(line.value)
     }
   }
 
   found = details.collect(values, formats)
   [received] = times else fail lines[0].mistake(:wrong_lines)
-  if found.parcels.is_empty() or found.grantors.is_empty() { fail lines[0].mistake(:wrong_lines) }
-  Entry { line_number: lines[0].number, received, parcels: found.parcels, grantors: found.grantors }
+  action: Action = match reasons {
+    [reason] if values.is_empty() => :set_aside(reason)
+    [] if not found.parcels.is_empty() and not found.grantors.is_empty() =>
+      :correct(Correction { parcels: found.parcels, grantors: found.grantors })
+    else => fail lines[0].mistake(:wrong_lines)
+  }
+
+  Entry { line_number: lines[0].number, received, action }
 }
 
 fn parcel_on(line: Line, formats: [parcels.Format]) -> Parcel {
@@ -153,7 +175,8 @@ fn Line.mistake(self, fault: Fault) -> Mistake { Mistake { line_number: @number,
 fn Entry.mistake(self, fault: Fault) -> Mistake { Mistake { line_number: @line_number, fault } }
 
 pub spec fn Entry.is_usable(self, formats: [parcels.Format]) -> Bool {
-  @parcels.size > 0
-    and @grantors.size > 0
-    and every parcel in @parcels { fits_formats(parcel.written, formats) }
+  :correct(given) = @action else return true
+  given.parcels.size > 0
+    and given.grantors.size > 0
+    and every parcel in given.parcels { fits_formats(parcel.written, formats) }
 }

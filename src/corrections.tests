@@ -7,6 +7,11 @@ fn mistake_in(text: Str, formats: [parcels.Format] = []) -> (Int, Fault)? {
   none
 }
 
+fn correction_in(text: Str, formats: [parcels.Format] = []) -> Correction {
+  :correct(given) = parse(text, formats)[4].action else panic("a correction")
+  given
+}
+
 test "a file with no lines has no entries" {
   expect parse(each("", "\u{feff}", "\n \t\r\n\u{a0}")).is_empty()
 }
@@ -20,17 +25,20 @@ test "case, order, blank lines, spaces, CRLF and a byte order mark don't matter"
   entry = Entry {
     line_number: 1,
     received: "2027-01-04 14:00:00",
-    parcels: [parcel_a],
-    grantors: ["Ann Lee"],
+    action: :correct(Correction { parcels: [parcel_a], grantors: ["Ann Lee"] }),
   }
 
   expect parse(text) == Map.of_pairs([(4, entry)])
 }
 
 test "repeats count once, and the rest keep their order" {
-  entry = parse("{whole}Parcel: 9\nParcel: 12 345\nGrantor: ANN LEE\nGrantor: Al: Jr.")[4]
-  expect entry.parcels.map(parcel => parcel.written) == ["12-345", "9"]
-  expect entry.grantors == ["Ann Lee", "Al: Jr."]
+  given = correction_in("{whole}Parcel: 9\nParcel: 12 345\nGrantor: ANN LEE\nGrantor: Al: Jr.")
+  expect given.parcels.map(parcel => parcel.written) == ["12-345", "9"]
+  expect given.grantors == ["Ann Lee", "Al: Jr."]
+}
+
+test "an entry can set a message aside, in the clerk's words" {
+  expect parse("{start} SET ASIDE:  junk: see *4* ")[4].action == :set_aside("junk: see *4*")
 }
 
 test "a line that's at fault is named" {
@@ -40,6 +48,7 @@ test "a line that's at fault is named" {
     ("APN: 7", Fault.unknown_line),
     ("> Parcel: 7", Fault.unknown_line),
     ("Grantor: ___", Fault.no_value),
+    ("Set aside: ?", Fault.no_value),
     ("Message:", Fault.no_value),
     ("Message: four", Fault.bad_position),
     ("Message: -1", Fault.bad_position),
@@ -56,10 +65,13 @@ test "a line that's at fault is named" {
 }
 
 test "an entry with lines missing or too many is named by its first line" {
-  (times, numbers, names) = (each(0..=2), each(0..=2), each(0..=2))
-  lines =
-    "Received: noon\n".repeat(times) + "Parcel: 1\n".repeat(numbers) + "Grantor: Al\n".repeat(names)
-  is_right = times == 1 and numbers > 0 and names > 0
+  (times, numbers, names, reasons) = (each(0..=2), each(0..=2), each(0..=2), each(0..=2))
+  lines = "Received: noon\n".repeat(times)
+    + "Parcel: 1\n".repeat(numbers)
+    + "Grantor: Al\n".repeat(names)
+    + "Set aside: junk\n".repeat(reasons)
+  is_right = times == 1
+    and ((reasons == 0 and numbers > 0 and names > 0) or (reasons == 1 and numbers + names == 0))
   expect mistake_in("{whole}Message: 5\n{lines}") == if is_right { none } else { (5, :wrong_lines) }
 }
 
@@ -82,6 +94,6 @@ test "a parcel is accepted just when it would be in a message" (pieces: List<Pie
   text = "{start}Grantor: Al\n{line}"
   match details.find([line], formats).parcels {
     [] => expect mistake_in(text, formats)?.0 == 4
-    else => expect parse(text, formats)[4].parcels == details.find([line], formats).parcels
+    else => expect correction_in(text, formats).parcels == details.find([line], formats).parcels
   }
 }

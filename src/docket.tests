@@ -45,3 +45,14 @@ test "only a corrected message is queued with several parcels" {
   expect arranged.queue.map(filing => (filing.index, filing.parcels)) == [(1, several.parcels)]
   expect arranged.held == [Hold { index: 0, reason: :several_parcels }]
 }
+
+test "an undated message is held, whatever the clerk did with it" {
+  message = Message {
+    ..filed(10),
+    stamp: each(:missing, :unreadable),
+    clerk_action: each(:corrected, :set_aside("junk")),
+  }
+
+  arranged = arrange([message])
+  expect arranged.held.size == 1 and arranged.queue.is_empty() and arranged.set_aside.is_empty()
+}

@@ -754,6 +754,38 @@ test "an entry replaces all that was read, whether the message was held or queue
   })
 }
 
+test "a message that's set aside is listed last, and flags nothing" with scenarios {
+  export = filing("11:00", "12-345")
+    + filing("09:00", "12-345")
+    + mail(stamp("08:00"), "Parcel: 12-345 (who owns it?)")
+  entries = entry(3, "13:00:00", "Set aside: not a filing")
+    + entry(1, "16:00:00", "Set aside: duplicate of message 2")
+  with_tool(() => {
+    expect corrected_report(export, entries) == """
+      RECORDING QUEUE: 1 filing
+      #  Received (UTC)       Message  Parcel  Review  From             Grantor
+      1  2027-01-04 14:00:00        2  12-345          a@title.example  Ann Lee
+
+      COMPETING CLAIMS, FLAGGED FOR REVIEW: 0 groups
+
+      HELD: 0 messages
+
+      SET ASIDE: 2 messages
+      Message 1
+        Reason:    duplicate of message 2
+        Received:  2027-01-04 16:00:00 UTC
+        From:      a@title.example
+        Subject:   Deed
+      Message 3
+        Reason:    not a filing
+        Received:  2027-01-04 13:00:00 UTC
+        From:      a@title.example
+        Subject:   Deed
+
+      """
+  })
+}
+
 test "an empty file of corrections changes nothing" with scenarios {
   export = filing("09:00", "12-344\nParcel 12-345: also conveyed") + filing("10:00", "12-345")
   with_tool(() => { expect corrected_report(export, "") == report_on(export) })
@@ -768,6 +800,7 @@ test "a mistake in the corrections prints no report, and is named" with scenario
     (good + entry(1, "15:00", lines), "line 6: Received: isn't that message's time"),
     (entry(1, "15:00:00 UTC UTC", lines), "line 1: Received: isn't that message's time"),
     (entry(3, "14:00:00", lines), "line 1: that message has no readable stamp"),
+    (entry(3, "14:00:00", "Set aside: not a filing"), "line 1: that message has no readable stamp"),
     (entry(4, "14:00:00", lines), "line 1: that message has no readable stamp"),
     (entry(0, "15:00:00", lines), "line 1: that message isn't in the export"),
     (entry(5, "15:00:00", lines), "line 1: that message isn't in the export"),

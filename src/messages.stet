@@ -20,8 +20,8 @@ pub data Message {
   clerk_action: ClerkAction = :untouched,
 }
 
-// If a message is `corrected`, its details are the clerk's.
-pub type ClerkAction = untouched | corrected
+// If a message is `corrected`, its details are the clerk's. `set_aside` has the clerk's reason.
+pub type ClerkAction = untouched | corrected | set_aside(Text)
 
 type Format = plain | html
 

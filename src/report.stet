@@ -1,7 +1,7 @@
 // Writes the docket for the clerk. All that a sender wrote goes through `format_table`, which
 // replaces control characters, so that it can't add a line of its own or redraw the terminal.
 import unicode
-import ./docket { Docket, Filing, Hold }
+import ./docket { Docket, Filing, Hold, SetAside }
 import ./groups { Flags, Group }
 import ./messages { Message }
 import ./parcels { Parcel }
@@ -18,11 +18,15 @@ pub fn render(export: [Message], arranged: Docket) -> Text {
   claim result.starts_with("{queued}\n{grouped}\n")
 
   review = groups.review(export, arranged)
-  sections = [
+  var sections: List<Text> = [
     queue_section(export, arranged.queue, review.flags),
     groups_section(export, arranged.queue, review.groups),
     held_section(export, arranged.queue, arranged.held, review.may_name),
   ]
+  if not arranged.set_aside.is_empty() {
+    sections.push(set_aside_section(export, arranged.set_aside))
+  }
+
   sections.join("\n")
 }
 
@@ -115,10 +119,6 @@ fn held_section(export: [Message], queue: [Filing], held: [Hold], may_name: [Set
   for at, hold in held {
     message = export[hold.index]
     facts: List<List<Text>> = [
-      ["  Reason:", reason_text(hold.reason)],
-      ["  Received:", if message.stamp is :at(moment) { "{time_text(moment)} UTC" } else { "" }],
-      ["  From:", message.sender],
-      ["  Subject:", message.subject],
       [
         "  Parcel:",
         message.details.parcels.map(parcel => parcel_text(parcel, first_places)).join("; "),
@@ -127,11 +127,30 @@ fn held_section(export: [Message], queue: [Filing], held: [Hold], may_name: [Set
       ["  Grantor:", message.details.grantors.join("; ")],
       ["  Not read:", message.unread_attachments.join("; ")],
     ]
-    text.add("Message {hold.index + 1}\n")
-    text.add(unicode.format_table(facts.filter(row => not row[1].is_empty()), []))
+    text.add(message_text(hold.index, message, reason_text(hold.reason), facts))
   }
 
   text
+}
+
+fn set_aside_section(export: [Message], set_aside: [SetAside]) -> Text {
+  var text = "SET ASIDE: {set_aside.size.with_noun("message", "messages")}\n"
+  for aside in set_aside {
+    text.add(message_text(aside.index, export[aside.index], aside.reason, []))
+  }
+
+  text
+}
+
+fn message_text(index: Size, message: Message, reason: Str, more_facts: [List<Text>]) -> Text {
+  var facts: List<List<Text>> = [
+    ["  Reason:", reason],
+    ["  Received:", if message.stamp is :at(moment) { "{time_text(moment)} UTC" } else { "" }],
+    ["  From:", message.sender],
+    ["  Subject:", message.subject],
+  ]
+  facts.extend(more_facts)
+  "Message {index + 1}\n{unicode.format_table(facts.filter(row => not row[1].is_empty()), [])}"
 }
 
 fn parcel_text(parcel: Parcel, first_places: Map<Text, Size>) -> Text {
