@@ -829,6 +829,10 @@ type OfficeStamp = absent | garbled | hour(Few)
 
 type Flaw = damaged | second_lot | unreadable_lot | no_lot | no_grantor
 
+// What the clerk's entry for a message says. It may repeat a lot.
+type Fix = no_entry | give_lots(Few, MoreLots) | put_aside
+type MoreLots = List<Few> where it.size <= 3
+
 data Sample {
   office: OfficeStamp,
   zone_hours: Few,
@@ -839,6 +843,7 @@ data Sample {
   date_day: Few,
   is_date_on_top: Bool,
   has_forgery: Bool,
+  fix: Fix,
 }
 
 fn Sample.spelling(self, lot: Few) -> Text {
@@ -883,7 +888,25 @@ fn sample_mail(sample: Sample) -> Text {
   mail(header, lines.join("\n"))
 }
 
+// An undated message can't have an entry.
+fn Sample.entered(self) -> Fix {
+  if @office is :hour(_) { @fix } else { :no_entry }
+}
+
+fn sample_entry(position: Int, sample: Sample) -> Text {
+  :hour(hour) = sample.office else return ""
+  lines = match sample.fix {
+    :no_entry => return ""
+    :give_lots(first, more) =>
+      ([first] + more).map(lot => "Parcel: R.7.{lot}\nGrantor: Cy Oh").join("\n")
+    :put_aside => "Set aside: junk {position}"
+  }
+
+  entry(position, "1{hour}:00:00", lines)
+}
+
 fn Sample.reason_held(self) -> Str? {
+  if @entered() is not :no_entry { return none }
   match (@office, @flaw) {
     (:absent, _) => "no Received stamp from the office's server"
     (:garbled, _) => "the office's Received stamp can't be read"
@@ -896,14 +919,36 @@ fn Sample.reason_held(self) -> Str? {
   }
 }
 
-data ModelRow { number: Int, time: Text, sample: Sample }
+data ModelRow { number: Int, time: Text, lots: List<Few>, sample: Sample }
+
+fn ModelRow.is_corrected(self) -> Bool { @sample.entered() is :give_lots(_, _) }
+
+fn ModelRow.grantor(self) -> Str {
+  if @is_corrected() { "Cy Oh" } else { "Ann Lee" }
+}
+
+fn ModelRow.spelling(self, lot: Few) -> Text {
+  if @is_corrected() { "R.7.{lot}" } else { @sample.spelling(lot) }
+}
+
+fn Sample.queued_lots(self) -> List<Few> {
+  var lots = List<Few>()
+  match @entered() {
+    :no_entry => if @flaw is none { lots.push(@lot) }
+    :give_lots(first, more) => for lot in [first] + more { lots.push_unique(lot) }
+    :put_aside => {}
+  }
+
+  lots
+}
 
 fn model_queue(samples: [Sample]) -> List<ModelRow> {
   var rows = List<ModelRow>()
   for hour in 0..=2 {
     for index, sample in samples {
-      if sample.office is :hour(h) and h == hour and sample.flaw is none {
-        rows.push(ModelRow { number: index + 1, time: "2027-01-04 1{hour}:00:00", sample })
+      lots = sample.queued_lots()
+      if sample.office is :hour(h) and h == hour and not lots.is_empty() {
+        rows.push(ModelRow { number: index + 1, time: "2027-01-04 1{hour}:00:00", lots, sample })
       }
     }
   }
@@ -914,22 +959,24 @@ fn model_queue(samples: [Sample]) -> List<ModelRow> {
 fn contested_lots(queue: [ModelRow]) -> List<Few> {
   var lots = List<Few>()
   for row in queue {
-    if queue.count(other => other.sample.lot == row.sample.lot) > 1 {
-      lots.push_unique(row.sample.lot)
+    for lot in row.lots {
+      if queue.count(other => other.lots.has(lot)) > 1 { lots.push_unique(lot) }
     }
   }
 
   lots
 }
 
-fn model_flags(samples: [Sample], lot: Few) -> Text {
+fn model_flags(samples: [Sample], row: ModelRow) -> Text {
   var flags = List<Text>()
-  if contested_lots(model_queue(samples)).find(lot) is some(at) { flags.push("group {at + 1}") }
-  held = samples.filter(sample => sample.reason_held() is not none)
-  if held.any(sample => sample.lots().has(lot) or sample.refused_lots().has(lot)) {
-    flags.push("see held")
+  for at, lot in contested_lots(model_queue(samples)) {
+    if row.lots.has(lot) { flags.push("group {at + 1}") }
   }
 
+  held = samples.filter(sample => sample.reason_held() is not none)
+  named = held.flat_map(sample => sample.lots() + sample.refused_lots())
+  if row.lots.any(lot => named.has(lot)) { flags.push("see held") }
+  if row.is_corrected() { flags.push("corrected") }
   flags.join(", ")
 }
 
@@ -939,15 +986,32 @@ fn model_hold(number: Int, sample: Sample, reason: Str, queue: [ModelRow]) -> Te
   var text = "Message {number}\nReason: {reason}\n"
   if sample.office is :hour(hour) { text.add("Received: 2027-01-04 1{hour}:00:00 UTC\n") }
   text.add("From: a@title.example\nSubject: Deed\n")
-  named = sample.lots().map(lot => match queue.find_where(row => row.sample.lot == lot) {
+  named = sample.lots().map(lot => match queue.find_where(row => row.lots.has(lot)) {
     some(place) => "{sample.spelling(lot)} (also claimed by #{place + 1})"
     none => sample.spelling(lot)
   })
 
   if not named.is_empty() { text.add("Parcel: {named.join("; ")}\n") }
-  places = sample.refused_lots().filter_map(lot => queue.find_where(row => row.sample.lot == lot))
-  if not places.is_empty() { text.add("May name: {places_text(places.sorted())}\n") }
+  places = sample.refused_lots().filter_map(lot => queue.find_where(row => row.lots.has(lot)))
+  if not places.is_empty() {
+    text.add("May name: {places_text(Set.of(places).keys().sorted())}\n")
+  }
+
   if sample.flaw != :no_grantor { text.add("Grantor: Ann Lee\n") }
+  text
+}
+
+fn model_set_aside(samples: [Sample]) -> Text {
+  count = samples.count(sample => sample.entered() is :put_aside)
+  if count == 0 { return "" }
+  var text = "\nSET ASIDE: {count.with_noun("message", "messages")}\n"
+  for index, sample in samples {
+    if sample.fix is :put_aside and sample.office is :hour(hour) {
+      text.add("Message {index + 1}\nReason: junk {index + 1}\n")
+      text.add("Received: 2027-01-04 1{hour}:00:00 UTC\nFrom: a@title.example\nSubject: Deed\n")
+    }
+  }
+
   text
 }
 
@@ -960,8 +1024,10 @@ fn model_report(samples: [Sample]) -> Text {
   }
 
   for place, row in queue {
-    text.add("{place + 1} {row.time} {row.number} {row.sample.spelling(row.sample.lot)} ")
-    text.add("{model_flags(samples, row.sample.lot)} a@title.example Ann Lee\n")
+    text.add(
+      "{place + 1} {row.time} {row.number} {row.lots.map(lot => row.spelling(lot)).join("; ")} "
+    )
+    text.add("{model_flags(samples, row)} a@title.example {row.grantor()}\n")
   }
 
   lots = contested_lots(queue)
@@ -969,32 +1035,41 @@ fn model_report(samples: [Sample]) -> Text {
   for index, lot in lots {
     text.add("Group {index + 1}: parcel R7{lot}\n")
     for place, row in queue {
-      if row.sample.lot == lot {
-        text.add("#{place + 1} {row.time} {row.sample.spelling(lot)} Ann Lee\n")
+      if row.lots.has(lot) {
+        text.add("#{place + 1} {row.time} {row.spelling(lot)} {row.grantor()}\n")
       }
     }
   }
 
-  text.add("\nHELD: {(samples.size - queue.size).with_noun("message", "messages")}\n")
+  held_count = samples.count(sample => sample.reason_held() is not none)
+  text.add("\nHELD: {held_count.with_noun("message", "messages")}\n")
   for index, sample in samples {
     if sample.reason_held() is some(reason) {
       text.add(model_hold(index + 1, sample, reason, queue))
     }
   }
 
-  text
+  text + model_set_aside(samples)
 }
 
 fn unpadded(text: Str) -> List<Text> { text.lines().map(line => line.words().list().join(" ")) }
 
+// Tries the export without the clerk's entries, and then with them, last message first.
 fn expect_model(samples: [Sample]) {
+  export = samples.map(sample_mail).join("")
+  var entries = ""
+  for index, sample in reverse samples { entries.add(sample_entry(index + 1, sample)) }
   with_tool(() => {
-    text = report_on(samples.map(sample_mail).join(""))
-    expect unpadded(text) == unpadded(model_report(samples))
-
-    flags = model_queue(samples).map(row => model_flags(samples, row.sample.lot))
-    if not flags.is_empty() { expect flags_in(text) == flags }
+    expect_report(report_on(export), samples.map(sample => Sample { ..sample, fix: :no_entry }))
+    expect_report(corrected_report(export, entries), samples)
   })
+}
+
+fn expect_report(text: Str, samples: [Sample]) {
+  expect unpadded(text) == unpadded(model_report(samples))
+
+  flags = model_queue(samples).map(row => model_flags(samples, row))
+  if not flags.is_empty() { expect flags_in(text) == flags }
 }
 
 test "the report matches a simple model" (samples: List<Sample>) with scenarios {

@@ -36,6 +36,33 @@ grep -qx 'RECORDING QUEUE: 90,000 filings' out
 [ "$(grep -c 'see held' out)" = 10000 ]
 grep 'May name:' out | awk '$0 != "  May name:  #" 9 * NR - 8 { exit 1 } END { if (NR != 10000) exit 1 }'
 
+# A tenth are corrected, each to its own number and the next one's. Another tenth are set aside.
+awk 'BEGIN {
+  for (i = 0; i < 100000; i += 10) {
+    print "Message: " i + 1 "\nReceived: 2027-01-04 09:00:00\nGrantor: B"
+    printf "Parcel: R-%06d\nParcel: R-%06d\n\n", i, i + 1
+    print "Message: " i + 6 "\nReceived: 2027-01-04 09:00:00 UTC\nSet aside: junk\n"
+  }
+}' > fixes
+timeout 20 "$PROGRAM" --server mail.county.example --parcel-format A-999999 --corrections fixes \
+  refused > out
+grep -qx 'RECORDING QUEUE: 90,000 filings' out
+grep -qx 'COMPETING CLAIMS, FLAGGED FOR REVIEW: 10,000 groups' out
+grep -qx 'HELD: 0 messages' out
+grep -qx 'SET ASIDE: 10,000 messages' out
+[ "$(grep -c 'group [0-9]*, corrected' out)" = 10000 ]
+
+# Two entries share a great many parcels.
+{ begin_message; echo; begin_message; echo; } > pair
+awk 'BEGIN {
+  for (m = 1; m <= 2; m++) {
+    print "Message: " m "\nReceived: 2027-01-04 09:00:00\nGrantor: A"
+    for (i = 0; i < 200000; i++) print "Parcel: " i
+  }
+}' > fixes
+timeout 20 "$PROGRAM" --server mail.county.example --corrections fixes pair > out
+grep -qx 'COMPETING CLAIMS, FLAGGED FOR REVIEW: 200,000 groups' out
+
 # A very long refused value, among many short numbers and two very long ones that nearly match it.
 {
   ones=$(head -c 1000000 /dev/zero | tr '\0' 1)

@@ -31,6 +31,12 @@ expect_text out '1  2027-01-04 14:00:00        1  12-345'
 expect_exit 2 "$PROGRAM" --server mail.county.example missing
 expect_text err 'no such file or folder'
 
+# The limits have to let it read the corrections, even from another folder than the export's.
+mkdir clerk
+printf 'Message: 1\nReceived: 2027-01-04 14:00:00\nSet aside: junk\n' > clerk/fixes
+expect_exit 0 "$PROGRAM" --server mail.county.example --corrections clerk/fixes in
+expect_text out 'SET ASIDE: 1 message'
+
 # Writing to /dev/full fails as a full disk does. Not every system has it.
 if [ -c /dev/full ]; then
   expect_exit 3 sh -c '"$0" --server mail.county.example in > /dev/full' "$PROGRAM"
