@@ -1,6 +1,7 @@
 // Reads the clerk's corrections, and applies them to the export.
 import unicode
 import ./details { Details }
+import ./docket { Filing }
 import ./messages { Message }
 import ./parcels { Parcel, fits_formats }
 import ./stamps { time_text }
@@ -82,6 +83,15 @@ pub fn apply(take export: List<Message>, entries: Entries) -> List<Message> {
   }
 
   for position, entry in entries {
+    invariant export.size == (old export).size
+    invariant every index, message in export {
+      if entries.get(index + 1) is some(done) and not _rest.has(index + 1) {
+        message == amended((old export)[index], done)
+      } else {
+        message == (old export)[index]
+      }
+    }
+
     if position < 1 or position > export.size { fail entry.mistake(:not_in_export) }
     :at(moment) = export[position - 1].stamp else fail entry.mistake(:undated)
 
@@ -92,6 +102,35 @@ pub fn apply(take export: List<Message>, entries: Entries) -> List<Message> {
   }
 
   export
+}
+
+// Whatever the entries say, two filings that stay queued keep their times and their order.
+pub proof fn order_is_kept(export: List<Message>, entries: Entries) {
+  claim if apply(export, entries) returns corrected {
+    agree_on_order(docket.arrange(export).queue, docket.arrange(corrected).queue)
+  }
+}
+
+// Nor does an undated message ever leave the held list.
+pub proof fn undated_stay_held(export: List<Message>, entries: Entries) {
+  claim if apply(export, entries) returns corrected {
+    every index, message in export {
+      message.stamp is :at(_) or docket.arrange(corrected).held.any(hold => hold.index == index)
+    }
+  }
+}
+
+// A message that has a correction is queued, with just the entry's parcels.
+pub proof fn corrected_are_queued(export: List<Message>, entries: Entries, position: Int) {
+  require every _, entry in entries { entry.is_usable([]) }
+
+  claim if apply(export, entries) returns corrected {
+    if entries.get(position)?.action is some(:correct(given)) {
+      any filing in docket.arrange(corrected).queue {
+        filing.index == position - 1 and filing.parcels == given.parcels
+      }
+    }
+  }
 }
 
 fn amended(message: Message, entry: Entry) -> Message {
@@ -179,4 +218,18 @@ pub spec fn Entry.is_usable(self, formats: [parcels.Format]) -> Bool {
   given.parcels.size > 0
     and given.grantors.size > 0
     and every parcel in given.parcels { fits_formats(parcel.written, formats) }
+}
+
+spec fn agree_on_order(before: [Filing], after: [Filing]) -> Bool {
+  every i in 0..before.size {
+    every j in 0..before.size {
+      every new_i in 0..after.size {
+        every new_j in 0..after.size {
+          if after[new_i].index == before[i].index and after[new_j].index == before[j].index {
+            after[new_i].received == before[i].received and (i < j) == (new_i < new_j)
+          }
+        }
+      }
+    }
+  }
 }

@@ -87,7 +87,30 @@ fn groups_by_place(groups: [Group], queue_size: Size) -> List<List<Size>> {
 
   var found = List<List<Size>>.filled(queue_size, [])
   for index, group in groups {
-    for member in group.members { found[member.place].push(index) }
+    invariant found.size == queue_size
+    invariant every place, indexes in found {
+      (every i in 0..index { indexes.has(i) == lists(groups[i].members, place) })
+        and (every i in indexes { i < index })
+        and is_rising(indexes)
+    }
+
+    for at, member in group.members {
+      invariant found.size == queue_size
+      invariant every place, indexes in found {
+        every i in 0..index { indexes.has(i) == lists(groups[i].members, place) }
+      }
+
+      invariant every place, indexes in found {
+        indexes.has(index) == lists(group.members[..at], place)
+      }
+
+      invariant every indexes in found {
+        (every i in indexes { i <= index }) and is_rising(indexes)
+      }
+
+      prove not lists(group.members[..at], member.place)
+      found[member.place].push(index)
+    }
   }
 
   found
@@ -138,7 +161,36 @@ fn competing(queue: [Filing]) -> List<Group> {
 
   var by_parcel = Map<Text, List<Member>>()
   for place, filing in queue {
-    for parcel in filing.parcels {
+    invariant every number, members in by_parcel {
+      members.size > 0 and is_for_one_parcel(members, number, queue)
+    }
+
+    invariant every _, members in by_parcel {
+      every member in members { member.place < place }
+    }
+
+    invariant every i in 0..place { is_entered(queue[i].parcels, i, by_parcel) }
+    invariant is_in_order(by_parcel, queue)
+
+    for at, parcel in filing.parcels {
+      invariant every number, members in by_parcel {
+        members.size > 0 and is_for_one_parcel(members, number, queue)
+      }
+
+      invariant every _, members in by_parcel {
+        every member in members { member.place <= place }
+      }
+
+      invariant every number, members in by_parcel {
+        members[0].place < place or position(filing, number) < at
+      }
+
+      invariant every i in 0..place { is_entered(queue[i].parcels, i, by_parcel) }
+      invariant is_entered(filing.parcels[..at], place, by_parcel)
+      invariant is_in_order(by_parcel, queue)
+
+      prove position(filing, parcel.normalized) <= at
+      prove by_parcel.has(parcel.normalized) or position(filing, parcel.normalized) == at
       edit members = by_parcel.get_or_insert(parcel.normalized, [])
 
       // A filing is never its own rival.
@@ -223,6 +275,25 @@ spec fn is_in_queue_order(members: [Member]) -> Bool {
 
 spec fn is_rising(indexes: [Size]) -> Bool {
   every i in 1..indexes.size { indexes[i - 1] < indexes[i] }
+}
+
+spec fn is_entered(
+  numbers: [parcels.Parcel],
+  place: Int,
+  by_parcel: Map<Text, List<Member>>,
+) -> Bool {
+  every parcel in numbers {
+    by_parcel.get(parcel.normalized) is some(members) and lists(members, place)
+  }
+}
+
+spec fn is_in_order(by_parcel: Map<Text, List<Member>>, queue: [Filing]) -> Bool {
+  entries = by_parcel.entry_list()
+  every j in 0..entries.size {
+    every i in 0..j {
+      comes_up_before(entries[i].value, entries[i].key, entries[j].value, entries[j].key, queue)
+    }
+  }
 }
 
 spec fn comes_up_before(

@@ -92,6 +92,14 @@ fn main() -> u8 {
     }
   }
 
+  // The report is arranged from every message that was read, each with the stamp that it came with.
+  claim before report.render(shown, arranged) {
+    arranged == docket.arrange(shown) and any read_export(_) returned as_sent {
+      shown.size == as_sent.size
+        and every index, message in shown { message.stamp == as_sent[index].stamp }
+    }
+  }
+
   options = cli.read<Options>("deed-queue") catch e { return cli.report(e) }
 
   // Nothing is printed until all is read, since the last message could be first in the queue.
