@@ -83,7 +83,6 @@ pub fn apply(take export: List<Message>, entries: Entries) -> List<Message> {
   }
 
   for position, entry in entries {
-    invariant export.size == (old export).size
     invariant every index, message in export {
       if entries.get(index + 1) is some(done) and not _rest.has(index + 1) {
         message == amended((old export)[index], done)

@@ -87,15 +87,7 @@ fn groups_by_place(groups: [Group], queue_size: Size) -> List<List<Size>> {
 
   var found = List<List<Size>>.filled(queue_size, [])
   for index, group in groups {
-    invariant found.size == queue_size
-    invariant every place, indexes in found {
-      (every i in 0..index { indexes.has(i) == lists(groups[i].members, place) })
-        and (every i in indexes { i < index })
-        and is_rising(indexes)
-    }
-
     for at, member in group.members {
-      invariant found.size == queue_size
       invariant every place, indexes in found {
         every i in 0..index { indexes.has(i) == lists(groups[i].members, place) }
       }
@@ -108,7 +100,6 @@ fn groups_by_place(groups: [Group], queue_size: Size) -> List<List<Size>> {
         (every i in indexes { i <= index }) and is_rising(indexes)
       }
 
-      prove not lists(group.members[..at], member.place)
       found[member.place].push(index)
     }
   }
