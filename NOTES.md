@@ -86,4 +86,3 @@
 - A filing with several parcels has a row in the group of each that has a rival, which shows that
   parcel alone. Groups with the same earliest filing are in the order of its entry. `also claimed by`
   and `May name` apply to each of its parcels, and `May name` gives a place only once.
-- Review lists a filing's groups in rising order, then `see held`, then `corrected`.

@@ -2,7 +2,8 @@
 
 Reads an mbox export of emailed deed filings, and prints the recording queue in the order in which
 the office's own mail server received them. Filings for the same parcel are grouped and flagged.
-Messages that can't be dated or read are listed as held, with the reason.
+Messages that can't be dated or read are listed as held, with the reason. The clerk can correct
+a message, or set it aside.
 
 ## Running it
 
@@ -44,6 +45,8 @@ may be there only by chance, as part of a longer one.
   whatever its case, width or separators. Any other is refused, and its message is held.
 - Add `--trust-content-length` if, and only if, Mutt or Dovecot wrote the export. They mark where a
   message ends with that field. With the wrong choice, a sender can fake a message or hide one.
+- `--corrections` names a file of the clerk's entries. See Corrections, below. If it's given twice,
+  only the last file is read.
 - Give `-` as the file to read standard input.
 
 A filing needs a line such as `Parcel: 12-345-678` (or `Parcel Number`, `Parcel No.`, `Parcel ID` or
@@ -57,11 +60,80 @@ type is `cite` or that has the class `gmail_quote`. Some mail programs copy the 
 no such mark, as under "Original Message". That can't be told from a forwarded filing, so it's still
 read, and such a reply can be queued as a second deed or held for naming two parcels.
 
-The exit code is 0 if the report was printed, even with held messages, 2 for a wrong command line or
-an unreadable export, and 3 if the output couldn't be written.
+The exit code is 0 if the report was printed, even with held messages, 2 for a wrong command line,
+an unreadable file or a mistake in the corrections, and 3 if the output couldn't be written.
+
+## Corrections
+
+A deed whose sheet is a PDF, or that conveys several parcels, is held until the clerk corrects it.
+Junk is held until it's set aside. Write an entry for each such message in a UTF-8 file:
+
+```text
+Message: 3
+Received: 2027-01-04 14:47:11
+Parcel: 40-118-002
+Parcel: 12-345-678
+Grantor: Sam Ruiz
+
+Message: 1
+Received: 2027-01-04 15:12:40
+Set aside: duplicate of message 2
+```
+
+    tmp/deed-queue --server mail.county.example --corrections examples/corrections.txt examples/filings.mbox
+
+```text
+RECORDING QUEUE: 2 filings
+#  Received (UTC)       Message  Parcel                  Review                        From                Grantor
+1  2027-01-04 14:30:05        2  12 345 678              group 1                       jo@parklaw.example  Ann M. Lee
+2  2027-01-04 14:47:11        3  40-118-002; 12-345-678  group 1, see held, corrected  sam@ruiz.example    Sam Ruiz
+
+COMPETING CLAIMS, FLAGGED FOR REVIEW: 1 group
+Group 1: parcel 12345678
+  #1  2027-01-04 14:30:05  12 345 678  Ann M. Lee
+  #2  2027-01-04 14:47:11  12-345-678  Sam Ruiz
+
+HELD: 1 message
+Message 4
+  Reason:   no Received stamp from the office's server
+  From:     kim@cho.example
+  Subject:  Deed
+  Parcel:   40-118-002 (also claimed by #2)
+  Grantor:  Sam Ruiz
+
+SET ASIDE: 1 message
+Message 1
+  Reason:    duplicate of message 2
+  Received:  2027-01-04 15:12:40 UTC
+  From:      closings@acme-title.example
+  Subject:   Warranty deed, 14 Mill Road
+```
+
+An entry begins at `Message:`. It has one `Received:`, which is that message's time as the report
+prints it, with or without ` UTC`. It also has either one `Set aside:`, or one or more each of
+`Parcel:` and `Grantor:`. Those lines come in any order. A label's case, blank lines, spaces around
+lines and values, CRLF and a leading byte order mark don't matter, and an empty file changes nothing.
+
+- The entry's parcels and grantors replace all that was read, including refused values and damage.
+  The message is queued by its own stamp, whether it was held or queued, and is marked `corrected`.
+  It has one place in the queue, and is grouped and flagged for each of its parcels.
+- A message that's set aside is neither queued nor held, and flags nothing.
+
+No report is printed if the file has a mistake. The error names the file, and the line at fault or
+its entry's first line. It's a mistake if:
+- a line is none of the above, or its value has no letter or digit;
+- an entry has lines missing or too many;
+- a parcel has no digit, or would be refused in a message, as when it fits no `--parcel-format`;
+- the message isn't in the export, or has two entries;
+- `Received:` isn't that message's time, since positions can shift between exports. So an undated
+  message can't have an entry.
 
 ## Limits
 
+- The check on an entry's `Received:` can't tell apart two messages of the same second. If one takes
+  the other's position in a later export, the entry is applied to the wrong one.
+- Every row of the queue is as wide as the longest list of parcels. One entry with 1,000 parcels
+  among 100,000 filings makes a report of 2 GB.
 - Without `--parcel-format`, `No.12-345`, `APN#12-345`, `ID 12-345` and `12-345 / 12-346` are each
   queued as a parcel of its own, and a rival for 12-345 isn't flagged.
 - A number with no label of its own isn't read. So one on the line below `Parcel: 12-345` is ignored,
@@ -86,22 +158,36 @@ rule that text which a sender gets into the office's own stamp can't change that
 **The queue.** Proved, once each message's stamp, parcel and grantor have been found:
 - The queue is in the order of the stamps, and equal stamps keep the order of the export.
 - A message whose stamp is missing or unreadable is never queued, and is held for that reason.
-- Every undamaged message with a stamp, one parcel and a grantor is queued. Every other one is held.
-  None is listed twice.
+- A dated message that the clerk set aside is on that list. Of the rest, every undamaged one with a
+  stamp, no refused value, a grantor and one parcel (or several, if it was corrected) is queued, and
+  every other one is held. Each message is on just one of the three lists, once.
 
 **Groups and flags.** Proved from the same point:
 - A parcel with two or more queued filings has exactly one group, which has all of them and no
-  others. No other parcel has a group. The groups are in the order of their earliest filings.
+  others. So any two filings that share a parcel are both in its group. No other parcel has a group.
+  The groups are in the order of their earliest filings, and then of that filing's parcels.
 - The queue's table has a row for each filing, in order. Its Review cell says `group N` just when
-  group N has that filing, and `see held` just when a held message names its parcel, or has its
-  number in a refused value. That is, the number's letters and digits come in a row in that value,
-  ignoring case, width and all other characters.
+  group N has that filing, in rising order. Then it says `see held` just when a held message names
+  one of its parcels, or has such a number in a refused value. That is, the number's letters and
+  digits come in a row in that value, ignoring case, width and all other characters. It ends with
+  `corrected` just when the message was corrected.
 - The parcels that are found for a held message's `May name` row are just the queued ones whose
   numbers are in its own refused values.
 - Each group is listed under that number, with the places of its filings.
 
-Those proofs stop at the cells. Lining them up, the cells for times, parcels and names, the held
-list's text, including the places under `May name`, and writing the report out are only tested.
+Those proofs stop at the cells. Lining them up, the cells for times, parcels and names, the text of
+the held and set-aside lists, including the places under `May name`, and writing the report out are
+only tested.
+
+**Corrections.** Proved, once the file has been read into entries:
+- They never change a message's time or the order of two filings that stay queued, and never take an
+  undated message off the held list.
+- They're accepted just when each names a dated message of the export, and gives its time as the
+  report prints it. An entry changes its own message and no other.
+- A corrected message is queued, with just its entry's parcels and grantors.
+
+Reading the file is only tested. That includes its other mistakes, counting repeats once, the line
+that an error names, and passing the entries on to be applied.
 
 **Parcel numbers.** Proved, once a parcel line's value has been found:
 - Two numbers are the same parcel just when they have the same letters and digits in the same order,
@@ -109,9 +195,10 @@ list's text, including the places under `May name`, and writing the report out a
   digit always does, even a leading zero.
 - A value can be read just when it has a digit, has only letters, digits and separators, and has no
   word between its spaces. A word is three or more letters with no digit, or `no`, `or` or `to`.
-- When formats are given, every queued filing's number fits one of them. The formats never refuse a
-  number that fits. One that can be read and that fits always counts as one of its message's parcels,
-  unless its label has a long number too, as in `APN 12-345: 2.5 ac`.
+- When formats are given, every queued number fits one of them, even one from a correction. In a
+  message, the formats never refuse a number that fits. One that can be read and that fits always
+  counts as one of its message's parcels, unless its label has a long number too, as in
+  `APN 12-345: 2.5 ac`, or the clerk corrects the message.
 - Every other value with a digit is kept as a refused one.
 
 Which characters are spaces or invisible is taken from Unicode's tables. Finding the labeled lines,
@@ -133,7 +220,8 @@ a message's parts and their formats are only tested. So is splitting the export 
 messages, where a quotation can still make a difference: see Limits.
 
 The proofs are about runs that finish, so they don't rule out a crash. The whole report, with its
-Review column, is also compared with a simple model on generated exports. Generated replies and
-flowed messages are compared, from their bytes, with the lines that their senders typed. An export
-of 100,000 filings takes about a second, even with a tenth of them refused. Searching the refused
-values takes longer the more lengths the queued numbers have, which `--parcel-format` limits.
+Review column, is also compared with a simple model on generated exports, with and without
+corrections. Generated replies and flowed messages are compared, from their bytes, with the lines
+that their senders typed. An export of 100,000 filings takes about a second, even with a tenth of
+them refused or corrected. Searching the refused values takes longer the more lengths the queued
+numbers have, which `--parcel-format` limits.
