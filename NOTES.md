@@ -1,12 +1,19 @@
 # Notes
 
 ## Open questions
-- **Should a line that's only `Parcel 12-345`, with no colon or tab after it, hold its message?** We
-  assume not, since it has no label. It's ignored as prose is, so a rival for 12-345 isn't flagged.
+- **Is it right that a stamp below the arrival's never counts?** The ticket asks for the lowest stamp
+  in the office's name, but any sender can write one of those, and so jump the queue. Rule 1 outranks
+  it, so we go down only as far as the stamp that took the message from outside.
+- **Can anyone who isn't trusted send mail from the server's own machine,** as by webmail or a
+  forwarder? We assume not. Such a message with a forged stamp looks just like one that was scanned
+  with no scanner's stamp, so it's dated by the forgery.
+- **Does one of the office's servers pass mail to another machine of the office's?** Then the second
+  one's time counts, since its stamp can't be told from an outsider's. To go by the first, we'd need
+  the servers' addresses.
 
 ## Rules that must always hold
 1. The queue is in the order in which the office's server received the filings. Neither a Date nor
-   a forged stamp below the office's own ever moves a filing.
+   a forged stamp below the office's own ever moves a filing. The server's own machine is trusted.
 2. Two filings with the same stamp stay in the order of the export.
 3. A message with no stamp from the office's server, or whose stamp can't be read, is never queued.
    It's always listed as held, with the reason.
@@ -21,10 +28,20 @@
    formats never refuse a number that fits.
 10. Corrections never change a message's time or the order of two filings that stay queued, and
     never take an undated message off the held list.
+11. How long a message's scans take, and how many it has, never changes its time or its place in the
+    queue.
+12. Two filings that arrive in the same second stay in the order of the export, whichever comes back
+    from its scan first.
 
 ## Other rules
-- If several stamps are in the office's name, the topmost counts, since a sender can forge the lower
-  ones. So if the server stamps a message twice, as it may around a virus scan, the later time counts.
+- The arrival is the topmost of the office's stamps that doesn't show the message coming from the
+  server's own machine, or else the lowest. If it, or one of the office's above it, can't be read, the
+  message is held. Nothing below it matters.
+- A stamp shows that if it begins `from NAME (`, has `127.0.0.1`, `IPv6:::1` or `::1` in those
+  parentheses, and has no other address between there and its last `by`. NAME is the sender's choice,
+  so it only counts as an address in Exim's form, `from [ADDRESS] (helo=NAME)`.
+- A stamp that isn't in the office's name, such as the scanner's, is passed over even if it can't be
+  read. But if one below the office's topmost shows an outside address, nothing below it counts.
 - All mail passes the office's server, so the topmost stamp in its name is taken to be real.
 - The office's stamp is a Received field that says `by` and a `--server` name, in any case. If that's
   only inside a comment, or the field's parentheses or quotes don't balance, the stamp is unreadable.
