@@ -823,6 +823,180 @@ test "so does a file of corrections that can't be read" with scenarios {
   })
 }
 
+fn hop(from: Str, server: Str, time: Str) -> Text {
+  "Received: from {from}\n\tby {server} with ESMTP id 4Xk9;\n\tMon, 4 Jan 2027 {time} -0500\n"
+}
+
+fn arrival(time: Str) -> Text {
+  hop("out.example (out.example [192.0.2.10])", "mail.county.example (Postfix)", time)
+}
+
+fn local_stamp(time: Str, address: Str = "127.0.0.1") -> Text {
+  hop("localhost (localhost [{address}])", "mail.county.example (Postfix)", time)
+}
+
+fn scanner_stamp(time: Str, name: Str = "localhost", address: Str = "127.0.0.1") -> Text {
+  hop("mail.county.example ([{address}])", "{name} (amavisd-new, port 10024)", time)
+}
+
+fn scanned(arrived: Str, taken: Str, returned: Str) -> Text {
+  local_stamp(returned) + scanner_stamp(taken) + arrival(arrived)
+}
+
+fn deed(header: Str, parcel: Str = "12-345") -> Text {
+  mail(header, "Parcel: {parcel}\nGrantor: Ann Lee")
+}
+
+test "a slow scan doesn't put a deed behind its rival" with scenarios {
+  senders_own = hop("desk (desk [198.51.100.7])", "out.example", "08:55:00")
+  export = deed(scanned("09:02:00", "09:02:01", "09:02:03") + each("", arrival("08:00:00")))
+    + deed(scanned("09:00:00", "09:00:02", "09:07:00") + senders_own)
+  with_tool(() => {
+    expect report_on(export) == """
+      RECORDING QUEUE: 2 filings
+      #  Received (UTC)       Message  Parcel  Review   From             Grantor
+      1  2027-01-04 14:00:00        2  12-345  group 1  a@title.example  Ann Lee
+      2  2027-01-04 14:02:00        1  12-345  group 1  a@title.example  Ann Lee
+
+      COMPETING CLAIMS, FLAGGED FOR REVIEW: 1 group
+      Group 1: parcel 12345
+        #1  2027-01-04 14:00:00  12-345  Ann Lee
+        #2  2027-01-04 14:02:00  12-345  Ann Lee
+
+      HELD: 0 messages
+
+      """
+  })
+}
+
+test "a filing is dated by its arrival, however it was scanned" with scenarios {
+  over_ipv6 = local_stamp("09:06:00", "IPv6:::1")
+    + scanner_stamp("09:03:30", "mail.county.example", "IPv6:::1")
+  second_scan = local_stamp("09:09:00") + scanner_stamp("09:07:01")
+  export = deed(arrival("09:03:00"))
+    + deed(local_stamp("09:04:00"))
+    + deed(local_stamp("09:05:00") + arrival("09:02:00"))
+    + deed(over_ipv6 + arrival("09:01:00"))
+    + deed(second_scan + scanned("09:00:00", "09:00:02", "09:07:00"))
+  with_tool(() => {
+    expect report_on(export) == """
+      RECORDING QUEUE: 5 filings
+      #  Received (UTC)       Message  Parcel  Review   From             Grantor
+      1  2027-01-04 14:00:00        5  12-345  group 1  a@title.example  Ann Lee
+      2  2027-01-04 14:01:00        4  12-345  group 1  a@title.example  Ann Lee
+      3  2027-01-04 14:02:00        3  12-345  group 1  a@title.example  Ann Lee
+      4  2027-01-04 14:03:00        1  12-345  group 1  a@title.example  Ann Lee
+      5  2027-01-04 14:04:00        2  12-345  group 1  a@title.example  Ann Lee
+
+      COMPETING CLAIMS, FLAGGED FOR REVIEW: 1 group
+      Group 1: parcel 12345
+        #1  2027-01-04 14:00:00  12-345  Ann Lee
+        #2  2027-01-04 14:01:00  12-345  Ann Lee
+        #3  2027-01-04 14:02:00  12-345  Ann Lee
+        #4  2027-01-04 14:03:00  12-345  Ann Lee
+        #5  2027-01-04 14:04:00  12-345  Ann Lee
+
+      HELD: 0 messages
+
+      """
+  })
+}
+
+test "a scan doesn't break a tie, and nor does a clock that's set back" with scenarios {
+  export = deed(scanned("09:00:00", "09:00:02", "09:07:00"))
+    + deed(scanned("09:00:00", "09:00:00", "09:00:01"))
+    + deed(scanned("09:00:30", "08:59:40", "08:59:50"), "40-118")
+  with_tool(() => {
+    expect report_on(export) == """
+      RECORDING QUEUE: 3 filings
+      #  Received (UTC)       Message  Parcel  Review   From             Grantor
+      1  2027-01-04 14:00:00        1  12-345  group 1  a@title.example  Ann Lee
+      2  2027-01-04 14:00:00        2  12-345  group 1  a@title.example  Ann Lee
+      3  2027-01-04 14:00:30        3  40-118           a@title.example  Ann Lee
+
+      COMPETING CLAIMS, FLAGGED FOR REVIEW: 1 group
+      Group 1: parcel 12345
+        #1  2027-01-04 14:00:00  12-345  Ann Lee
+        #2  2027-01-04 14:00:00  12-345  Ann Lee
+
+      HELD: 0 messages
+
+      """
+  })
+}
+
+test "a scanned message is held if a stamp can't be read, or else with its arrival" with scenarios {
+  export = deed(scanned("noon", "09:00:02", "09:07:00"))
+    + deed(scanned("09:01:00", "09:01:02", "noon"))
+    + deed(scanned("09:02:00", "09:02:01", "09:02:03"))
+    + mail(scanned("09:00:00", "09:00:02", "09:07:00"), "Parcel: 40-118")
+  with_tool(() => {
+    expect report_on(export.replace("Mon, 4 Jan 2027 noon -0500", "(no date)")) == """
+      RECORDING QUEUE: 1 filing
+      #  Received (UTC)       Message  Parcel  Review    From             Grantor
+      1  2027-01-04 14:02:00        3  12-345  see held  a@title.example  Ann Lee
+
+      COMPETING CLAIMS, FLAGGED FOR REVIEW: 0 groups
+
+      HELD: 3 messages
+      Message 1
+        Reason:   the office's Received stamp can't be read
+        From:     a@title.example
+        Subject:  Deed
+        Parcel:   12-345 (also claimed by #1)
+        Grantor:  Ann Lee
+      Message 2
+        Reason:   the office's Received stamp can't be read
+        From:     a@title.example
+        Subject:  Deed
+        Parcel:   12-345 (also claimed by #1)
+        Grantor:  Ann Lee
+      Message 4
+        Reason:    no grantor was found
+        Received:  2027-01-04 14:00:00 UTC
+        From:      a@title.example
+        Subject:   Deed
+        Parcel:    40-118
+
+      """
+  })
+}
+
+test "an entry has to give the time of its message's arrival" with scenarios {
+  export = deed(scanned("09:02:00", "09:02:01", "09:02:03"))
+    + mail(scanned("09:00:00", "09:00:02", "09:07:00"), "The sheet is attached.")
+    + mail(local_stamp("09:11:00") + arrival("09:10:00"), "Who owns it?")
+  lines = "Parcel: 12-345\nGrantor: Ann Lee"
+  entries = entry(2, "14:00:00", lines) + entry(3, "14:10:00", "Set aside: not a filing")
+  with_tool(() => {
+    expect corrected_report(export, entries) == """
+      RECORDING QUEUE: 2 filings
+      #  Received (UTC)       Message  Parcel  Review              From             Grantor
+      1  2027-01-04 14:00:00        2  12-345  group 1, corrected  a@title.example  Ann Lee
+      2  2027-01-04 14:02:00        1  12-345  group 1             a@title.example  Ann Lee
+
+      COMPETING CLAIMS, FLAGGED FOR REVIEW: 1 group
+      Group 1: parcel 12345
+        #1  2027-01-04 14:00:00  12-345  Ann Lee
+        #2  2027-01-04 14:02:00  12-345  Ann Lee
+
+      HELD: 0 messages
+
+      SET ASIDE: 1 message
+      Message 3
+        Reason:    not a filing
+        Received:  2027-01-04 14:10:00 UTC
+        From:      a@title.example
+        Subject:   Deed
+
+      """
+
+    late = run_corrected(export, entry(2, "14:07:00", lines))
+    expect late.exit_code == 2 and late.stdout == ""
+    expect late.stderr.contains("\"fixes.txt\": line 1: Received: isn't that message's time")
+  })
+}
+
 // There are few hours and lots, so that ties and rivals are common.
 type Few = Int where 0 <= it <= 2
 type OfficeStamp = absent | garbled | hour(Few)

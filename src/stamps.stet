@@ -1,6 +1,7 @@
 // Finds when the office's own mail server received a message.
 import zone
 import extra/mime
+import ./origins
 
 pub type HostName = Text where is_host_name(it), "must be a host name, such as mail.county.example"
 
@@ -17,24 +18,35 @@ pub fn is_host_name(name: Str) -> Bool {
 pub fn time_text(moment: Moment) -> Text { zone.format("%F %T", moment) }
 
 // Each server adds its stamp above the fields that it was sent, so the sender could have written
-// any stamp below the office's topmost. That one decides even if it can't be read.
+// any stamp below the one that took the message from outside. A lower one is only believed while
+// those above it show that the message came from the server's own machine, as it does after a virus
+// scan.
 pub fn find_stamp(fields: [mime.Field], servers: [HostName]) -> Stamp {
   // A stamp is only called missing if the office has none.
   claim (result is :missing) == not fields.any(field => is_office_stamp(field, servers))
 
-  field = fields.first_where(each => is_office_stamp(each, servers)) else return :missing
-  received = stamp_time(field.value, servers) else return :unreadable
-  :at(received)
+  var stamp = Stamp.missing
+  for field in fields {
+    if is_office_stamp(field, servers) {
+      received = stamp_time(field.value, servers) else return :unreadable
+      stamp = :at(received)
+      if not is_from_own_machine(field) { break }
+    } else if stamp is not :missing and is_from_outside(field) {
+      break
+    }
+  }
+
+  stamp
 }
 
-// Whatever is written below the office's stamp, the result is the same.
+// Whatever is written below the stamp that took the message from outside, the result is the same.
 pub proof fn lower_fields_are_ignored(
   a: [mime.Field],
   b: [mime.Field],
   at: Size,
   servers: [HostName],
 ) {
-  require at < a.size, at < b.size, is_office_stamp(a[at], servers)
+  require at < a.size, at < b.size, is_office_stamp(a[at], servers), not is_from_own_machine(a[at])
   require every i in 0..=at { identical(a[i], b[i]) }
 
   claim find_stamp(a, servers) == find_stamp(b, servers)
@@ -68,10 +80,18 @@ spec fn without_dates(fields: [mime.Field]) -> [mime.Field] {
 
 spec fn is_date(field: mime.Field) -> Bool { field.name.equals_no_case_ascii("Date") }
 
+fn is_received(field: mime.Field) -> Bool { field.name.equals_no_case_ascii("Received") }
+
+fn is_from_own_machine(field: mime.Field) -> Bool { origins.of_stamp(field.value) is :own_machine }
+
+fn is_from_outside(field: mime.Field) -> Bool {
+  is_received(field) and origins.of_stamp(field.value) is :outside
+}
+
 // This looks inside comments too. A stamp repeats names that the sender chose, and a parenthesis in
 // one of those mustn't hide the real stamp so that a forged one is used.
 fn is_office_stamp(field: mime.Field, servers: [HostName]) -> Bool {
-  if not field.name.equals_no_case_ascii("Received") { return false }
+  if not is_received(field) { return false }
   says_by_office(field.value, servers)
     or (without_comments(field.value) is some(plain) and says_by_office(plain, servers))
 }

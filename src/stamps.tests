@@ -152,3 +152,66 @@ test "Dates above and below the office's stamp don't change it" (
   expect stamp_of("{top}{office}{bottom}{forged}") == half_past_two()
   expect stamp_of(top + bottom) == :missing
 }
+
+fn stamp_from(address: Str, server: Str, time: Str) -> Text {
+  "Received: from localhost (localhost [{address}])\n\tby {server}; 4 Jan 2027 {time} -0500\n"
+}
+
+fn returned(time: Str) -> Text { stamp_from("127.0.0.1", "mail.county.example", time) }
+
+fn arrived(time: Str) -> Text { stamp_from("192.0.2.10", "mail.county.example", time) }
+
+test "a scanned message is dated by its arrival, and not by a stamp below that" {
+  address = each("127.0.0.1", "IPv6:::1")
+  scanner = each(
+    "",
+    stamp_from(address, "localhost", "09:30:02"),
+    stamp_from(address, "localhost", "noon"),
+    stamp_from(address, "mail.county.example", "09:30:02"),
+    "Received: by localhost\nX-Scanned: from a ([192.0.2.10]) by localhost\n",
+  )
+  scan = stamp_from(address, "mail.county.example", each("09:37", "09:00")) + scanner
+  arrival =
+    each(arrived("09:30"), office, stamp_from("192.0.2.10", "backup.county.example", "09:30"))
+  below = each("", forged, arrived("noon"), returned("08:05") + arrived("08:00"))
+  expect stamp_of(scan.repeat(each(0..=3)) + arrival + below) == half_past_two()
+}
+
+test "a message from the server's own machine is dated by its first stamp" {
+  first = each(
+    returned("09:30"),
+    "Received: by mail.county.example (Postfix, from userid 0); 4 Jan 2027 14:30 GMT\n{forged}",
+  )
+  expect stamp_of(each("", returned("09:37")) + first) == half_past_two()
+}
+
+test "the office's stamps have to be readable, from the top down to the arrival" {
+  header = each(
+    returned("noon") + returned("09:35") + arrived("09:30"),
+    returned("09:37") + returned("noon") + arrived("09:30"),
+    returned("09:37") + returned("09:35") + arrived("noon"),
+  )
+  expect stamp_of(header + each("", forged)) == :unreadable
+}
+
+test "nothing counts below another program's stamp that took the message from outside" {
+  webmail = stamp_from("192.0.2.10", "webmail.example", "09:29")
+  expect stamp_of(returned("09:30") + webmail + each(forged, arrived("noon"))) == half_past_two()
+}
+
+test "a stamp above the office's topmost doesn't hide the arrival" {
+  mailbox = stamp_from("192.0.2.25", "imap.example", "09:40")
+  expect stamp_of(mailbox + returned("09:37") + arrived("09:30")) == half_past_two()
+}
+
+test "a sender's greeting can't make its arrival look like a return from a scan" {
+  greeting = each(
+    "localhost",
+    "[127.0.0.1]",
+    "localhost (localhost [127.0.0.1])",
+    "localhost (localhost [127.0.0.1]) by mail.county.example",
+  )
+  arrival = "Received: from {greeting} (a.example [192.0.2.10]) by mail.county.example;"
+    + " 4 Jan 2027 14:30 GMT\n"
+  expect stamp_of(each("", returned("09:37")) + arrival + forged) == half_past_two()
+}
