@@ -999,7 +999,12 @@ test "an entry has to give the time of its message's arrival" with scenarios {
 
 // There are few hours and lots, so that ties and rivals are common.
 type Few = Int where 0 <= it <= 2
-type OfficeStamp = absent | garbled | hour(Few)
+type OfficeStamp = absent | garbled | garbled_scan | hour(Few)
+
+// A scan may end in any hour, since the clock can be set back.
+data Scan { hour: Few, is_ipv6: Bool, scanner: ScannerStamp }
+type ScannerStamp = left_out | own_name | office_name
+type Scans = List<Scan> where it.size <= 3
 
 type Flaw = damaged | second_lot | unreadable_lot | no_lot | no_grantor
 
@@ -1009,6 +1014,8 @@ type MoreLots = List<Few> where it.size <= 3
 
 data Sample {
   office: OfficeStamp,
+  shows_address: Bool,
+  scans: Scans,
   zone_hours: Few,
   lot: Few,
   is_spaced: Bool,
@@ -1036,11 +1043,24 @@ fn Sample.refused_lots(self) -> List<Few> {
   if @flaw == :unreadable_lot { [0, 1] } else { [] }
 }
 
+fn scan_stamps(scan: Scan) -> Text {
+  address = if scan.is_ipv6 { "IPv6:::1" } else { "127.0.0.1" }
+  time = "0{5 + scan.hour}:00:00"
+  local_stamp(time, address) + match scan.scanner {
+    :left_out => ""
+    :own_name => scanner_stamp(time, "localhost", address)
+    :office_name => scanner_stamp(time, "mail.county.example", address)
+  }
+}
+
 fn sample_mail(sample: Sample) -> Text {
+  scans = sample.scans.map(scan_stamps).join("")
+  from = if sample.shows_address { "from localhost (out.example [192.0.2.10]) " } else { "" }
   received = match sample.office {
     :absent => ""
-    :garbled => stamp("noon")
-    :hour(hour) => "Received: by mail.county.example; "
+    :garbled => scans + stamp("noon")
+    :garbled_scan => scans + local_stamp("noon") + arrival("05:00:00")
+    :hour(hour) => "{scans}Received: {from}by mail.county.example; "
       + "4 Jan 2027 {10 + hour + sample.zone_hours}:00:00 +0{sample.zone_hours}00\n"
   }
 
@@ -1083,7 +1103,7 @@ fn Sample.reason_held(self) -> Str? {
   if @entered() is not :no_entry { return none }
   match (@office, @flaw) {
     (:absent, _) => "no Received stamp from the office's server"
-    (:garbled, _) => "the office's Received stamp can't be read"
+    (:garbled | :garbled_scan, _) => "the office's Received stamp can't be read"
     (_, some(:damaged)) => "the message is damaged: a part's Content-Transfer-Encoding isn't known"
     (_, some(:second_lot)) => "it names more than one parcel"
     (_, some(:unreadable_lot)) => `"R7-0, R7-1" can't be read as one parcel number`

@@ -17,6 +17,28 @@ grep -qx 'COMPETING CLAIMS, FLAGGED FOR REVIEW: 50,000 groups' out
 grep -qx 'HELD: 0 messages' out
 sed -n '3,100002p' out | awk '$4 != 100000 - NR + 2 * (NR % 2 == 0) { print "misplaced: " $0; exit 1 }'
 
+# The same filings give the same report after scans that end in another order, with forged stamps.
+awk '/^Received:/ {
+  printf "Received: from localhost (localhost [127.0.0.1]) by mail.county.example;"
+  printf " 4 Jan 2027 15:%02d:%02d +0000\n", NR / 60 % 60, NR % 60
+  print "Received: from mail.county.example ([127.0.0.1]) by localhost; 4 Jan 2027 14:00:00 +0000"
+  sub(/by/, "from localhost (out.example [192.0.2.10]) by")
+  print
+  $0 = "Received: by mail.county.example; 1 Jan 2027 00:00:00 +0000"
+} { print }' many > scanned
+timeout 20 "$PROGRAM" --server mail.county.example scanned | cmp - out
+
+# One message that was scanned a great many times.
+awk 'BEGIN {
+  print "From a@title.example Mon Jan  4 00:00:00 2027"
+  for (i = 0; i < 100000; i++)
+    print "Received: from a ([IPv6:::1]) by mail.county.example; 4 Jan 2027 10:00:00 +0000"
+  print "Received: from a ([192.0.2.10]) by mail.county.example; 4 Jan 2027 09:00:00 +0000"
+  print "\nParcel: 1\nGrantor: A"
+}' > rescanned
+timeout 20 "$PROGRAM" --server mail.county.example rescanned > out
+grep -q '^1  2027-01-04 09:00:00' out
+
 begin_message() {
   echo 'From a@title.example Mon Jan  4 00:00:00 2027'
   echo 'Received: by mail.county.example; 4 Jan 2027 09:00:00 +0000'
