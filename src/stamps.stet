@@ -1,4 +1,6 @@
 // Finds when the office's own mail server received a message.
+part proofs/stamps
+
 import zone
 import extra/mime
 import ./origins
@@ -24,9 +26,13 @@ pub fn time_text(moment: Moment) -> Text { zone.format("%F %T", moment) }
 pub fn find_stamp(fields: [mime.Field], servers: [HostName]) -> Stamp {
   // A stamp is only called missing if the office has none.
   claim (result is :missing) == not fields.any(field => is_office_stamp(field, servers))
+  claim result == stamp_after(:missing, fields, servers)
 
   var stamp = Stamp.missing
-  for field in fields {
+  for at, field in fields {
+    invariant (stamp is :missing) == not fields[..at].any(each => is_office_stamp(each, servers))
+    invariant stamp_after(stamp, fields[at..], servers) == stamp_after(:missing, fields, servers)
+
     if is_office_stamp(field, servers) {
       received = stamp_time(field.value, servers) else return :unreadable
       stamp = :at(received)
@@ -38,47 +44,6 @@ pub fn find_stamp(fields: [mime.Field], servers: [HostName]) -> Stamp {
 
   stamp
 }
-
-// Whatever is written below the stamp that took the message from outside, the result is the same.
-pub proof fn lower_fields_are_ignored(
-  a: [mime.Field],
-  b: [mime.Field],
-  at: Size,
-  servers: [HostName],
-) {
-  require at < a.size, at < b.size, is_office_stamp(a[at], servers), not is_from_own_machine(a[at])
-  require every i in 0..=at { identical(a[i], b[i]) }
-
-  claim find_stamp(a, servers) == find_stamp(b, servers)
-}
-
-// Adding, removing, moving or changing any number of Date fields doesn't change the result.
-pub proof fn date_is_ignored(a: [mime.Field], b: [mime.Field], servers: [HostName]) {
-  require identical(without_dates(a), without_dates(b))
-
-  claim find_stamp(a, servers) == find_stamp(b, servers)
-
-  dates_hide_no_stamp(a, servers)
-  dates_hide_no_stamp(b, servers)
-}
-
-proof fn dates_hide_no_stamp(fields: [mime.Field], servers: [HostName]) {
-  claim identical(
-    without_dates(fields).first_where(each => is_office_stamp(each, servers)),
-    fields.first_where(each => is_office_stamp(each, servers)),
-  )
-
-  if fields.size > 0 {
-    spec last = fields.size - 1
-    dates_hide_no_stamp(fields[..last], servers)
-  }
-}
-
-spec fn without_dates(fields: [mime.Field]) -> [mime.Field] {
-  fields.filter(field => not is_date(field))
-}
-
-spec fn is_date(field: mime.Field) -> Bool { field.name.equals_no_case_ascii("Date") }
 
 fn is_received(field: mime.Field) -> Bool { field.name.equals_no_case_ascii("Received") }
 
