@@ -63,6 +63,31 @@ read, and such a reply can be queued as a second deed or held for naming two par
 The exit code is 0 if the report was printed, even with held messages, 2 for a wrong command line,
 an unreadable file or a mistake in the corrections, and 3 if the output couldn't be written.
 
+## Which stamp counts
+
+A message is dated by its arrival, which is the first stamp that the office added. The server stamps
+it again each time it comes back from the virus scanner, so there may be several:
+
+```text
+Received: from localhost (localhost [127.0.0.1])
+    by mail.county.example (Postfix); 4 Jan 2027 09:07:00 -0500      back from the scan
+Received: from mail.county.example ([127.0.0.1])
+    by localhost (amavisd-new); 4 Jan 2027 09:00:02 -0500            the scanner's own
+Received: from out.example (out.example [192.0.2.10])
+    by mail.county.example (Postfix); 4 Jan 2027 09:00:00 -0500      the arrival
+Received: from desk (desk [198.51.100.7])
+    by mail.county.example (Postfix); 4 Jan 2027 08:00:00 -0500      forged by the sender
+```
+
+The office's stamps are read from the top down, for as long as each shows that the message came from
+the server's own machine (127.0.0.1 or `IPv6:::1`). The first that doesn't is the arrival, and if they
+all do, it's the lowest. **Nothing below the arrival counts, even in the office's name,** since the
+sender could have written it. That goes by the address that the server recorded, and not by a name
+such as `localhost`. The stamps' times play no part in the choice.
+
+If the arrival's stamp, or one of the office's above it, can't be read, the message is held. The
+arrival is its time everywhere in the report, and is the one that a correction has to give.
+
 ## Corrections
 
 A deed whose sheet is a PDF, or that conveys several parcels, is held until the clerk corrects it.
@@ -130,6 +155,10 @@ its entry's first line. It's a mistake if:
 
 ## Limits
 
+- Whoever can send mail from the server's own machine can backdate it. Their forged stamp looks just
+  like an arrival before a scan, unless a stamp above it shows an outside address.
+- A stamp of the office's that has no address, or another machine's, is taken for the arrival. So
+  mail that a backup server passes to the main one is dated by the main one's stamp.
 - The check on an entry's `Received:` can't tell apart two messages of the same second. If one takes
   the other's position in a later export, the entry is applied to the wrong one.
 - Every row of the queue is as wide as the longest list of parcels. One entry with 1,000 parcels
@@ -138,6 +167,8 @@ its entry's first line. It's a mistake if:
   queued as a parcel of its own, and a rival for 12-345 isn't flagged.
 - A number with no label of its own isn't read. So one on the line below `Parcel: 12-345` is ignored,
   and its rivals aren't flagged.
+- A line that's only `Parcel 12-345`, with no colon or tab after it, is ignored as prose is. So a
+  rival for 12-345 isn't flagged.
 - Style sheets aren't followed, only tags and an element's own style. So a digit that a class raises
   is read into the number beside it. A parcel line that's struck out along with its label counts.
 - A quotation isn't ignored if it spoils how its part is decoded. Broken transfer encoding holds the
@@ -150,10 +181,17 @@ its entry's first line. It's a mistake if:
 
 **The stamp.** Proved, once a header has been split into fields:
 - Adding, removing, moving or changing Date fields, above or below the office's stamp, doesn't change
-  the stamp that's found. Nor does any field below the office's topmost stamp.
+  the stamp that's found. Nor does any field below a stamp of the office's that doesn't show the
+  message coming from the server's own machine.
+- A header that begins with such a stamp, or with the office's only one, gets that stamp's time, or
+  none if it can't be read.
+- Scans above it don't change that, however many there are and whatever their times. But if one of
+  the office's stamps among them can't be read, the message has no time. A scan is any stamps of the
+  office's from its own machine, with any other fields that show no outside address.
 
-Splitting the header, recognizing the office's stamp and reading its time are only tested. So is the
-rule that text which a sender gets into the office's own stamp can't change that time.
+Splitting the header, recognizing the office's stamp, and reading its time and its address are only
+tested. So is the rule that text which a sender gets into the office's own stamp can't change that
+time, or make the message seem to come from the server's own machine.
 
 **The queue.** Proved, once each message's stamp, parcel and grantor have been found:
 - The queue is in the order of the stamps, and equal stamps keep the order of the export.
@@ -221,7 +259,7 @@ messages, where a quotation can still make a difference: see Limits.
 
 The proofs are about runs that finish, so they don't rule out a crash. The whole report, with its
 Review column, is also compared with a simple model on generated exports, with and without
-corrections. Generated replies and flowed messages are compared, from their bytes, with the lines
-that their senders typed. An export of 100,000 filings takes about a second, even with a tenth of
+scans and corrections. Generated replies and flowed messages are compared, from their bytes, with the
+lines that their senders typed. An export of 100,000 filings takes about a second, even with a tenth of
 them refused or corrected. Searching the refused values takes longer the more lengths the queued
 numbers have, which `--parcel-format` limits.
