@@ -260,6 +260,6 @@ messages, where a quotation can still make a difference: see Limits.
 The proofs are about runs that finish, so they don't rule out a crash. The whole report, with its
 Review column, is also compared with a simple model on generated exports, with and without
 scans and corrections. Generated replies and flowed messages are compared, from their bytes, with the
-lines that their senders typed. An export of 100,000 filings takes about a second, even with a tenth of
-them refused or corrected. Searching the refused values takes longer the more lengths the queued
-numbers have, which `--parcel-format` limits.
+lines that their senders typed. An export of 100,000 filings takes about a second, even with a tenth
+of them refused or corrected, and half as long again if all were scanned. Searching the refused values
+takes longer the more lengths the queued numbers have, which `--parcel-format` limits.
