@@ -179,49 +179,54 @@ its entry's first line. It's a mistake if:
 
 ## What's proved, and what's tested
 
-**The stamp.** Proved, once a header has been split into fields:
-- Adding, removing, moving or changing Date fields, above or below the office's stamp, doesn't change
-  the stamp that's found. Nor does any field below a stamp of the office's that doesn't show the
-  message coming from the server's own machine.
-- A header that begins with such a stamp, or with the office's only one, gets that stamp's time, or
-  none if it can't be read.
-- Scans above it don't change that, however many there are and whatever their times. But if one of
-  the office's stamps among them can't be read, the message has no time. A scan is any stamps of the
-  office's from its own machine, with any other fields that show no outside address.
+The proofs cover what's done with the stamps, parcels and grantors that were found. **Finding them in
+a message is only tested.** A parcel that's missed or misread can leave its rival with no flag, and
+no warning. Limits, above, and REVIEWS.md give the known cases.
 
-Splitting the header, recognizing the office's stamp, and reading its time and its address are only
-tested. So is the rule that text which a sender gets into the office's own stamp can't change that
-time, or make the message seem to come from the server's own machine.
+**The stamp.** Proved, once the header has been split into fields, and each stamp has been read:
+- Date fields never change a message's time, wherever they are and whatever they say.
+- The arrival's stamp gives the time. If it can't be read, the message has no time.
+- Nothing below the arrival changes the time, unless the arrival's stamp was read as coming from the
+  server's own machine.
+- Scans don't change the time, however many there are and however long they take. That's proved where
+  each of the office's stamps above the arrival shows the server's own address, and no other stamp
+  there shows an outside one. It fails if one of the office's has no address, as can happen when mail
+  is put in the mailbox: that stamp is taken for the arrival.
+- If one of the office's stamps from a scan can't be read, the message has no time.
+
+Splitting the header, recognizing the office's stamps, reading their times and addresses, and passing
+the time on to the queue are only tested. So it isn't proved that a sender can't fool that reading,
+and with some servers' stamps they can: see REVIEWS.md.
 
 **The queue.** Proved, once each message's stamp, parcel and grantor have been found:
 - The queue is in the order of the stamps, and equal stamps keep the order of the export.
 - A message whose stamp is missing or unreadable is never queued, and is held for that reason.
-- A dated message that the clerk set aside is on that list. Of the rest, every undamaged one with a
-  stamp, no refused value, a grantor and one parcel (or several, if it was corrected) is queued, and
-  every other one is held. Each message is on just one of the three lists, once.
+- Each message is put on just one list, once: queued, held or set aside.
+- A dated message that the clerk set aside is on that list. Any other is queued just when it has a
+  time, a grantor and one parcel (or several, if it was corrected), with no damage or refused value.
 
 **Groups and flags.** Proved from the same point:
 - A parcel with two or more queued filings has exactly one group, which has all of them and no
   others. So any two filings that share a parcel are both in its group. No other parcel has a group.
   The groups are in the order of their earliest filings, and then of that filing's parcels.
-- The queue's table has a row for each filing, in order. Its Review cell says `group N` just when
-  group N has that filing, in rising order. Then it says `see held` just when a held message names
-  one of its parcels, or has such a number in a refused value. That is, the number's letters and
-  digits come in a row in that value, ignoring case, width and all other characters. It ends with
-  `corrected` just when the message was corrected.
-- The parcels that are found for a held message's `May name` row are just the queued ones whose
-  numbers are in its own refused values.
-- Each group is listed under that number, with the places of its filings.
+- Each group is listed under its number, with the places of its filings.
+- The queue's table has a row for each filing, in order. The row says `group N` just when group N has
+  that filing, and `corrected` just when the message was corrected.
+- It says `see held` just when a held message names one of its parcels, or has such a number in a
+  refused value. A value has a number if the number's letters and digits come in a row in it,
+  ignoring case, width and all other characters.
+- A held message's `May name` row is made from just the queued parcels that its refused values have.
 
-Those proofs stop at the cells. Lining them up, the cells for times, parcels and names, the text of
-the held and set-aside lists, including the places under `May name`, and writing the report out are
-only tested.
+The rest of printing is only tested: the times, parcels and names in each row, lining up the columns,
+the held and set-aside lists, the places under `May name`, and writing the report out.
 
 **Corrections.** Proved, once the file has been read into entries:
 - They never change a message's time or the order of two filings that stay queued, and never take an
   undated message off the held list.
 - They're accepted just when each names a dated message of the export, and gives its time as the
-  report prints it. An entry changes its own message and no other.
+  report prints it.
+- An entry changes only the message at the position that it gives. In a later export, that can be
+  another message of the same second.
 - A corrected message is queued, with just its entry's parcels and grantors.
 
 Reading the file is only tested. That includes its other mistakes, counting repeats once, the line
@@ -233,16 +238,15 @@ that an error names, and passing the entries on to be applied.
   digit always does, even a leading zero.
 - A value can be read just when it has a digit, has only letters, digits and separators, and has no
   word between its spaces. A word is three or more letters with no digit, or `no`, `or` or `to`.
-- When formats are given, every queued number fits one of them, even one from a correction. In a
-  message, the formats never refuse a number that fits. One that can be read and that fits always
-  counts as one of its message's parcels, unless its label has a long number too, as in
-  `APN 12-345: 2.5 ac`, or the clerk corrects the message.
-- Every other value with a digit is kept as a refused one.
+- When formats are given, every queued number fits one of them, even one from a correction.
+- A value that can be read, and that fits any formats given, counts as one of its message's parcels
+  until the clerk corrects the message. The exception is one whose label was read as having a long
+  number too, as in `APN 12-345: 2.5 ac`.
+- Every other value with a digit is refused.
 
-Which characters are spaces or invisible is taken from Unicode's tables. Finding the labeled lines,
-telling where a value ends, noticing raised or struck HTML in it, listing each parcel once, choosing
-the refused value that gives the reason, collecting the grantors and rejecting a wrong format are
-only tested.
+Which characters are spaces or invisible is taken from Unicode's tables. Telling where a value ends,
+noticing raised or struck HTML in it, listing each parcel once, choosing the refused value that gives
+the reason and rejecting a wrong format are only tested.
 
 **Quotations and flowed text.** Proved, once a part has been decoded:
 - Adding, removing or changing lines that begin with `>` doesn't change the parcels or the grantors
