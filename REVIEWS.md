@@ -129,3 +129,123 @@ Each was seen, and could hurt someone. README.md or NOTES.md names it, unless it
   aside.
 - If `--corrections` is given twice, the first file is dropped with no warning.
 - One entry with 1,000 parcels among 10,000 filings makes a report of 120 MB.
+
+## 2027-01-07, a second review, of commit 8a319c2
+
+Seven more bugs were found, each with exit code 0 and no warning. The code hasn't changed since the
+review above, so its six still stand. The inputs here have the same setting and the same rival.
+
+**Tried,** with the built program, where that review didn't look: cells with several lines or with
+blocks inside them; lists, SVG and form fields; other line endings, and sheets in UTF-16 and rarer
+charsets; stray header lines; text after a stamp's date; odd separator lines and joined exports;
+`--trust-content-length` on exports that need it; links, folders and the report as input; and odd
+corrections. 29 kinds of awkward input of up to 21 MB each took under a second, with no panic.
+
+### Bugs, worst first
+
+**1. Where two cells each have several lines, a label gets another line's answer.**
+
+    <table><tr><td>File no:<br>Parcel:</td><td>27-004<br>12-345</td></tr></table>
+
+- Right: parcel 12-345, grouped with the rival. That's the answer beside the label on the page, which
+  is where README.md asks for it. Holding it, with `see held` on the rival, would do too.
+- Got: queued for parcel `27-004`, and the rival has no flag, even with `--parcel-format 99-999`.
+- With `Grantee:<br>Grantor:` beside `Bob Ray<br>Ann Lee`, the grantee is printed as the grantor.
+
+**2. An answer in the next cell is lost if a table or a `<pre>` wraps it.**
+
+    <table><tr><td>Parcel:</td><td>40-118</td></tr>
+    <tr><td>Parcel:</td><td><table><tr><td>12-345</td></tr></table></td></tr></table>
+
+- Right: held for naming two parcels, with `see held` on the rival (NOTES.md, and its rule 8). The
+  label begins its row, and the answer is beside it. Mail often nests tables just for layout.
+- Got: queued for 40-118 alone, and the rival has no flag, even with a format.
+- The same happens with `<td><pre>12-345</pre></td>`, and when the label's cell has two lines, as in
+  `Parcel<br>Number` or `Parcel:<br><small>as on the tax bill</small>`. If it's the only parcel, the
+  message is held with "no parcel number was found", and the rival still has no flag.
+
+**3. A label is ignored if its bullet or its list number is a letter.**
+
+    Parcel: 40-118
+    o<tab>Parcel: 12-345
+    Grantor: Ann
+
+- Right: held, with `see held` on the rival, as happens with `•` or `2.`. NOTES.md allows "a bullet
+  or a number" before a label, and `o` is the bullet of Word's second level.
+- Got: queued for 40-118 alone, and the rival has no flag, even with a format. The same happens with
+  that bullet in Word's HTML, and with `ii.`, `(b)` or `B.`.
+
+**4. One sender can make the report gigabytes long.** The body is UTF-8, and has `Grantor: Ann`, and
+`Parcel: 12-345` followed by 300,000 of the invisible U+202C. That's a 900 KB message, and it's among
+10,000 ordinary filings.
+
+- Right: a report of under 1 MB. NOTES.md says that a parcel or a sender that's wider than 40 columns
+  is shortened.
+- Got: the parcel isn't shortened, and every row of the queue is padded to its width. The report was
+  3.0 GB, and the run took 5.7 GB of memory, even with a format. Both grow with the message's size.
+- Vertical tabs inside the number do the same, and so do control characters in the From address. With
+  900 of U+0001 there, every row was over 900 columns wide.
+
+**5. A scan makes a deed late, if the word `by` comes after the date in one of its stamps.** This
+is above the arrival's stamp:
+
+    Received: from localhost (localhost [127.0.0.1])
+     by mail.county.example (8.18.1/8.18.1) with ESMTP id 1 for <deeds@county.example>;
+     Mon, 4 Jan 2027 09:07:00 -0500 (EST) (envelope-from by@title.example)
+
+- Right: 14:00:00 UTC, ahead of the rival, as it is for `jo@title.example`. The stamp shows 127.0.0.1
+  and no other address (the ticket's first "must hold", and rule 11 of NOTES.md).
+- Got: 14:07:00 UTC, behind the rival.
+- The same happens to the ticket's own example if the scanner's stamp ends in `(scanned by ClamAV)`.
+  Both need a server or a scanner that writes after the date, which the ticket's don't.
+
+**6. All that follows an empty `<title/>` or `<style/>` in an SVG is lost.** Icons often have one.
+
+    <p>Parcel: 40-118</p><svg><title/><path d="M0 0h9"/></svg><p>Parcel: 12-345</p>
+
+- Right: held, with `see held` on the rival, as happens with `<title>x</title>`. In SVG such a tag
+  closes itself, so the page goes on.
+- Got: queued for 40-118 alone, and the rival has no flag, even with a format. If the SVG is a logo
+  at the top, the message is held with "no parcel number was found", and flags nothing.
+
+**7. A sheet that's a filled-in HTML form is misread.**
+
+    <table><tr><td>Parcel:</td>
+    <td><select><option>40-118</option><option selected>12-345</option></select></td></tr></table>
+
+- Right: parcel 12-345, which is all that the page shows, or else held.
+- Got: queued for 40-118, and the rival has no flag, even with a format.
+- The lines of a `<textarea>` are run together. So `Parcel: 12-345` above `1/4/2027` is queued as
+  `12-345 1/4/2027`, and below `Deed` it's lost.
+
+### Gaps for the owner to decide
+
+Each was seen, and isn't in the list above. Those marked *new* aren't in README.md or NOTES.md.
+
+**A filing that's on no list** (rule 5 of NOTES.md)
+- *New:* a message becomes part of the one before it, if its separator line isn't recognized. Two
+  rivals then make one filing with both grantors and the first one's stamp, and no flag. That happens
+  when exports are joined, and the first was cut or lacks its last newline, or the second has a byte
+  order mark. It also happens with `From MAILER-DAEMON` alone, or a date there such as `1/4/2027`.
+
+**A deed's place in the queue**
+- A stray header line isn't damage. But if a scanner leaves one above the arrival's stamp, and the
+  sender's Date is wrapped with no indent, the deed is dated by its return: 09:07 in place of 09:00.
+  So there a Date does move a filing. It takes both faults, and a later Content-Type prevents it.
+- *New:* even where `--trust-content-length` is the right choice, a sender can add a message with any
+  time, if the export keeps their own Content-Length below the true one.
+
+**A rival that isn't flagged**
+- A row whose first label has no answer is taken for headings, even if the rest has a number. So
+  `Parcel 2 | APN: 12-345` and `Grantor 2: ____ | Parcel 2: 12-345` are ignored.
+- *New:* beside `Parcel: 40-118`, a second is ignored in `<input value="12-345">`, after a full-width
+  colon, or in a sheet whose lines end in CR alone, U+2028 or a vertical tab. So is one in a part's
+  first paragraph, if the part's header has no blank line after it.
+- *New:* without a format, `Parcels: 2` above a list of numbers is queued as parcel 2, and
+  `Parcel 1: 2.5 ac` as `2.5 ac`. A number that's wrapped after its hyphen is queued as `12-`.
+- *New:* a correction's line of `Grantor: Ann<tab>Parcel: 12-345` is accepted as one grantor's name.
+
+**The grantor**
+- *New:* of `Ann Lee<br>Bob Lee` in the cell beside `Grantors`, only Ann Lee is listed.
+- *New:* `Grantor: see the attached sheet` is queued, with those words as the grantor.
+- A name that's struck out is listed with no mark: `<s>Bob Ray</s> Ann Lee` gives `Bob Ray Ann Lee`.
