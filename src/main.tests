@@ -997,6 +997,30 @@ test "an entry has to give the time of its message's arrival" with scenarios {
   })
 }
 
+fn rival() -> Text { deed(scanned("09:02:00", "09:02:01", "09:02:03")) }
+
+// Returns the time of day and the message of each row of the queue.
+fn times_in(text: Str) -> List<Text> {
+  text.cut_text("\n\n").0.lines()[2..].map(row => row.words().list()[2..4].join(" "))
+}
+
+const forged_stamp =
+  "Received: from desk (desk [198.51.100.7]) by mail.county.example; 4 Jan 2027 08:00:00 -0500\n"
+
+test "an outsider who greets the server as 127.0.0.1 doesn't jump the queue" with scenarios {
+  webmail = "Received: from [192.0.2.10] by webmail.county.example with HTTP;"
+    + " 4 Jan 2027 09:06:59 -0500\n"
+  export = deed(
+    hop("[192.0.2.10] (HELO [127.0.0.1])", "mail.county.example", "09:05:00") + forged_stamp
+  )
+    + deed(hop("192.0.2.10 (EHLO 127.0.0.1)", "mail.county.example", "09:06:00") + forged_stamp)
+    + deed(local_stamp("09:07:00") + webmail + forged_stamp)
+    + rival()
+  with_tool(() => {
+    expect times_in(report_on(export)) == ["14:02:00 4", "14:05:00 1", "14:06:00 2", "14:07:00 3"]
+  })
+}
+
 // There are few hours and lots, so that ties and rivals are common.
 type Few = Int where 0 <= it <= 2
 type OfficeStamp = absent | garbled | garbled_scan | hour(Few)
