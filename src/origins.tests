@@ -39,6 +39,11 @@ test "a stamp that records no address has no known origin" {
   expect origin_of(clause, recipient: each("deeds", `"([127.0.0.1]) by "`)) == :unknown
 }
 
+test "a greeting isn't an address that the server recorded" {
+  clause = "from out.example ({each("HELO ", "ehlo ", "helo=")}{each("127.0.0.1", "[IPv6:::1]")})"
+  expect origin_of(clause) == :unknown
+}
+
 test "the server's own address, after its name, isn't the origin" {
   ending = "by mail.county.example (mail.county.example [127.0.0.1]); 4 Jan 2027 09:07 GMT"
   expect of_stamp("from a.example {ending}") == :unknown
@@ -60,6 +65,7 @@ table Piece | text: Str {
   quote     | `"`
 }
 
+// Wherever a server records an outsider's address, it's found, whatever the outsider wrote.
 fn expect_no_disguise(greeting: Str, recipient: Str) {
   for address in ["192.0.2.10", "IPv6:2001:db8::1"] {
     for clause in [
@@ -69,8 +75,17 @@ fn expect_no_disguise(greeting: Str, recipient: Str) {
       "from [{address}] (helo={greeting})",
       "from localhost ([{address}]:40312 helo={greeting})",
       "from unknown (HELO {greeting}) (a@{address})",
+      "from [{address}] (HELO {greeting})",
+      "from {address} (EHLO {greeting})",
+      "from [{address}]:40312 (lhlo {greeting})",
+      "from [{address}] (account jo HELO {greeting})",
+      "from [{address}] (port=40312 helo={greeting})",
+      "from {address} (proxying for {greeting})",
+      "from {greeting} [{address}]",
+      "from [{address}] (out.example)",
+      "from [{address}]",
     ] {
-      expect origin_of(clause, recipient) != :own_machine
+      expect origin_of(clause, recipient) == :outside
     }
   }
 }
