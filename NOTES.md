@@ -37,9 +37,12 @@
 - The arrival is the topmost of the office's stamps that doesn't show the message coming from the
   server's own machine, or else the lowest. If it, or one of the office's above it, can't be read, the
   message is held. Nothing below it matters.
-- A stamp shows that if it begins `from NAME (`, has `127.0.0.1`, `IPv6:::1` or `::1` in those
-  parentheses, and has no other address between there and its last `by`. NAME is the sender's choice,
-  so it only counts as an address in Exim's form, `from [ADDRESS] (helo=NAME)`.
+- A stamp shows that if it records the server's own address, and has no other before its last `by`.
+  The sender's greeting is never the recorded address. The forms are `from GREETING (NAME [ADDRESS])`,
+  `from [ADDRESS] (HELO GREETING)`, `from NAME ([ADDRESS] HELO GREETING)` and
+  `from NAME (HELO GREETING) (ADDRESS)`, also with `EHLO`, `LHLO` or `helo=`.
+- Any other address before a stamp's last `by` is an outside one, whatever the stamp's form. Only the
+  greeting in the first of those forms is passed over, when ADDRESS is the server's own.
 - A stamp that isn't in the office's name, such as the scanner's, is passed over even if it can't be
   read. But if one below the office's topmost shows an outside address, nothing below it counts.
 - All mail passes the office's server, so the topmost stamp in its name is taken to be real.

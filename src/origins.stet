@@ -4,26 +4,44 @@ pub type Origin = own_machine | outside | unknown
 
 const word_breaks = ascii_set(" \t\r\n()[];@")
 
-// A stamp begins "from GREETING (NAME [ADDRESS]) by SERVER". The sender chooses the greeting, and
-// may make it look like all of that. But the real address still comes before the last "by", so one
-// outside address there outweighs any number of local ones.
+// Some words from the start of a stamp. The server records its own address among `recorded`.
+// `local_greeting` is what a program on its own machine called itself, which may be any address.
+data Opening { recorded: List<Str> = [], local_greeting: List<Str> = [] }
+
+// The sender chooses the greeting, and may make it look like any part of a stamp. But the real
+// address still comes before the last "by", so one outside address there outweighs any number of
+// local ones.
 pub fn of_stamp(value: [u8]) -> Origin {
   text = value.utf8_lossy().lower_ascii()
-  (opening, some(rest)) = text.cut('(') else return :unknown
-  ["from", greeting] = opening.words().list() else return :unknown
-  comment = words_in(rest.cut(')').0)
+  words = words_in(text)
+  if words.first() == "by" { return :unknown }
+  last_by = words.find_last_where(word => word == "by") else words.size
 
-  // Exim may put the address first, as in "from [ADDRESS] (helo=GREETING)".
-  is_address_first = comment.first() is some(word) and word.has('=')
-  recorded = if is_address_first { words_in(greeting) } else { comment }
-
-  words = words_in(rest)
-  last_by = words.find_last_where(word => word == "by") else return :unknown
-  if recorded.any(is_outside_address) or words[..last_by].any(is_outside_address) {
+  opening = opening_of(text)
+  if words[..last_by].count(is_outside_address) > opening.local_greeting.count(is_outside_address) {
     return :outside
   }
 
-  if recorded.any(is_own_address) { :own_machine } else { :unknown }
+  if opening.recorded.any(is_own_address) { :own_machine } else { :unknown }
+}
+
+fn opening_of(text: Str) -> Opening {
+  (start, some(rest)) = text.cut('(') else return Opening {}
+  ["from", first] = start.words().list() else return Opening {}
+  (comment, after) = rest.cut(')')
+  remarks = words_in(comment)
+
+  // As in "from [ADDRESS] (HELO GREETING)", "from NAME ([ADDRESS] helo=GREETING)" or
+  // "from NAME (HELO GREETING) (ADDRESS)".
+  if remarks.find_where(word => word is "helo" | "ehlo" | "lhlo" or word.has('=')) is some(mark) {
+    var recorded = words_in(first) + remarks[..mark]
+    if after?.trim_start().strip_prefix("(") is some(next) { recorded.push(next.cut(')').0) }
+    return Opening { recorded }
+  }
+
+  // Only in "from GREETING (NAME [ADDRESS])" is the first word known to be the greeting.
+  is_local = comment.words().list().first_items(2).any(word => words_in(word).any(is_own_address))
+  Opening { recorded: remarks, local_greeting: if is_local { words_in(first) } else { [] } }
 }
 
 fn words_in(text: Str) -> List<Str> {
@@ -35,5 +53,6 @@ fn is_own_address(word: Str) -> Bool { word is "127.0.0.1" | "ipv6:::1" | "::1" 
 // This is loose on purpose, since missing an address could let a forged stamp count.
 fn is_outside_address(word: Str) -> Bool {
   is_ipv4 = word.count(".") == 3 and word.bytes.all(c => c.is_digit() or c is '.' | ':')
-  (is_ipv4 or word.count(":") >= 2) and not is_own_address(word)
+  is_time_of_day = word.count(":") == 2 and word.split(':').all(part => part.to_u64() is not none)
+  (is_ipv4 or (word.count(":") >= 2 and not is_time_of_day)) and not is_own_address(word)
 }

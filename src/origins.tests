@@ -16,6 +16,8 @@ test "knows the server's own machine, as common servers write it" {
     "from localhost ([::1]:40312 helo=scanner)",
     "from [127.0.0.1] (helo=localhost)",
     "from localhost (127.0.0.1)",
+    "from 127.0.0.1 (EHLO localhost)",
+    "from unknown (HELO {each("localhost", "127.0.0.1")}) (127.0.0.1)",
   )
   expect origin_of(clause) == :own_machine
 }
@@ -49,6 +51,12 @@ test "the server's own address, after its name, isn't the origin" {
   expect of_stamp("from a.example {ending}") == :unknown
   expect of_stamp("from a.example ([192.0.2.10]) {ending}") == :outside
   expect of_stamp("from a ([127.0.0.1]) by mail.county.example (10.0.0.1); 4 Jan") == :own_machine
+}
+
+test "a stamp with no \"by\" can show an address, but its time of day isn't one" {
+  date = "; 4 Jan 2027 09:07:00 -0500"
+  expect of_stamp("from [192.0.2.10] with HTTP{date}") == :outside
+  expect of_stamp("(qmail 12 invoked from network){date}") == :unknown
 }
 
 // Pieces of the text that a sender can get into a stamp.
