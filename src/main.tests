@@ -1021,6 +1021,34 @@ test "an outsider who greets the server as 127.0.0.1 doesn't jump the queue" wit
   })
 }
 
+fn delivery(time: Str) -> Text {
+  "Received: from mail.county.example by mail.county.example with LMTP id aB1;"
+    + " 4 Jan 2027 {time} -0500\n"
+}
+
+test "neither delivery by LMTP nor a return over IPv6 makes a deed late" with scenarios {
+  export = rival()
+    + deed(delivery("09:07:01") + scanned("09:00:00", "09:00:02", "09:07:00"))
+    + deed(local_stamp("09:08:00", "IPv6:0:0:0:0:0:0:0:1") + arrival("09:00:30"))
+    + deed(local_stamp("09:09:00", "IPv6:::ffff:127.0.0.1") + arrival("09:01:00"))
+  with_tool(() => {
+    expect times_in(report_on(export)) == ["14:00:00 2", "14:00:30 3", "14:01:00 4", "14:02:00 1"]
+  })
+}
+
+test "delivery by LMTP doesn't let a forged stamp count" with scenarios {
+  from_outside = arrival("09:04:00").replace("(Postfix) with ESMTP", "with LMTP")
+  export = deed(delivery("09:03:01") + arrival("09:03:00") + forged_stamp)
+    + deed(from_outside + forged_stamp)
+    + deed(hop("out.example", "mail.county.example", "09:05:00") + forged_stamp)
+    + deed(delivery("09:06:00"))
+    + rival()
+  with_tool(() => {
+    expect times_in(report_on(export))
+      == ["14:02:00 5", "14:03:00 1", "14:04:00 2", "14:05:00 3", "14:06:00 4"]
+  })
+}
+
 // There are few hours and lots, so that ties and rivals are common.
 type Few = Int where 0 <= it <= 2
 type OfficeStamp = absent | garbled | garbled_scan | hour(Few)
