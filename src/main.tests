@@ -1054,7 +1054,7 @@ type Few = Int where 0 <= it <= 2
 type OfficeStamp = absent | garbled | garbled_scan | hour(Few)
 
 // A scan may end in any hour, since the clock can be set back.
-data Scan { hour: Few, is_ipv6: Bool, scanner: ScannerStamp }
+data Scan { hour: Few, is_ipv6: Bool, scanner: ScannerStamp, is_delivered: Bool }
 type ScannerStamp = left_out | own_name | office_name
 type Scans = List<Scan> where it.size <= 3
 
@@ -1098,7 +1098,8 @@ fn Sample.refused_lots(self) -> List<Few> {
 fn scan_stamps(scan: Scan) -> Text {
   address = if scan.is_ipv6 { "IPv6:::1" } else { "127.0.0.1" }
   time = "0{5 + scan.hour}:00:00"
-  local_stamp(time, address) + match scan.scanner {
+  delivered = if scan.is_delivered { delivery(time) } else { "" }
+  delivered + local_stamp(time, address) + match scan.scanner {
     :left_out => ""
     :own_name => scanner_stamp(time, "localhost", address)
     :office_name => scanner_stamp(time, "mail.county.example", address)

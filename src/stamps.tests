@@ -215,3 +215,89 @@ test "a sender's greeting can't make its arrival look like a return from a scan"
     + " 4 Jan 2027 14:30 GMT\n"
   expect stamp_of(each("", returned("09:37")) + arrival + forged) == half_past_two()
 }
+
+table OwnAddress | text: Str {
+  ipv4           | "127.0.0.1"
+  with_port      | "127.0.0.1:40312"
+  short          | "IPv6:::1"
+  untagged       | "::1"
+  long           | "IPv6:0:0:0:0:0:0:0:1"
+  padded         | "ipv6:0000:0000:0000:0000:0000:0000:0000:0001"
+  mapped         | "IPv6:::ffff:127.0.0.1"
+  long_mapped    | "0:0:0:0:0:FFFF:127.0.0.1"
+  hex_mapped     | "IPv6:::ffff:7f00:1"
+}
+
+table Delivery | clauses: Str {
+  plain        | "from mail.county.example by mail.county.example with LMTP id aB1"
+  bare         | "BY Backup.county.example.\r\n\tWITH lmtp"
+  commented    | "from a ([unix socket]) by mail.county.example (Dovecot) with LMTP for <by@a>"
+  enveloped    | "from a by mail.county.example with LMTP id 1 (envelope-from <with@[192.0.2.1]>)"
+  linked       | "from [127.0.0.1] by mail.county.example via socket with LMTP"
+}
+
+table Remark | text: Str {
+  nothing    | ""
+  sender     | " (EST) (envelope-from by@title.example)"
+  scanner    | " (scanned by ClamAV with care)"
+}
+
+// What the office's own machine may do with a message that has arrived.
+type Handling = scan(OwnAddress) | scan_with_stamp(OwnAddress) | delivery(Delivery)
+
+fn handling_stamps(handling: Handling, time: Str, remark: Remark) -> Text {
+  text = match handling {
+    :scan(address) => stamp_from(address.text, "mail.county.example", time)
+    :scan_with_stamp(address) => stamp_from(address.text, "mail.county.example", time)
+      + stamp_from(address.text, "localhost", time)
+    :delivery(delivery) => "Received: {delivery.clauses}; 4 Jan 2027 {time} -0500\n"
+  }
+
+  text.replace("-0500", "-0500{remark.text}")
+}
+
+test "nothing that the office does with a message changes its time" (
+  steps: List<(Handling, u8, Remark)>,
+) {
+  above = steps
+    .map(((handling, hour, remark)) => {
+      handling_stamps(handling, "{(Int(hour) % 24).zero_pad(2)}:15:00", remark)
+    })
+    .join("")
+  expect stamp_of(above + each(arrived("09:30"), office) + each("", forged)) == half_past_two()
+}
+
+// Pieces of the text with which a sender may try to pass for a delivery.
+table Pretense | words: Str {
+  name         | "a"
+  protocol     | " with LMTP "
+  clause       | " by mail.county.example with LMTP "
+  end          | ";"
+  open         | "("
+  close        | ")"
+  quote        | `"`
+}
+
+test "nothing that a sender writes makes a stamp with no address pass for a delivery" {
+  first = each(Pretense.all).words + each(Pretense.all).words
+  second = each(Pretense.all).words + each(Pretense.all).words
+  for protocol in ["", " with ESMTP"] {
+    for clauses in [
+      "from {first} by mail.county.example{protocol} for <{second}@county.example>",
+      "from a by mail.county.example{protocol} for <{first}{second}@county.example>",
+      "from a by mail.county.example (helo={first}{second}) with ESMTP",
+      "from {first} by mail.county.example{protocol}",
+    ] {
+      for ending in ["", "\n {second}"] {
+        stamp = stamp_of("Received: {clauses}; 4 Jan 2027 14:30:00 GMT{ending}\n{forged}")
+        expect stamp == half_past_two() or stamp == :unreadable
+      }
+    }
+  }
+}
+
+test "any other stamp with no address is the arrival" {
+  ending = each("with ESMTP", "with LMTPX", "(with LMTP)", "id LMTP", "with SpamAssassin")
+  top = "Received: from localhost by mail.county.example {ending}; 4 Jan 2027 14:30 GMT\n"
+  expect stamp_of(top + forged) == half_past_two()
+}
