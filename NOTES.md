@@ -1,19 +1,13 @@
 # Notes
 
 ## Open questions
-- **Is it right that a stamp below the arrival's never counts?** The ticket asks for the lowest stamp
-  in the office's name, but any sender can write one of those, and so jump the queue. Rule 1 outranks
-  it, so we go down only as far as the stamp that took the message from outside.
-- **Can anyone who isn't trusted send mail from the server's own machine,** as by webmail or a
-  forwarder? We assume not. Such a message with a forged stamp looks just like one that was scanned
-  with no scanner's stamp, so it's dated by the forgery.
-- **Does one of the office's servers pass mail to another machine of the office's?** Then the second
-  one's time counts, since its stamp can't be told from an outsider's. To go by the first, we'd need
-  the servers' addresses.
+- **Should `with LMTPA` or `with LMTPS` count as delivery by LMTP?** The ticket names only `with LMTP`,
+  and keeps other stamps with no address as they were. So such a stamp is taken for the arrival.
 
 ## Rules that must always hold
-1. The queue is in the order in which the office's server received the filings. Neither a Date nor
-   a forged stamp below the office's own ever moves a filing. The server's own machine is trusted.
+1. The queue is in the order in which the office's server received the filings. A Date never moves a
+   filing, and no stamp or greeting that an outside sender writes makes theirs earlier. The server's
+   own machine is trusted.
 2. Two filings with the same stamp stay in the order of the export.
 3. A message with no stamp from the office's server, or whose stamp can't be read, is never queued.
    It's always listed as held, with the reason.
@@ -28,20 +22,24 @@
    formats never refuse a number that fits.
 10. Corrections never change a message's time or the order of two filings that stay queued, and
     never take an undated message off the held list.
-11. How long a message's scans take, and how many it has, never changes its time or its place in the
-    queue.
+11. Neither a scan nor delivery by LMTP changes a filing's time or its place in the queue, however
+    many it has and however long they take.
 12. Two filings that arrive in the same second stay in the order of the export, whichever comes back
     from its scan first.
 
 ## Other rules
 - The arrival is the topmost of the office's stamps that doesn't show the message coming from the
   server's own machine, or else the lowest. If it, or one of the office's above it, can't be read, the
-  message is held. Nothing below it matters.
-- A stamp shows that if it records the server's own address, and has no other before its last `by`.
-  The sender's greeting is never the recorded address. The forms are `from GREETING (NAME [ADDRESS])`,
+  message is held. Nothing below it matters. So a backup server's mail is dated by the main one's stamp.
+- A stamp shows that if it records the server's own address, and has no other before the last `by`
+  ahead of its date. The sender's greeting is never the recorded address. The forms are `from GREETING (NAME [ADDRESS])`,
   `from [ADDRESS] (HELO GREETING)`, `from NAME ([ADDRESS] HELO GREETING)` and
   `from NAME (HELO GREETING) (ADDRESS)`, also with `EHLO`, `LHLO` or `helo=`.
-- Any other address before a stamp's last `by` is an outside one, whatever the stamp's form. Only the
+- The server's own address is 127.0.0.1 or ::1, in any spelling, such as `IPv6:::ffff:127.0.0.1`.
+- A stamp of the office's with no outside address also comes from its own machine if it says
+  `with LMTP` after the office's name. That has to be its only `with` there, outside comments and
+  quotes and before any `for`, and it has to say `by` the office just once.
+- Any other address before that `by` is an outside one, whatever the stamp's form. Only the
   greeting in the first of those forms is passed over, when ADDRESS is the server's own.
 - A stamp that isn't in the office's name, such as the scanner's, is passed over even if it can't be
   read. But if one below the office's topmost shows an outside address, nothing below it counts.

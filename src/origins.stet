@@ -1,4 +1,5 @@
 // Tells where a server got a message from, by the address that it put in its Received stamp.
+import addr
 
 pub type Origin = own_machine | outside | unknown
 
@@ -9,11 +10,11 @@ const word_breaks = ascii_set(" \t\r\n()[];@")
 data Opening { recorded: List<Str> = [], local_greeting: List<Str> = [] }
 
 // The sender chooses the greeting, and may make it look like any part of a stamp. But the real
-// address still comes before the last "by", so one outside address there outweighs any number of
-// local ones.
+// address still comes before the last "by" ahead of the date, so one outside address there
+// outweighs any number of local ones.
 pub fn of_stamp(value: [u8]) -> Origin {
   text = value.utf8_lossy().lower_ascii()
-  words = words_in(text)
+  words = words_in(text.cut_last(';').0)
   if words.first() == "by" { return :unknown }
   last_by = words.find_last_where(word => word == "by") else words.size
 
@@ -48,7 +49,11 @@ fn words_in(text: Str) -> List<Str> {
   text.split_in(word_breaks).filter(word => not word.is_empty())
 }
 
-fn is_own_address(word: Str) -> Bool { word is "127.0.0.1" | "ipv6:::1" | "::1" }
+// That's 127.0.0.1 or ::1, however it's spelled.
+fn is_own_address(word: Str) -> Bool {
+  address = addr.parse(word.trim_prefix("ipv6:")) else addr.parse_endpoint(word)?.address
+  address?.unmapped() is some(:v4(0x7f00_0001) | :v6(0, 1))
+}
 
 // This is loose on purpose, since missing an address could let a forged stamp count.
 fn is_outside_address(word: Str) -> Bool {

@@ -57,6 +57,7 @@ test "a stamp with no \"by\" can show an address, but its time of day isn't one"
   date = "; 4 Jan 2027 09:07:00 -0500"
   expect of_stamp("from [192.0.2.10] with HTTP{date}") == :outside
   expect of_stamp("(qmail 12 invoked from network){date}") == :unknown
+  expect of_stamp("from a ([127.0.0.1]) by b{date} (scanned by c; clean)") == :own_machine
 }
 
 // Pieces of the text that a sender can get into a stamp.

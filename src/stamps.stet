@@ -22,7 +22,7 @@ pub fn time_text(moment: Moment) -> Text { zone.format("%F %T", moment) }
 // Each server adds its stamp above the fields that it was sent, so the sender could have written
 // any stamp below the one that took the message from outside. A lower one is only believed while
 // those above it show that the message came from the server's own machine, as it does after a virus
-// scan.
+// scan or when it's put in the mailbox.
 pub fn find_stamp(fields: [mime.Field], servers: [HostName]) -> Stamp {
   // A stamp is only called missing if the office has none.
   claim (result is :missing) == not fields.any(field => is_office_stamp(field, servers))
@@ -36,7 +36,7 @@ pub fn find_stamp(fields: [mime.Field], servers: [HostName]) -> Stamp {
     if is_office_stamp(field, servers) {
       received = stamp_time(field.value, servers) else return :unreadable
       stamp = :at(received)
-      if not is_from_own_machine(field) { break }
+      if not is_from_own_machine(field, servers) { break }
     } else if stamp is not :missing and is_from_outside(field) {
       break
     }
@@ -47,7 +47,25 @@ pub fn find_stamp(fields: [mime.Field], servers: [HostName]) -> Stamp {
 
 fn is_received(field: mime.Field) -> Bool { field.name.equals_no_case_ascii("Received") }
 
-fn is_from_own_machine(field: mime.Field) -> Bool { origins.of_stamp(field.value) is :own_machine }
+fn is_from_own_machine(field: mime.Field, servers: [HostName]) -> Bool {
+  match origins.of_stamp(field.value) {
+    :own_machine => true
+    :outside => false
+    :unknown => says_with_lmtp(field.value, servers)
+  }
+}
+
+// A sender's greeting may repeat the office's clause, and what follows "for" is theirs too. So the
+// stamp has to name the office once, and then give just one protocol, before any recipient.
+fn says_with_lmtp(value: [u8], servers: [HostName]) -> Bool {
+  text = value.utf8_lossy().lower_ascii()
+  rest = after_office(text, servers) else return false
+  if says_by_office(rest, servers) { return false }
+  plain = without_comments(rest) else return false
+  words = plain.cut(';').0.words().list()
+  at = words.find_where(word => word == "with" or word == "for") else return false
+  words[at] == "with" and words.get(at + 1) == "lmtp" and words.count(word => word == "with") == 1
+}
 
 fn is_from_outside(field: mime.Field) -> Bool {
   is_received(field) and origins.of_stamp(field.value) is :outside
@@ -62,14 +80,21 @@ fn is_office_stamp(field: mime.Field, servers: [HostName]) -> Bool {
 }
 
 fn says_by_office(value: [u8], servers: [HostName]) -> Bool {
-  var follows_by = false
-  for word in value.utf8_lossy().split_in(word_breaks) {
+  after_office(value.utf8_lossy(), servers) is not none
+}
+
+// Returns what follows the first "by" and a name of the office's.
+fn after_office(text: Str, servers: [HostName]) -> Str? {
+  var follows_by = false, start = 0
+  for word in text.split_in(word_breaks) {
+    end = start + word.size
+    start = end + 1
     if word.is_empty() { continue }
-    if follows_by and servers.any(server => is_same_host(word, server)) { return true }
+    if follows_by and servers.any(server => is_same_host(word, server)) { return text[end..] }
     follows_by = word.equals_no_case_ascii("by")
   }
 
-  false
+  none
 }
 
 fn is_same_host(a: Str, b: Str) -> Bool {

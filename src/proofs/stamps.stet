@@ -10,7 +10,7 @@ spec fn stamp_after(above: Stamp, fields: [mime.Field], servers: [HostName]) -> 
   }
 
   received = stamp_time(field.value, servers) else return :unreadable
-  if not is_from_own_machine(field) { return :at(received) }
+  if not is_from_own_machine(field, servers) { return :at(received) }
   stamp_after(:at(received), fields[1..], servers)
 }
 
@@ -18,15 +18,15 @@ spec fn stamp_after(above: Stamp, fields: [mime.Field], servers: [HostName]) -> 
 spec fn reading_finishes(field: mime.Field, servers: [HostName]) -> Bool {
   is_office_stamp(field, servers) returns _
     and stamp_time(field.value, servers) returns _
-    and is_from_own_machine(field) returns _
+    and is_from_own_machine(field, servers) returns _
     and is_from_outside(field) returns _
 }
 
-// Scans add stamps of the office's that came from its own machine, and other fields that show no
-// outside address.
+// Scans and deliveries add stamps of the office's that came from its own machine, and other fields
+// that show no outside address.
 spec fn is_from_scan(field: mime.Field, servers: [HostName]) -> Bool {
   if is_office_stamp(field, servers) {
-    is_from_own_machine(field)
+    is_from_own_machine(field, servers)
   } else {
     not is_from_outside(field)
   }
@@ -81,7 +81,7 @@ spec fn stamp_past(above: Stamp, field: mime.Field, servers: [HostName]) -> Stam
 pub proof fn arrival_gives_the_time(fields: [mime.Field], servers: [HostName]) {
   require fields.size > 0, is_office_stamp(fields[0], servers)
   require every field in fields { reading_finishes(field, servers) }
-  require not is_from_own_machine(fields[0])
+  require not is_from_own_machine(fields[0], servers)
     or every i in 1..fields.size { not is_office_stamp(fields[i], servers) }
 
   claim match stamp_time(fields[0].value, servers) {
@@ -89,7 +89,7 @@ pub proof fn arrival_gives_the_time(fields: [mime.Field], servers: [HostName]) {
     none => find_stamp(fields, servers) is :unreadable
   }
 
-  if is_from_own_machine(fields[0]) {
+  if is_from_own_machine(fields[0], servers) {
     others_change_nothing(stamp_past(:missing, fields[0], servers), fields[1..], servers)
   }
 }
@@ -110,7 +110,10 @@ pub proof fn lower_fields_are_ignored(
   at: Size,
   servers: [HostName],
 ) {
-  require at < a.size, at < b.size, is_office_stamp(a[at], servers), not is_from_own_machine(a[at])
+  require at < a.size,
+    at < b.size,
+    is_office_stamp(a[at], servers),
+    not is_from_own_machine(a[at], servers)
   require every i in 0..=at { identical(a[i], b[i]) }
 
   claim find_stamp(a, servers) == find_stamp(b, servers)
@@ -125,7 +128,10 @@ proof fn search_stops(
   at: Size,
   servers: [HostName],
 ) {
-  require at < a.size, at < b.size, is_office_stamp(a[at], servers), not is_from_own_machine(a[at])
+  require at < a.size,
+    at < b.size,
+    is_office_stamp(a[at], servers),
+    not is_from_own_machine(a[at], servers)
   require every i in 0..=at { identical(a[i], b[i]) }
 
   claim stamp_after(above, a, servers) == stamp_after(above, b, servers)
