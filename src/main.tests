@@ -1049,6 +1049,59 @@ test "delivery by LMTP doesn't let a forged stamp count" with scenarios {
   })
 }
 
+// Each row is a list of cells, with " | " between them.
+fn table_mail(time: Str, rows: [Str]) -> Text {
+  lines = rows.map(row => "<tr><td>{row.replace(" | ", "</td><td>")}</td></tr>\n").join("")
+  typed_mail(time, "text/html; charset=utf-8", "<table>\n{lines}</table>")
+}
+
+test "a label counts in a row that begins with other text" with scenarios {
+  rows = ["Date: | 1/4/2027 | Parcel: | 12-345", "Acres: | 2.5 | Grantor: | Bo Ray"]
+  lines = "Acres\t2.5\tParcel\t12-345\nDate\tGrantor\tAddress\nGrantor: Kim Cho\n"
+    + "> Was\tParcel: 40-118"
+  with_tool(() => {
+    expect report_on(table_mail("09:00", rows) + mail(stamp("09:01"), lines) + rival()) == """
+      RECORDING QUEUE: 3 filings
+      #  Received (UTC)       Message  Parcel  Review   From             Grantor
+      1  2027-01-04 14:00:00        1  12-345  group 1  a@title.example  Bo Ray
+      2  2027-01-04 14:01:00        2  12-345  group 1  a@title.example  Kim Cho
+      3  2027-01-04 14:02:00        3  12-345  group 1  a@title.example  Ann Lee
+
+      COMPETING CLAIMS, FLAGGED FOR REVIEW: 1 group
+      Group 1: parcel 12345
+        #1  2027-01-04 14:00:00  12-345  Bo Ray
+        #2  2027-01-04 14:01:00  12-345  Kim Cho
+        #3  2027-01-04 14:02:00  12-345  Ann Lee
+
+      HELD: 0 messages
+
+      """
+  })
+}
+
+test "a second parcel in such a row holds the message, and flags its rival" with scenarios {
+  rows = ["Property | Parcel: 12-345<br>Parcel: 40-118", "Grantor: | Bo Ray"]
+  with_tool(() => {
+    expect report_on(table_mail("09:00", rows) + rival()) == """
+      RECORDING QUEUE: 1 filing
+      #  Received (UTC)       Message  Parcel  Review    From             Grantor
+      1  2027-01-04 14:02:00        2  12-345  see held  a@title.example  Ann Lee
+
+      COMPETING CLAIMS, FLAGGED FOR REVIEW: 0 groups
+
+      HELD: 1 message
+      Message 1
+        Reason:    it names more than one parcel
+        Received:  2027-01-04 14:00:00 UTC
+        From:      a@title.example
+        Subject:   Deed
+        Parcel:    12-345 (also claimed by #1); 40-118
+        Grantor:   Bo Ray
+
+      """
+  })
+}
+
 // There are few hours and lots, so that ties and rivals are common.
 type Few = Int where 0 <= it <= 2
 type OfficeStamp = absent | garbled | garbled_scan | hour(Few)
