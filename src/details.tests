@@ -118,3 +118,10 @@ test "a plural label reads as its singular does" (uses: List<Use>) {
   for edit refusal in found.refused { refusal.value = refusal.value.replace(plural, singular) }
   expect found == find([text.replace("@", singular)])
 }
+
+test "a label with no answer doesn't hide the rest of its row" {
+  blank = each("Parcel 2", "APN:\t___", "Grantor 2: ____", "Grantor")
+  expect find(["{blank}\tAPN: 12-345"]) == Details { parcels: [parcel_a] }
+  expect find(["{blank}\tGrantor:\tAnn Lee"]) == Details { grantors: ["Ann Lee"] }
+  expect find(["{blank}\tGrantor\tAddress"]) == Details {}
+}

@@ -160,6 +160,36 @@ test "fields in one row read as they would on lines of their own" (fields: List<
   expect parse("{stamp}\n{cells.join("\t")}", servers).details == separate
 }
 
+// Cells that give nothing themselves.
+table Filler    | cells: Str {
+  word          | "Property"
+  number        | "1/4/2027"
+  other_field   | "Date: 1/4/2027"
+  empty         | ""
+  buyer         | "Grantee:\tBo Park"
+  heading       | "Date\tGrantor\tAddress"
+  blank_parcel  | "Parcel 2\tGrantee"
+  blank_grantor | "Grantee\tGrantor 2: ____\tGrantee"
+  quoted        | "Note\t> Parcel: 99"
+}
+
+test "a field reads the same after any cells that give nothing" (fillers: List<Filler>) {
+  field = each(
+    "Parcel: 12-345",
+    "APN\t12-345",
+    "* Parcel No.:\t7, 8",
+    "Parcel 12-345: also conveyed",
+    "Grantor: Zoë Lee",
+    "*Grantor 1:*\tZoë Lee\tParcel\t12-345\tGrantor\tSam Ruiz",
+  )
+
+  row = "Deed\t{fillers.map(filler => "{filler.cells}\t").join("")}{field}"
+  alone = parse("{stamp}\n{field}", servers).details
+  expect alone != Details {}
+  expect parse("{stamp}\n{row}", servers).details == alone
+  expect details_in_html("<table><tr><td>{row.replace("\t", "<td>")}</table>") == alone
+}
+
 test "a row of headings gives nothing" (fields: List<Field>) {
   start = each("<th>Parcel<th>Grantor", "<th>APN<th>Address<th>Grantor", "<th>Grantee<th>Address")
   headings = fields.map(field => "<th>{field.label}").join("")
