@@ -51,11 +51,12 @@
   quotes, the stamp is unreadable. An unreadable stamp is never replaced by a lower one.
 - Only labeled lines in plain text or HTML are read. A filing whose details are only in a PDF or a
   scan is held.
-- A label begins its line, apart from a bullet or a number, and ends at a colon, a tab or the end of
-  an HTML cell. Its case and punctuation don't matter. Lines quoted with `>` are ignored.
-- Tabs and HTML cells split a line into cells. After a parcel or a grantor that has an answer, a cell
-  that begins with another label, or with `Grantee`, starts a new field. If the first has no answer,
-  such a row is taken for headings, and is ignored.
+- A label begins its line or its cell, apart from a bullet or a number, and ends at a colon, a tab or
+  the end of an HTML cell. Its case and punctuation don't matter. Lines quoted with `>` are ignored.
+- Tabs and HTML cells split a line into cells. A cell that begins with a label, or with `Grantee`, ends
+  the field before it. A parcel's label counts in any cell, and so does a grantor's that has a colon.
+  A grantor's with none, or any label behind a `>`, only counts later in a row once a parcel or a
+  grantor there has had an answer. So `Date | Grantor | Address` is mere headings.
 - An answer that fills several cells is shown with ` | ` between them. If it's a parcel number, that
   holds the message.
 - A label may have a count, as in `Parcel 1`. If a parcel's label has three digits or more, as in

@@ -14,7 +14,8 @@ pub data Refusal { value: Text, fault: Fault }
 pub type Fault = unreadable | wrong_format
 
 // A `numbered_parcel` has what may be the parcel's number in its label, as in "APN 12-345: 2.5 ac".
-pub type Label = parcel | numbered_parcel | grantor | grantee
+// `other` stands for the rest of a row, such as a date or a heading, from which nothing is read.
+pub type Label = parcel | numbered_parcel | grantor | grantee | other
 
 table label_for(letters: Str) -> Label? {
   "parcel" or "parcelnumber" or "parcelno" or "parcelid" or "apn" => :parcel
@@ -120,7 +121,7 @@ pub fn collect(values: [(Label, Text)], formats: [parcels.Format]) -> Details {
           found.grantors.push(name)
         }
       }
-      :grantee => {}
+      :grantee | :other => {}
     }
   }
 
@@ -140,8 +141,10 @@ fn labeled_value(line: Str) -> (Label, Str)? {
   if is_quoted(line) { return none }
   (_bullet, rest) = unicode.split_prefix_where(line, c => not unicode.is_letter(c))
   end = try rest.find_in(label_ends)
-  label = try label_of(rest[..end])
-  if label is :grantee { return none }  // That label only serves to end the field before it.
+  label = label_of(rest[..end]) else :other
+
+  // A grantee's label only serves to end the field before it. A later cell may have another label.
+  if label is :grantee | :other { return (:other, rest[try rest.find('\t')..]) }
   if label is :parcel and has_long_number(rest[..end]) { return (:numbered_parcel, rest) }
   (label, rest[end..])
 }
@@ -150,20 +153,15 @@ fn labeled_value(line: Str) -> (Label, Str)? {
 fn fields_in_row(first: Label, rest: Str) -> List<(Label, Text)> {
   if first is :numbered_parcel { return [(first, trimmed(rest))] }
 
-  var fields = List<(Label, Text)>(), label = first, answers = List<Str>()
+  var fields = List<(Label, Text)>(), label = first, answers = List<Str>(), has_answer = false
   for cell in rest.split('\t') {
     var answer = cell
     (start, after_colon) = cell.cut(':')
     if next_label(label, start) is some(next) {
       value = answers.join(between_cells)
-
-      // If the first label has no answer, this may be a row of headings.
-      if fields.is_empty() and not is_answer(label, value) and next is not :numbered_parcel {
-        return []
-      }
-
+      has_answer = has_answer or is_answer(label, value)
       fields.push((label, value))
-      label = next
+      label = if has_answer or counts_in_any_cell(next, cell) { next } else { :other }
       answers.clear()
       if next is not :numbered_parcel { answer = after_colon else "" }
     }
@@ -183,8 +181,21 @@ fn next_label(current: Label, cell_start: Str) -> Label? {
   if label is :parcel and current is not :parcel { :numbered_parcel } else { none }
 }
 
+// Until a label has had an answer, this may be a row of headings, as in "Date | Grantor | Address".
+fn counts_in_any_cell(label: Label, cell: Str) -> Bool {
+  not is_quoted(cell) and match label {
+    :parcel | :numbered_parcel => true
+    :grantor => cell.has(':')
+    :grantee | :other => false
+  }
+}
+
 fn is_answer(label: Label, value: Str) -> Bool {
-  if label is :parcel { parcels.has_digit(value) } else { not value.is_empty() }
+  match label {
+    :parcel => parcels.has_digit(value)
+    :numbered_parcel | :grantor => not value.is_empty()
+    :grantee | :other => false
+  }
 }
 
 // Mail programs write bold text between asterisks.

@@ -190,10 +190,18 @@ test "a field reads the same after any cells that give nothing" (fillers: List<F
   expect details_in_html("<table><tr><td>{row.replace("\t", "<td>")}</table>") == alone
 }
 
-test "a row of headings gives nothing" (fields: List<Field>) {
+test "a row of headings gives nothing, unless a label in it counts in any cell" (
+  fields: List<Field>,
+) {
   start = each("<th>Parcel<th>Grantor", "<th>APN<th>Address<th>Grantor", "<th>Grantee<th>Address")
   headings = fields.map(field => "<th>{field.label}").join("")
-  expect details_in_html("<table><tr>{start}{headings}<th>Fee 1</table>") == Details {}
+  expect details_in_html("<table><tr>{start}{headings}<th>Fee 1</table>") == match fields.last() {
+    some(:first_lot | :second_lot | :two_lots) => Details {
+      refused: [details.Refusal { value: "Fee 1", fault: :unreadable }],
+    }
+    some(:second_owner) => Details { grantors: ["Fee 1"] }
+    some(:first_owner | :buyer) | none => Details {}
+  }
 }
 
 test "a parcel's number is never made from several cells" (numbers: List<u16>, last: u16) {
