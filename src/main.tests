@@ -1102,6 +1102,53 @@ test "a second parcel in such a row holds the message, and flags its rival" with
   })
 }
 
+test "cells with several lines are paired line by line" with scenarios {
+  first = ["File no:<br>Parcel: | 27-004<br>12-345", "Grantee:<br>Grantor: | Bo Ray<br>Kim Cho"]
+  second = ["Parcel:<br>Grantor:<br>File no: | 12-345<br>Bo Ray<br>27-005"]
+  with_tool(() => {
+    expect report_on(table_mail("09:00", first) + table_mail("09:01", second) + rival()) == """
+      RECORDING QUEUE: 3 filings
+      #  Received (UTC)       Message  Parcel  Review   From             Grantor
+      1  2027-01-04 14:00:00        1  12-345  group 1  a@title.example  Kim Cho
+      2  2027-01-04 14:01:00        2  12-345  group 1  a@title.example  Bo Ray
+      3  2027-01-04 14:02:00        3  12-345  group 1  a@title.example  Ann Lee
+
+      COMPETING CLAIMS, FLAGGED FOR REVIEW: 1 group
+      Group 1: parcel 12345
+        #1  2027-01-04 14:00:00  12-345  Kim Cho
+        #2  2027-01-04 14:01:00  12-345  Bo Ray
+        #3  2027-01-04 14:02:00  12-345  Ann Lee
+
+      HELD: 0 messages
+
+      """
+  })
+}
+
+test "cells whose lines can't be paired hold the message, and flag its rival" with scenarios {
+  rows = ["File no:<br>Parcel: | 27-004<br>(copy)<br>12-345", "Grantor: | Bo Ray"]
+  with_tool(() => {
+    expect report_on(table_mail("09:00", rows) + rival() + filing("09:03", "40-118")) == """
+      RECORDING QUEUE: 2 filings
+      #  Received (UTC)       Message  Parcel  Review    From             Grantor
+      1  2027-01-04 14:02:00        2  12-345  see held  a@title.example  Ann Lee
+      2  2027-01-04 14:03:00        3  40-118            a@title.example  Ann Lee
+
+      COMPETING CLAIMS, FLAGGED FOR REVIEW: 0 groups
+
+      HELD: 1 message
+      Message 1
+        Reason:    the cells "File no: / Parcel: | 27-004 / (copy) / 12-345" can't be paired line by line
+        Received:  2027-01-04 14:00:00 UTC
+        From:      a@title.example
+        Subject:   Deed
+        May name:  #1
+        Grantor:   Bo Ray
+
+      """
+  })
+}
+
 // There are few hours and lots, so that ties and rivals are common.
 type Few = Int where 0 <= it <= 2
 type OfficeStamp = absent | garbled | garbled_scan | hour(Few)
