@@ -57,6 +57,12 @@
   the field before it. A parcel's label counts in any cell, and so does a grantor's that has a colon.
   A grantor's with none, or any label behind a `>`, only counts later in a row once a parcel or a
   grantor there has had an answer. So `Date | Grantor | Address` is mere headings.
+- In HTML, where a parcel's or a grantor's label has nothing after it in its cell, and that cell and the
+  next both have several lines, they read as a row for each line would. A blank line counts, unless
+  it's at the end of the longer cell. A quoted line doesn't, and nor does a cell with no letter or
+  digit. A further cell with as many lines, and with no colon or label, adds to the answers.
+- If those two cells' counts of lines differ, all their text is one refused value. It gives the reason,
+  ahead of the message's other refused values.
 - An answer that fills several cells is shown with ` | ` between them. If it's a parcel number, that
   holds the message.
 - A label may have a count, as in `Parcel 1`. If a parcel's label has three digits or more, as in

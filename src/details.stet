@@ -11,7 +11,9 @@ pub data Details {
 }
 
 pub data Refusal { value: Text, fault: Fault }
-pub type Fault = unreadable | wrong_format
+
+// An `unpaired` value is two cells of a table, in which a label can't be matched with its answer.
+pub type Fault = unreadable | wrong_format | unpaired
 
 // A `numbered_parcel` has what may be the parcel's number in its label, as in "APN 12-345: 2.5 ac".
 // `other` stands for the rest of a row, such as a date or a heading, from which nothing is read.
@@ -89,6 +91,7 @@ pub fn collect(values: [(Label, Text)], formats: [parcels.Format]) -> Details {
         parcels.parse(refusal.value) is not none and not fits_formats(refusal.value, formats)
       :unreadable =>
         parcels.parse(refusal.value) is none or values.has((:numbered_parcel, refusal.value))
+      :unpaired => false
     }
   }
 
@@ -133,6 +136,13 @@ pub fn collect(values: [(Label, Text)], formats: [parcels.Format]) -> Details {
 pub fn parcel_in(value: Str) -> Parcel? {
   [(_, answer)] = fields_in_row(:parcel, ":{value}") else return none
   parcels.parse(answer)
+}
+
+// Whether a line that ends a cell leaves a parcel or a grantor to be answered in the next cell.
+pub fn awaits_answer(line: Str) -> Bool {
+  ended = "{line}\t"
+  (first, rest) = labeled_value(ended) else return false
+  fields_in_row(first, rest).last() is some((:parcel | :grantor, value)) and value.is_empty()
 }
 
 // Returns the label that begins the line, and the rest of it, or all of it for a `numbered_parcel`.
@@ -211,7 +221,7 @@ fn label_of(text: Str) -> Label? {
 // One or two digits only count the labels, as in "Parcel 1".
 fn has_long_number(label: Str) -> Bool { label.chars.filter(unicode.is_digit).size > 2 }
 
-fn is_quoted(line: Str) -> Bool {
+pub fn is_quoted(line: Str) -> Bool {
   claim if line.starts_with(">") { result }
   claim if result { line.has('>') }
 

@@ -3,14 +3,17 @@ import html
 import unicode
 import html/appearance
 import ./details { aside_mark }
+import ./table_rows { Reading }
 
 part proofs/html_text
 
-type Role = block | row | cell | preformatted | hidden | running_text
+type Role = block | line_break | row | cell | definition | preformatted | hidden | running_text
 
 table role_of(tag: Str) -> Role {
+  "br"                           => :line_break
   "table" or "tr"                => :row
-  "td" or "th" or "dd"           => :cell
+  "td" or "th"                   => :cell
+  "dd"                           => :definition
   "pre"                          => :preformatted
   "script" or "style" or "title" => :hidden
   else                           => if appearance.separates_words(tag) { :block } else { :running_text }
@@ -21,20 +24,27 @@ table role_of(tag: Str) -> Role {
 type Gap = nothing | new_line | next_cell
 
 // The text so far, and how more will be added to it. `owes_mark` means that an aside has begun, and
-// hasn't had a letter or a digit yet.
+// hasn't had a letter or a digit yet. For each cell of the row that's being read, `cells` has the
+// offsets in `text` between which its lines are. What comes before the first cell counts as one.
+// `has_line` means that the page shows another line after those, even if it's only a no-break
+// space.
 type Page {
   text: Text = "",
+  unpaired: List<Text> = [],
+  cells: List<List<Size>> = [[0]],
+  has_line: Bool = false,
   gap: Gap = :nothing,
   is_hidden: Bool = false,
   is_preformatted: Bool = false,
+  follows_pre_tag: Bool = false,
   owes_mark: Bool = false,
 }
 
-// A table's row becomes one line, with a tab before each cell. A quotation is read as an empty
-// block.
-pub fn extract(source: Str) -> Text {
+// A table's row becomes one line, with a tab before each cell, unless its cells' lines are paired.
+// A quotation is read as an empty block.
+pub fn extract(source: Str) -> Reading {
   // The text is made from the tokens that are outside quotations, and from nothing else.
-  claim page_of(own_tokens(tokens_read())) is some(page) and result == page.text
+  claim page_of(own_tokens(tokens_read())) is some(page) and result == finish(page)
   claim last html.Tokenizer.next returned none
 
   var page = Page {}, depth = 0
@@ -53,19 +63,38 @@ pub fn extract(source: Str) -> Text {
     }
   }
 
-  page.text
+  finish(page)
+}
+
+fn finish(take page: Page) -> Reading {
+  page.end_row()
+  Reading { text: take page.text, unpaired: take page.unpaired }
 }
 
 fn Page.add(edit self, token: html.Token) {
   if token is :start(tag) and is_aside(tag) { @owes_mark = true }
   if token is :end(_) { @owes_mark = false }
+  follows_pre_tag = replace(edit @follows_pre_tag, token is :start(tag) and tag.name == "pre")
 
   match token {
     :start(tag) => match role_of(tag.name) {
-      :block => if @gap is :nothing { @gap = :new_line }
-      :row => @text.push('\n')
-      :cell => @gap = :next_cell
+      :block => @end_block()
+      :line_break => {
+        @end_line()
+        @end_block()
+      }
+      :row => @end_row()
+      :cell => {
+        @end_filled_line()
+        @cells.push([@text.size])
+        @gap = :next_cell
+      }
+      :definition => {
+        @reopen_line()
+        @gap = :next_cell
+      }
       :preformatted => {
+        @end_filled_line()
         @text.push('\n')
         @is_preformatted = true
       }
@@ -73,25 +102,29 @@ fn Page.add(edit self, token: html.Token) {
       :running_text => {}
     }
     :end(name) => match role_of(name) {
-      :block => if @gap is :nothing { @gap = :new_line }
-      :row => @text.push('\n')
+      :block | :line_break => @end_block()
+      :row => @end_row()
       :preformatted => {
+        @end_filled_line()
         @text.push('\n')
         @is_preformatted = false
       }
       :hidden => @is_hidden = false
-      :cell => if @gap is :next_cell { @gap = :new_line }  // The cell was blank.
+      :cell | :definition => if @gap is :next_cell { @gap = :new_line }  // The cell was blank.
       :running_text => {}
     }
     :text(words) => {
-      if @is_hidden or (words.is_blank() and @gap is not :nothing) { return }
+      if @is_hidden { return }
+      if not words.trim().is_empty() and not @is_preformatted { @has_line = true }
+      if words.is_blank() and @gap is not :nothing { return }
       match replace(edit @gap, :nothing) {
         :nothing => {}
         :new_line => @text.push('\n')
         :next_cell => @text.push('\t')
       }
 
-      @add_words(words)
+      // A page doesn't show a line break that comes straight after <pre>.
+      @add_words(if follows_pre_tag { words.trim_prefix("\n") } else { words })
     }
     :comment(_) => {}
   }
@@ -107,10 +140,55 @@ fn Page.add_words(edit self, words: Str) {
     // Outside a <pre>, any run of whitespace is shown as one space.
     if @is_preformatted or c is not ' ' | '\t' | '\r' | '\n' {
       @text.push_char(c)
+      if c == '\n' { @end_line() } else { @has_line = true }
     } else if not @text.ends_with(" ") {
       @text.push(' ')
     }
   }
+}
+
+fn Page.end_block(edit self) {
+  @end_filled_line()
+  if @gap is :nothing { @gap = :new_line }
+}
+
+fn Page.end_line(edit self) {
+  @cells[@cells.size - 1].push(@text.size)
+  @has_line = false
+}
+
+// Unlike a <br>, the edge of a block or a cell makes no line of its own.
+fn Page.end_filled_line(edit self) {
+  if @has_line { @end_line() }
+}
+
+// A definition goes on its term's line.
+fn Page.reopen_line(edit self) {
+  edit offsets = @cells[@cells.size - 1]
+  if not @has_line and offsets.size > 1 {
+    _ = offsets.pop()
+    @has_line = true
+  }
+}
+
+// The row was written with each cell running on into the next, so it's replaced if any are paired.
+fn Page.end_row(edit self) {
+  @end_filled_line()
+  if @paired_row() is some(row) {
+    @text.truncate(@cells[0][0])
+    @text.add("\n{row.text}")
+    @unpaired.extend(row.unpaired)
+  }
+
+  @text.push('\n')
+  @cells = [[@text.size]]
+}
+
+fn Page.paired_row(self) -> Reading? {
+  if @cells.count(offsets => offsets.size > 2) < 2 { return none }
+  table_rows.pair_lines(@cells.map(offsets => {
+    List.filled_by(offsets.size - 1, line => @text[offsets[line]..offsets[line + 1]].trim())
+  }))
 }
 
 // An aside is text that's raised, lowered, struck out or hidden.

@@ -1,5 +1,5 @@
 fn lines_of(source: Str) -> List<Text> {
-  extract(source).lines().filter(line => not line.is_blank()).map(line => copy line.trim())
+  extract(source).text.lines().filter(line => not line.is_blank()).map(line => copy line.trim())
 }
 
 test "blocks and breaks make lines" {

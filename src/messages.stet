@@ -1,7 +1,7 @@
 // Reads what the office needs to know from one mail message.
 import system
 import extra/mime
-import ./details { Details }
+import ./details { Details, Refusal }
 import ./flowed
 import ./html_text
 import ./parcels
@@ -26,7 +26,12 @@ pub type ClerkAction = untouched | corrected | set_aside(Text)
 type Format = plain | html
 
 // What's been found in a message's parts so far.
-type Contents { texts: List<Text> = [], unread: List<Text> = [], damage: Text? }
+type Contents {
+  texts: List<Text> = [],
+  unpaired: List<Text> = [],
+  unread: List<Text> = [],
+  damage: Text?,
+}
 
 pub fn parse(bytes: [u8], servers: [HostName], parcel_formats: [parcels.Format] = []) -> Message {
   claim result.details.all_fit(parcel_formats)
@@ -38,9 +43,12 @@ pub fn parse(bytes: [u8], servers: [HostName], parcel_formats: [parcels.Format] 
   var contents = Contents { damage }
   contents.add(root)
 
+  var found = details.find(contents.texts, parcel_formats)
+  for value in contents.unpaired { found.refused.push(Refusal { value, fault: :unpaired }) }
+
   Message {
     stamp: stamps.find_stamp(root.headers.fields(), servers),
-    details: details.find(contents.texts, parcel_formats),
+    details: found,
     sender: sender_of(root.headers),
     subject: root.headers.get_text("subject") else "",
     damage: contents.damage,
@@ -62,7 +70,13 @@ fn Contents.add(edit self, part: mime.Part) {
   }
 
   _ = part.decoded_body_strict() catch e { @damage = "{e}" }
-  @texts.push(text_of(part))
+  if format_of(part) == :html {
+    page = html_text.extract(part.text_lossy())
+    @texts.push(page.text)
+    @unpaired.extend(page.unpaired)
+  } else {
+    @texts.push(plain_text_of(part))
+  }
 
   // Plain text can have uuencoded files in it. They're looked for without the header, which the
   // library would copy for each one, and which a sender can make very long.
@@ -72,9 +86,8 @@ fn Contents.add(edit self, part: mime.Part) {
   }
 }
 
-fn text_of(part: mime.Part) -> Text {
+fn plain_text_of(part: mime.Part) -> Text {
   text = part.text_lossy()
-  if format_of(part) == :html { return html_text.extract(text) }
   if not is_marked(part, "format", "flowed") { return text }
   flowed.unwrap(text, has_delsp: is_marked(part, "delsp", "yes"))
 }

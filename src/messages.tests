@@ -267,6 +267,7 @@ test "other cells with several lines are read in order" {
     "<td>Parcel:<td>12-345<br>Grantor: Zoë Lee",
     "<td>Grantor: Zoë Lee<br>Parcel:<td>12-345<br>",
     "<td>Parcel: 12-345<br>Grantor: Zoë Lee<br>Grantee:<td>Bo Park<br>Suite 9",
+    "<td><dl><dt>Parcel</dt><dd>12-345</dd><dt>Grantor</dt><dd>Zoë Lee</dl>Thanks<td>7<br>8",
     "<td>Date<td>Grantor<br>name<td>Address<br>of<br>record<tr><td>{page}",
   )
   expect details_in_html("<table><tr>{cells}</table>") == wanted

@@ -172,6 +172,7 @@ fn reason_text(reason: docket.Reason) -> Text {
     :refused(refusal) => match refusal.fault {
       :unreadable => "\"{refusal.value}\" can't be read as one parcel number"
       :wrong_format => "\"{refusal.value}\" doesn't fit the parcel format"
+      :unpaired => "the cells \"{refusal.value}\" can't be paired line by line"
     }
     :no_parcel => "no parcel number was found"
     :several_parcels => "it names more than one parcel"
