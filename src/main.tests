@@ -1149,6 +1149,44 @@ test "cells whose lines can't be paired hold the message, and flag its rival" wi
   })
 }
 
+const join_reason = "the message is damaged: another message may begin inside it"
+
+test "a message that has swallowed the next is held, and flags its rivals" with scenarios {
+  swallowed = mail(stamp("09:01"), "Parcel: 12-345\nGrantor: Kim Cho")
+  marked = mail(stamp("09:04"), "Parcel: 55-001\nGrantor: Kim Cho")
+  export = "{filing("09:00", "12-345").trim_end()}\nThanks{swallowed}"
+    + "{filing("09:03", "40-118")}\u{feff}{marked}"
+    + "{filing("09:05", "55-001")}>{separator}Subject: Earlier\n\n"
+    + rival()
+  with_tool(() => {
+    expect report_on(export) == """
+      RECORDING QUEUE: 2 filings
+      #  Received (UTC)       Message  Parcel  Review    From             Grantor
+      1  2027-01-04 14:02:00        4  12-345  see held  a@title.example  Ann Lee
+      2  2027-01-04 14:05:00        3  55-001  see held  a@title.example  Ann Lee
+
+      COMPETING CLAIMS, FLAGGED FOR REVIEW: 0 groups
+
+      HELD: 2 messages
+      Message 1
+        Reason:    {join_reason}
+        Received:  2027-01-04 14:00:00 UTC
+        From:      a@title.example
+        Subject:   Deed
+        Parcel:    12-345 (also claimed by #1)
+        Grantor:   Ann Lee; Kim Cho
+      Message 2
+        Reason:    {join_reason}
+        Received:  2027-01-04 14:03:00 UTC
+        From:      a@title.example
+        Subject:   Deed
+        Parcel:    40-118; 55-001 (also claimed by #2)
+        Grantor:   Ann Lee; Kim Cho
+
+      """
+  })
+}
+
 // There are few hours and lots, so that ties and rivals are common.
 type Few = Int where 0 <= it <= 2
 type OfficeStamp = absent | garbled | garbled_scan | hour(Few)
