@@ -1187,6 +1187,74 @@ test "a message that has swallowed the next is held, and flags its rivals" with 
   })
 }
 
+table Separator | line: Str {
+  usual         | "From kim@cho.example Mon Jan  4 00:00:00 2027"
+  thunderbird   | "From - Mon Jan 04 00:00:00 2027"
+  gmail         | "From 1799@xxx Mon Jan 04 00:00:00 +0000 2027"
+  other_date    | "From MAILER-DAEMON Mon, 4 Jan 2027 09:00:00 -0500"
+  only_address  | "From kim@cho.example"
+  bare          | "From "
+}
+
+// A message in several parts, so that a cut can fall in any kind of line.
+fn mail_in_parts() -> Text {
+  body = "--b\nContent-Type: text/plain; format=flowed\n\nParcel: \n7\n"
+    + "--b\nContent-Type: text/html\n\nGrantor: Al<blockquote type=cite>a\nb</blockquote>\n"
+    + "--b\nContent-Transfer-Encoding: quoted-printable\n\nZo=C3=AB=\na\n"
+    + "--b\nContent-Transfer-Encoding: base64\n\nYWJj\n--b--"
+  typed_mail("09:00", "multipart/mixed; boundary=b", body)
+}
+
+test "wherever an export is cut and another is joined on, no message is lost unnoticed" (
+  cut: u16,
+  next: Separator,
+  has_mark: Bool,
+  has_crlf: Bool,
+  lacks_last_newline: Bool,
+) with scenarios {
+  whole = mail_in_parts()
+  shortest = separator.size + stamp("09:00").size
+  first = whole[..shortest + Int(cut) % (whole.size - shortest + 1)]
+  second = "{if has_mark { "\u{feff}" } else { "" }}{next.line}\nX-Status: A\n{stamp("09:01")}"
+    + "\nParcel: 8\nGrantor: Kim Cho{if lacks_last_newline { "" } else { "\n" }}"
+  with_tool(() => {
+    text = report_on((first + second).replace("\n", if has_crlf { "\r\n" } else { "\n" }))
+    if first.ends_with("\n") and not has_mark {
+      expect text.contains("2027-01-04 14:01:00") and not text.contains(join_reason)
+    } else {
+      expect text.starts_with("RECORDING QUEUE: 0 filings\n")
+      expect text.contains("Message 1\n  Reason:    {join_reason}\n")
+    }
+  })
+}
+
+test "a line that's only like that holds nothing" with scenarios {
+  whole = Separator.usual.line
+  lines = each(
+    "Thanks{whole}",
+    "Thanks{whole}\n\nSubject: Deed",
+    "Thanks{whole}\nSee you: soon",
+    "Thanks{whole} was its first line\nSubject: Deed",
+    "> Thanks{whole}\nSubject: Deed",
+    ">From Jo{whole}\nSubject: Deed",
+    "Sent From my phone\nSubject: Deed",
+    "A deed From {each("", "- Ann Lee", "jo@parklaw.example")}\nSubject: Deed",
+  )
+  with_tool(() => {
+    text = report_on(mail(stamp("09:00"), "Parcel: 1\nGrantor: Ann Lee\n{lines}"))
+    expect text.starts_with("RECORDING QUEUE: 1 filing\n")
+  })
+}
+
+test "a typed separator makes no message, and the clerk can correct its own" with scenarios {
+  export = "{filing("10:00", "1")}Thanks{Separator.usual.line}\n{stamp("01:00")}"
+  with_tool(() => {
+    expect report_on(export).contains("HELD: 1 message\nMessage 1\n  Reason:    {join_reason}\n")
+    text = corrected_report(export, entry(1, "15:00:00", "Parcel: 1\nGrantor: Ann Lee"))
+    expect times_in(text) == ["15:00:00 1"]
+  })
+}
+
 // There are few hours and lots, so that ties and rivals are common.
 type Few = Int where 0 <= it <= 2
 type OfficeStamp = absent | garbled | garbled_scan | hour(Few)
