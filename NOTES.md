@@ -98,6 +98,10 @@
 - A message is held as damaged if its parts are cut short or malformed, if its text's transfer
   encoding is broken, or if it has over 10,000 parts or 100 levels of them. A stray header line
   isn't damage. The last message is also damaged if the export ends in the middle of a line.
+- A message is also damaged if a line in it doesn't begin with `>`, ends in a whole separator after
+  other characters, and is followed by a header field. It's never split there, and that reason comes
+  ahead of other damage. A separator is whole if it ends in a date in the usual form. One that's
+  looser, such as `From jo@a.example`, only counts if the header after it has a Received field.
 - A held message gets one reason: its stamp first, then damage, its parcel and its grantor.
 - Every message in the export counts, even a duplicate or one that's marked as deleted.
 - Times are printed in UTC, and control characters as U+FFFD. In the queue and the groups, a parcel

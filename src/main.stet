@@ -7,6 +7,7 @@ import system
 import extra/mbox
 import ./corrections
 import ./docket
+import ./joins
 import ./messages { Message }
 import ./parcels
 import ./report
@@ -58,8 +59,9 @@ fn read_export(options: Options) -> List<Message> {
     is_mid_line = not message.bytes.ends_with("\n")
   }
 
-  // What's left of that line could pass for another parcel's number.
-  if is_mid_line {
+  // What's left of that line could pass for another parcel's number. A join keeps its reason, which
+  // is all that tells the clerk of a lost message.
+  if is_mid_line and export[export.size - 1].damage != joins.reason {
     export[export.size - 1].damage = "the export ends in the middle of a line"
   }
 

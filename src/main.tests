@@ -1223,7 +1223,15 @@ test "wherever an export is cut and another is joined on, no message is lost unn
       expect text.contains("2027-01-04 14:01:00") and not text.contains(join_reason)
     } else {
       expect text.starts_with("RECORDING QUEUE: 0 filings\n")
-      expect text.contains("Message 1\n  Reason:    {join_reason}\n")
+
+      // A stray line just below the stamp spoils it, and that reason comes before any damage.
+      reason = if first[shortest..].has(':') {
+        " {join_reason}"
+      } else {
+        "the office's Received stamp can't be read"
+      }
+
+      expect text.contains("Message 1\n  Reason:   {reason}\n")
     }
   })
 }

@@ -4,6 +4,7 @@ import extra/mime
 import ./details { Details, Refusal }
 import ./flowed
 import ./html_text
+import ./joins
 import ./parcels
 import ./stamps { HostName, Stamp }
 
@@ -51,7 +52,7 @@ pub fn parse(bytes: [u8], servers: [HostName], parcel_formats: [parcels.Format] 
     details: found,
     sender: sender_of(root.headers),
     subject: root.headers.get_text("subject") else "",
-    damage: contents.damage,
+    damage: if joins.has_join(bytes) { joins.reason } else { contents.damage },
     unread_attachments: contents.unread,
   }
 }

@@ -1,0 +1,55 @@
+// Notices where another message may begin inside one, as it does if two exports were joined and the
+// first lacked its last newline. A sender could type the same, so a message is never split there.
+import extra/mbox
+import ./details
+
+pub const reason = "another message may begin inside it"
+
+// The reader also takes a line such as "From jo@a.example" or "From - Ann" for a separator. Prose
+// can end that way, so an `undated` one only counts if the header after it has a Received field.
+type Separator = dated | undated
+
+pub fn has_join(message: [u8]) -> Bool { not find(message).is_empty() }
+
+// Returns each separator that ends a line after other characters, and is followed by a header.
+fn find(bytes: [u8]) -> List<Separator> {
+  var found = List<Separator>(), previous = bytes[..0], awaits_stamp = false
+  for line in bytes.split('\n') {
+    if field_name(line) is some(name) {
+      match separator_ending(previous) {
+        some(:dated) => found.push(:dated)
+        some(:undated) => awaits_stamp = true
+        none => {}
+      }
+
+      if awaits_stamp and name.equals_no_case_ascii("Received") {
+        found.push(:undated)
+        awaits_stamp = false
+      }
+    } else if line.trim().is_empty() {
+      awaits_stamp = false
+    }
+
+    previous = line
+  }
+
+  found
+}
+
+fn field_name(line: [u8]) -> [u8]? {
+  (name, some(_)) = line.cut(':') else return none
+  if not name.is_empty() and name.all(c => c is '!'..='~') { name } else { none }
+}
+
+fn separator_ending(line: [u8]) -> Separator? {
+  // Such a line began with ">" in the export, and the reader took that off.
+  if line.starts_with("From ") or not line.contains("From ") { return none }
+  text = line.utf8_lossy()
+  if details.is_quoted(text) { return none }
+
+  // Asking the reader keeps this in step with where it splits an export.
+  ending = try text.split_text("From ").last()
+  messages = mbox.parse("From \n\nFrom {ending}\n") catch _ { panic("it begins as an mbox does") }
+  next = try messages.get(1)
+  if next.received_at is none { :undated } else { :dated }
+}
