@@ -102,6 +102,9 @@
   other characters, and is followed by a header field. It's never split there, and that reason comes
   ahead of other damage. A separator is whole if it ends in a date in the usual form. One that's
   looser, such as `From jo@a.example`, only counts if the header after it has a Received field.
+- Rules 6 and 7 outrank that. Such a line doesn't count in an HTML quotation that's closed, or if it's
+  quoted with `>` after spaces or before a soft line break. In flowed text, it's the lines as typed
+  that count. In a quotation that's never closed it does count, as a joined message would be lost there.
 - A held message gets one reason: its stamp first, then damage, its parcel and its grantor.
 - Every message in the export counts, even a duplicate or one that's marked as deleted.
 - Times are printed in UTC, and control characters as U+FFFD. In the queue and the groups, a parcel

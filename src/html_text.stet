@@ -66,6 +66,22 @@ pub fn extract(source: Str) -> Reading {
   finish(page)
 }
 
+// Returns the source without the quotations that it closes.
+pub fn without_closed_quotations(source: Str) -> Text {
+  var kept = "", rest = source, tokens = html.tokenizer(source), depth = 0
+  while tokens.next() is some(token) {
+    was_quoted = depth > 0
+    depth = depth_after(depth, token)
+    if was_quoted != (depth > 0) {
+      if not was_quoted { kept.add(rest[..tokens.position]) }
+      rest = rest[tokens.position..]
+      tokens = html.tokenizer(rest)
+    }
+  }
+
+  kept + rest
+}
+
 fn finish(take page: Page) -> Reading {
   page.end_row()
   Reading { text: take page.text, unpaired: take page.unpaired }

@@ -9,10 +9,23 @@ pub const reason = "another message may begin inside it"
 // can end that way, so an `undated` one only counts if the header after it has a Received field.
 type Separator = dated | undated
 
-pub fn has_join(message: [u8]) -> Bool { not find(message).is_empty() }
+pub fn count(exported: [u8]) -> Int { find(exported, is_unescaped: true).size }
 
-// Returns each separator that ends a line after other characters, and is followed by a header.
-fn find(bytes: [u8]) -> List<Separator> {
+// Counts for a part whose text, without its quotations, is `own_text`. What only appears when it's
+// decoded isn't a line of the export.
+pub fn count_outside_quotations(exported: [u8], own_text: Str) -> Int {
+  min(count(exported), count(own_text))
+}
+
+// Counts for flowed text as it was `typed`. That would join a bare "From " to the header after it.
+pub fn count_as_typed(exported: [u8], typed: Str) -> Int {
+  undated = find(exported, is_unescaped: true).count(separator => separator is :undated)
+  max(find(typed, is_unescaped: false).size, undated)
+}
+
+// Returns each separator that ends a line after other characters, and is followed by a header. If
+// the bytes are as the reader unescaped them, a line that begins "From " had a ">" in the export.
+fn find(bytes: [u8], is_unescaped: Bool) -> List<Separator> {
   var found = List<Separator>(), previous = bytes[..0], awaits_stamp = false
   for line in bytes.split('\n') {
     if field_name(line) is some(name) {
@@ -30,7 +43,7 @@ fn find(bytes: [u8]) -> List<Separator> {
       awaits_stamp = false
     }
 
-    previous = line
+    previous = if is_unescaped and line.starts_with("From ") { line[..0] } else { line }
   }
 
   found
@@ -42,8 +55,7 @@ fn field_name(line: [u8]) -> [u8]? {
 }
 
 fn separator_ending(line: [u8]) -> Separator? {
-  // Such a line began with ">" in the export, and the reader took that off.
-  if line.starts_with("From ") or not line.contains("From ") { return none }
+  if line.is_empty() or not line[1..].contains("From ") { return none }
   text = line.utf8_lossy()
   if details.is_quoted(text) { return none }
 

@@ -26,12 +26,13 @@ pub type ClerkAction = untouched | corrected | set_aside(Text)
 
 type Format = plain | html
 
-// What's been found in a message's parts so far.
+// What's been found in a message's parts so far. `joins` counts where another message may begin.
 type Contents {
   texts: List<Text> = [],
   unpaired: List<Text> = [],
   unread: List<Text> = [],
   damage: Text?,
+  joins: Int,
 }
 
 pub fn parse(bytes: [u8], servers: [HostName], parcel_formats: [parcels.Format] = []) -> Message {
@@ -41,7 +42,7 @@ pub fn parse(bytes: [u8], servers: [HostName], parcel_formats: [parcels.Format] 
 
   // A stray header line is tolerated, or a malformed Date would take a filing out of the queue.
   damage = problems.first_where(each => each is not :stray_line).map(each => "{each}")
-  var contents = Contents { damage }
+  var contents = Contents { damage, joins: joins.count(bytes) }
   contents.add(root)
 
   var found = details.find(contents.texts, parcel_formats)
@@ -52,7 +53,7 @@ pub fn parse(bytes: [u8], servers: [HostName], parcel_formats: [parcels.Format] 
     details: found,
     sender: sender_of(root.headers),
     subject: root.headers.get_text("subject") else "",
-    damage: if joins.has_join(bytes) { joins.reason } else { contents.damage },
+    damage: if contents.joins > 0 { joins.reason } else { contents.damage },
     unread_attachments: contents.unread,
   }
 }
@@ -71,12 +72,13 @@ fn Contents.add(edit self, part: mime.Part) {
   }
 
   _ = part.decoded_body_strict() catch e { @damage = "{e}" }
+  @joins += joins_in(part) - joins.count(part.body)
   if format_of(part) == :html {
     page = html_text.extract(part.text_lossy())
     @texts.push(page.text)
     @unpaired.extend(page.unpaired)
   } else {
-    @texts.push(plain_text_of(part))
+    @texts.push(as_typed(part, part.text_lossy()))
   }
 
   // Plain text can have uuencoded files in it. They're looked for without the header, which the
@@ -87,8 +89,31 @@ fn Contents.add(edit self, part: mime.Part) {
   }
 }
 
-fn plain_text_of(part: mime.Part) -> Text {
-  text = part.text_lossy()
+// Counts a part's joins again, so that neither a quotation nor a wrap decides whether it's held.
+fn joins_in(part: mime.Part) -> Int {
+  if part.headers.transfer_encoding() is not :identity | :quoted_printable {
+    return joins.count(part.body)
+  }
+
+  if format_of(part) == :plain and is_marked(part, "format", "flowed") {
+    return joins.count_as_typed(part.body, as_typed(part, decoded_lines(part)))
+  }
+
+  if joins.count(part.body) == 0 { return 0 }
+  text = decoded_lines(part)
+  own_text = if format_of(part) == :html { html_text.without_closed_quotations(text) } else { text }
+  joins.count_outside_quotations(part.body, own_text)
+}
+
+// A joined separator is in ASCII whatever the part's charset, and mustn't lose its "F" to an escape
+// that was cut short, such as "=C".
+fn decoded_lines(part: mime.Part) -> Text {
+  if part.headers.transfer_encoding() is :identity { return part.body.utf8_lossy() }
+  body = part.body.replace("From ", "=46rom ")
+  mime.Part { ..part, body }.decoded_body_lossy().utf8_lossy()
+}
+
+fn as_typed(part: mime.Part, text: Str) -> Text {
   if not is_marked(part, "format", "flowed") { return text }
   flowed.unwrap(text, has_delsp: is_marked(part, "delsp", "yes"))
 }

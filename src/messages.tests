@@ -1,3 +1,4 @@
+import codec
 import ./parcels { Parcel }
 
 const servers: List<HostName> = ["mail.county.example"]
@@ -587,4 +588,50 @@ test "a plain reply reads as its own lines would alone, whatever it quotes" (
   format = each("fixed", "flowed", "flowed; delsp=yes")
   expect parse(carrying(sent, "text/plain; charset=utf-8; format={format}", place), servers)
     == parse("{stamp}\n{own_lines}", servers)
+}
+
+const separator = "From kim@cho.example Mon Jan  4 00:00:00 2027"
+
+test "a separator in a quotation doesn't hold a message" {
+  quoted = "As it said: {separator}\n{each("Subject: Deed\n", stamp)}"
+  encoded = "\nContent-Transfer-Encoding: quoted-printable"
+  (content_type, text) = each(
+    ("text/html", "{page}<blockquote type=cite>{quoted}</blockquote>"),
+    ("text/html{encoded}", "{page}<blockquote type=3D\"cite\">\n{quoted}</blockquote>"),
+    ("text/plain", " > As it said: {separator}\n{body}"),
+    ("text/plain{encoded}", "> As it =\nsaid: {separator}\n{body}"),
+  )
+  expect parse(carrying(text, content_type, each(Place.all)), servers)
+    == parse("{stamp}\n{body}", servers)
+}
+
+test "but one does beside a quotation, or in one that's never closed" {
+  joined = "Thanks{separator}\n{stamp}"
+  quotation = "<blockquote type=cite>{joined}</blockquote>"
+  text = each(quotation + joined, joined + quotation, "<blockquote type=cite>{joined}")
+  expect parse(carrying(page + text, "text/html", each(Place.all)), servers).damage == joins.reason
+}
+
+test "where flowed text was wrapped doesn't decide whether a separator holds it" (
+  width: Width,
+  has_delsp: Bool,
+  place: Place,
+) {
+  (typed, is_held) = each(
+    ("Thanks{separator}", true),
+    ("From Jo, with thanks {separator}", true),
+    ("Thanks{separator} Note: that was its first line", false),
+    (separator, false),
+  )
+  content_type = "text/plain; format=flowed{if has_delsp { "; delsp=yes" } else { "" }}"
+  sent = [typed, "Parcel: 12-345"].map(line => "{flow(line, width, has_delsp)}\n").join("")
+  expect (parse(carrying(sent, content_type, place), servers).damage is not none) == is_held
+}
+
+test "a separator that's only there once the text is decoded isn't a line of the export" {
+  (encoding, encoded) = each(
+    ("quoted-printable", "Thanks=46{separator[1..]}\nSubject: Deed"),
+    ("base64", codec.base64("Thanks{separator}\nSubject: Deed")),
+  )
+  expect parse("{stamp}Content-Transfer-Encoding: {encoding}\n\n{encoded}", servers).damage is none
 }
