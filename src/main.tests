@@ -1263,6 +1263,31 @@ test "a typed separator makes no message, and the clerk can correct its own" wit
   })
 }
 
+test "invisible or control characters don't widen the queue" with scenarios {
+  export = filing("09:00", "12-345{"\u{202c}".repeat(300)}")
+    + filing("09:01", "40-118").replace("From: a@title", "From: kim{"\u{1}".repeat(90)}@cho")
+    + rival()
+  parcel = "12-345{"\u{fffd}".repeat(33)}…"
+  sender = "kim{"\u{fffd}".repeat(36)}…"
+  with_tool(() => {
+    expect report_on(export) == """
+      RECORDING QUEUE: 3 filings
+      #  Received (UTC)       Message  Parcel                                    Review   From                                      Grantor
+      1  2027-01-04 14:00:00        1  {parcel}  group 1  a@title.example                           Ann Lee
+      2  2027-01-04 14:01:00        2  40-118                                             {sender}  Ann Lee
+      3  2027-01-04 14:02:00        3  12-345                                    group 1  a@title.example                           Ann Lee
+
+      COMPETING CLAIMS, FLAGGED FOR REVIEW: 1 group
+      Group 1: parcel 12345
+        #1  2027-01-04 14:00:00  {parcel}  Ann Lee
+        #3  2027-01-04 14:02:00  12-345                                    Ann Lee
+
+      HELD: 0 messages
+
+      """
+  })
+}
+
 // There are few hours and lots, so that ties and rivals are common.
 type Few = Int where 0 <= it <= 2
 type OfficeStamp = absent | garbled | garbled_scan | hour(Few)
