@@ -1,4 +1,5 @@
 import ./details { Details }
+import ./parcels
 
 fn sent(minute: Int, lines: Str) -> Message {
   Message {
@@ -50,4 +51,53 @@ test "a filing with several parcels has one place, and is flagged for each" {
 test "each of a filing's parcels is shortened by itself" {
   text = report_on([corrected(1, ["1".repeat(41), "2".repeat(40), "3"])])
   expect text.contains("  {"1".repeat(39)}…; {"2".repeat(40)}; 3  corrected  ")
+}
+
+// Characters whose width changes when they're printed, or that change another's.
+table Odd   | text: Str {
+  digit     | "7"
+  control   | "\u{1}"
+  tab       | "\t"
+  vertical  | "\u{b}"
+  escape    | "\u{1b}[0m"
+  direction | "\u{202c}"
+  mark      | "\u{200e}"
+  line      | "\u{2028}"
+  invisible | "\u{200b}"
+  wide      | "７"
+  accent    | "\u{301}"
+  heart     | "\u{2764}"
+  emoji     | "\u{fe0f}"
+  joiner    | "\u{200d}"
+}
+
+fn widest_line(spelling: Str) -> Int {
+  parcel = Parcel { written: spelling, normalized: "1{parcels.normalize(spelling)}" }
+  message = Message {
+    stamp: :at(Moment.epoch()),
+    details: Details { parcels: [parcel], grantors: ["Ann Lee"] },
+    sender: spelling,
+  }
+
+  lines = report_on([message, message]).lines().map(line => unicode.display_width(line))
+  lines.max() else panic("a report has lines")
+}
+
+// A row of the queue has both the parcel and the sender.
+fn expect_narrow(spelling: Str) { expect widest_line(spelling) <= widest_line("x".repeat(40)) }
+
+test "no parcel or sender takes more than 40 printed columns" (runs: List<(Odd, Odd, u8)>) {
+  expect_narrow(runs.map(((a, b, count)) => "{a.text}{b.text}".repeat(Int(count))).join(""))
+}
+
+test "nor does any other text" (text: Text) { expect_narrow(text.repeat(50)) }
+
+test "a group's heading is shortened too" {
+  message = sent(1, "Parcel: {"1".repeat(41)}")
+  expect report_on([message, message]).contains("\nGroup 1: parcel {"1".repeat(39)}…\n")
+}
+
+test "what fits in 40 printed columns is left whole" {
+  text = report_on([sent(1, "Parcel: {"1\u{200e}".repeat(39)}\u{202c}")])
+  expect text.contains("  {"1".repeat(39)}\u{fffd}  ")
 }
