@@ -26,6 +26,7 @@
     many it has and however long they take.
 12. Two filings that arrive in the same second stay in the order of the export, whichever comes back
     from its scan first.
+13. A parcel or a sender never takes more than 40 printed columns in the queue or the groups.
 
 ## Other rules
 - The arrival is the topmost of the office's stamps that doesn't show the message coming from the
@@ -107,9 +108,9 @@
   that count. In a quotation that's never closed it does count, as a joined message would be lost there.
 - A held message gets one reason: its stamp first, then damage, its parcel and its grantor.
 - Every message in the export counts, even a duplicate or one that's marked as deleted.
-- Times are printed in UTC, and control characters as U+FFFD. In the queue and the groups, a parcel
-  or a sender that's wider than 40 columns is shortened. Each of a filing's parcels is shortened by
-  itself.
+- Times are printed in UTC, and control characters as U+FFFD. A parcel or a sender that's too wide
+  as it's printed is shortened with `…`, even in a group's heading. Each of a filing's parcels is
+  shortened by itself.
 - A correction's label is followed at once by its colon, and has no other spelling, such as `APN`.
   Its `Message:` is only digits, and its `Received:` has to match the report's letter for letter.
 - A correction's parcel is read as it would be in a message. So asterisks around it are dropped, and

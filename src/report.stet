@@ -95,7 +95,7 @@ fn groups_section(export: [Message], queue: [Filing], competing: [Group]) -> Tex
 fn group_text(export: [Message], queue: [Filing], number: Int, group: Group) -> Text {
   // Under its heading, a group has a row for each of its places in the queue.
   claim any unicode.format_table(rows, _) returned table_text {
-    result == "Group {number}: parcel {group.parcel}\n{table_text}"
+    result == "Group {number}: parcel {shortened(group.parcel)}\n{table_text}"
       and rows.size == group.members.size
       and every i, member in group.members { rows[i].first() == "  #{member.place + 1}" }
   }
@@ -106,7 +106,7 @@ fn group_text(export: [Message], queue: [Filing], number: Int, group: Group) -> 
     shortened(member.written),
     export[queue[member.place].index].details.grantors.join("; "),
   ])
-  "Group {number}: parcel {group.parcel}\n{unicode.format_table(rows, [])}"
+  "Group {number}: parcel {shortened(group.parcel)}\n{unicode.format_table(rows, [])}"
 }
 
 fn held_section(export: [Message], queue: [Filing], held: [Hold], may_name: [Set<Text>]) -> Text {
@@ -180,7 +180,11 @@ fn reason_text(reason: docket.Reason) -> Text {
   }
 }
 
-fn shortened(cell: Str) -> Text { unicode.truncate(cell, max_cell_columns) }
+// A table prints some characters that have no width as U+FFFD, so the cell is measured after that.
+fn shortened(cell: Str) -> Text {
+  printed = unicode.format_table([[cell]], [])
+  unicode.truncate(printed.trim_suffix("\n"), max_cell_columns)
+}
 
 spec fn is_row_of(row: [Text], place: Size, filing: Filing, flags: Flags) -> Bool {
   row.size == 7
