@@ -58,10 +58,9 @@ fn is_from_own_machine(field: mime.Field, servers: [HostName]) -> Bool {
 // A sender's greeting may repeat the office's clause, and what follows "for" is theirs too. So the
 // stamp has to name the office once, and then give just one protocol, before any recipient.
 fn says_with_lmtp(value: [u8], servers: [HostName]) -> Bool {
-  text = value.utf8_lossy().lower_ascii()
-  rest = after_office(text, servers) else return false
+  rest = after_office(value, servers) else return false
   if says_by_office(rest, servers) { return false }
-  plain = without_comments(rest) else return false
+  plain = without_comments(rest.lower_ascii()) else return false
   words = plain.cut(';').0.words().list()
   at = words.find_where(word => word == "with" or word == "for") else return false
   words[at] == "with" and words.get(at + 1) == "lmtp" and words.count(word => word == "with") == 1
@@ -80,25 +79,26 @@ fn is_office_stamp(field: mime.Field, servers: [HostName]) -> Bool {
 }
 
 fn says_by_office(value: [u8], servers: [HostName]) -> Bool {
-  after_office(value.utf8_lossy(), servers) is not none
+  after_office(value, servers) is not none
 }
 
 // Returns what follows the first "by" and a name of the office's.
-fn after_office(text: Str, servers: [HostName]) -> Str? {
+fn after_office(value: [u8], servers: [HostName]) -> [u8]? {
   var follows_by = false, start = 0
-  for word in text.split_in(word_breaks) {
-    end = start + word.size
+  for end in 0..=value.size {
+    if value.get(end) is some(byte) and not word_breaks.has(byte) { continue }
+    word = value[start..end]
     start = end + 1
     if word.is_empty() { continue }
-    if follows_by and servers.any(server => is_same_host(word, server)) { return text[end..] }
+    if follows_by and servers.any(server => is_same_host(word, server)) { return value[end..] }
     follows_by = word.equals_no_case_ascii("by")
   }
 
   none
 }
 
-fn is_same_host(a: Str, b: Str) -> Bool {
-  a.trim_suffix(".").equals_no_case_ascii(b.trim_suffix("."))
+fn is_same_host(a: [u8], b: Str) -> Bool {
+  (a.strip_suffix(".") else a).equals_no_case_ascii(b.trim_suffix("."))
 }
 
 // The date is everything after the semicolon that ends the office's clause, so text that a sender
