@@ -163,3 +163,42 @@ for padding in 'X: y' ' ;x=y'; do
   expect_quick 'multipart/mixed; boundary=b' "$padding" "--b\n\n$filing" '--b--'
   expect_quick 'multipart/alternative; boundary=b' "$padding" "--b\n\n$filing" '--b--'
 done
+
+# One sender's unprintable characters don't widen the rows of 10,000 other filings.
+{
+  head -n 70000 many
+  begin_message
+  awk 'BEGIN {
+    printf "From: a"
+    for (i = 0; i < 900; i++) printf "\001"
+    printf "@b.example\nContent-Type: text/plain; charset=utf-8\n\nGrantor: A\nParcel: 12-345"
+    for (i = 0; i < 3000; i++) printf "\342\200\254\013"
+    print "6"
+  }'
+} > wide
+timeout 20 "$PROGRAM" --server mail.county.example wide > out
+grep -qx 'RECORDING QUEUE: 10,001 filings' out
+[ "$(wc -c < out)" -lt 1500000 ]
+
+# Prints an HTML message whose body is its arguments, with every second one repeated 200,000 times.
+repeating() {
+  begin_message
+  printf 'Content-Type: text/html\n\n'
+  awk 'BEGIN {
+    for (a = 1; a < ARGC; a++) for (i = 0; i < (a % 2 ? 1 : 200000); i++) print ARGV[a]
+  }' "$@"
+  echo
+}
+
+# Very tall cells, very long rows, and a great many lines that nearly end in a separator.
+{
+  repeating '<tr><td>' 'File:<br>' 'Parcel:<br>Grantor:<td>' '7<br>' '1<br>A'
+  repeating '<tr>' '<td>Parcel:<br>Grantor:<td>1<br>A'
+  repeating 'Parcel: 1<br>Grantor: A<tr>' '<td>Date' '' '<td>Grantor<br><br>'
+  repeating 'Parcel: 1<br>Grantor: A<br>' 'Note: From a@b.example'
+  repeating '<tr>' '<td>Parcel:<br>Grantor:<td>1<br>2<br>A'
+} > tables
+timeout 20 "$PROGRAM" --server mail.county.example tables > out
+grep -qx 'RECORDING QUEUE: 4 filings' out
+[ "$(grep -c 'group 1, see held' out)" = 4 ]
+grep -q "can't be paired line by line" out
