@@ -26,6 +26,7 @@ pub fn count_as_typed(exported: [u8], typed: Str) -> Int {
 // Returns each separator that ends a line after other characters, and is followed by a header. If
 // the bytes are as the reader unescaped them, a line that begins "From " had a ">" in the export.
 fn find(bytes: [u8], is_unescaped: Bool) -> List<Separator> {
+  if not bytes.contains("From ") { return [] }
   var found = List<Separator>(), previous = bytes[..0], awaits_stamp = false
   for line in bytes.split('\n') {
     if field_name(line) is some(name) {

@@ -182,6 +182,10 @@ fn reason_text(reason: docket.Reason) -> Text {
 
 // A table prints some characters that have no width as U+FFFD, so the cell is measured after that.
 fn shortened(cell: Str) -> Text {
+  if not cell.chars.any(c => c.is_unsafe_to_print()) {
+    return unicode.truncate(cell, max_cell_columns)
+  }
+
   printed = unicode.format_table([[cell]], [])
   unicode.truncate(printed.trim_suffix("\n"), max_cell_columns)
 }
