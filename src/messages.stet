@@ -96,7 +96,8 @@ fn joins_in(part: mime.Part) -> Int {
   }
 
   if format_of(part) == :plain and is_marked(part, "format", "flowed") {
-    return joins.count_as_typed(part.body, as_typed(part, decoded_lines(part)))
+    // The blank line keeps a byte order mark that begins the body from being dropped.
+    return joins.count_as_typed(part.body, as_typed(part, "\n{decoded_lines(part)}"))
   }
 
   if joins.count(part.body) == 0 { return 0 }
@@ -105,11 +106,11 @@ fn joins_in(part: mime.Part) -> Int {
   joins.count_outside_quotations(part.body, own_text)
 }
 
-// A joined separator is in ASCII whatever the part's charset, and mustn't lose its "F" to an escape
-// that was cut short, such as "=C".
+// A joined separator is in ASCII whatever the part's charset. Decoding mustn't take its "F" into an
+// escape that was cut short, such as "=C", or drop the space that ends a bare one.
 fn decoded_lines(part: mime.Part) -> Text {
   if part.headers.transfer_encoding() is :identity { return part.body.utf8_lossy() }
-  body = part.body.replace("From ", "=46rom ")
+  body = part.body.replace("From ", "=46rom=20")
   mime.Part { ..part, body }.decoded_body_lossy().utf8_lossy()
 }
 

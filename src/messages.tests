@@ -612,6 +612,17 @@ test "but one does beside a quotation, or in one that's never closed" {
   expect parse(carrying(page + text, "text/html", each(Place.all)), servers).damage == joins.reason
 }
 
+test "a join is noticed at every byte of a body, however the body is written" {
+  header = each("", "Content-Type: text/html\n", "Content-Type: text/plain; format=flowed\n")
+    + each("", "Content-Transfer-Encoding: quoted-printable\n")
+  text = "Zo=C3=AB=\na \nb<blockquote type=cite>c</blockquote>"
+  next = "{each(separator, "From ")}\n{stamp}"
+  for cut in 0..=text.size {
+    mark = if cut == 0 or text[cut - 1] == '\n' { "\u{feff}" } else { "" }
+    expect parse("{stamp}{header}\n{text[..cut]}{mark}{next}", servers).damage == joins.reason
+  }
+}
+
 test "where flowed text was wrapped doesn't decide whether a separator holds it" (
   width: Width,
   has_delsp: Bool,
