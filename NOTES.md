@@ -3,6 +3,9 @@
 ## Open questions
 - **Should `with LMTPA` or `with LMTPS` count as delivery by LMTP?** The ticket names only `with LMTP`,
   and keeps other stamps with no address as they were. So such a stamp is taken for the arrival.
+- **Is it right that a quoted or wrapped separator line doesn't go by the export's lines?** The ticket
+  would hold a reply whose HTML quotation has one, and would let a flowed message's wraps decide.
+  Rules 6 and 7 outrank it, so see Other rules for what's done.
 
 ## Rules that must always hold
 1. The queue is in the order in which the office's server received the filings. A Date never moves a
@@ -14,7 +17,7 @@
 4. Any two queued filings that share a parcel are both in that parcel's flagged group.
 5. Every message is listed just once: queued, held or set aside.
 6. What a message quotes, with `>` or in an HTML quotation, never changes whether it's queued, its
-   parcel, its grantors or any filing's flags. README.md gives the two exceptions, under Limits.
+   parcel, its grantors or any filing's flags. README.md gives the exceptions, under Limits.
 7. Where a flowed message was wrapped never changes the report.
 8. A queued filing says `see held` just when a held message names one of its parcels, or has such a
    number in a refused value.
@@ -32,16 +35,15 @@
 - The arrival is the topmost of the office's stamps that doesn't show the message coming from the
   server's own machine, or else the lowest. If it, or one of the office's above it, can't be read, the
   message is held. Nothing below it matters. So a backup server's mail is dated by the main one's stamp.
-- A stamp shows that if it records the server's own address, and has no other before the last `by`
-  ahead of its date. The sender's greeting is never the recorded address. The forms are `from GREETING (NAME [ADDRESS])`,
+- A stamp shows that if it records the server's own address, and no outside one. Its own is 127.0.0.1
+  or ::1, in any spelling. The forms are `from GREETING (NAME [ADDRESS])`,
   `from [ADDRESS] (HELO GREETING)`, `from NAME ([ADDRESS] HELO GREETING)` and
   `from NAME (HELO GREETING) (ADDRESS)`, also with `EHLO`, `LHLO` or `helo=`.
-- The server's own address is 127.0.0.1 or ::1, in any spelling, such as `IPv6:::ffff:127.0.0.1`.
+- Any other address before the last `by` ahead of a stamp's date is an outside one, whatever the
+  stamp's form. Only a greeting in the first form is passed over, when ADDRESS is the server's own.
 - A stamp of the office's with no outside address also comes from its own machine if it says
   `with LMTP` after the office's name. That has to be its only `with` there, outside comments and
   quotes and before any `for`, and it has to say `by` the office just once.
-- Any other address before that `by` is an outside one, whatever the stamp's form. Only the
-  greeting in the first of those forms is passed over, when ADDRESS is the server's own.
 - A stamp that isn't in the office's name, such as the scanner's, is passed over even if it can't be
   read. But if one below the office's topmost shows an outside address, nothing below it counts.
 - All mail passes the office's server, so the topmost stamp in its name is taken to be real.

@@ -51,9 +51,17 @@ may be there only by chance, as part of a longer one.
 
 A filing needs a line such as `Parcel: 12-345-678` (or `Parcel Number`, `Parcel No.`, `Parcel ID` or
 `APN`, each also with `s` or `(s)`) and a line such as `Grantor: Ann Lee`. They can be in the body or
-in an attachment, as plain text or HTML. In a table, the answer has to be beside its label, and not
-under it. PDFs and scans aren't read. Plain text that's marked `format=flowed` is read as its sender
-typed it, wherever their mail program wrapped it.
+in an attachment, as plain text or HTML. PDFs and scans aren't read. Plain text that's marked
+`format=flowed` is read as its sender typed it, wherever their mail program wrapped it.
+
+In a table, the answer has to be beside its label, and not under it. A parcel's label counts at the
+start of any cell, and so does a grantor's that has a colon. If a label has no answer in its own cell,
+and that cell and the next both have several lines, they're paired line by line.
+
+If two exports are joined, and the first lacks its last newline or the second has a byte order mark,
+one message ends up inside another. A sender could fake that, so they aren't split. The outer one is
+held, with `the message is damaged: another message may begin inside it`. Mend the export, or correct
+the message if its sender only typed such a line.
 
 What a reply quotes is ignored. That's a line that begins with `>`, and in HTML a blockquote whose
 type is `cite` or that has the class `gmail_quote`. Some mail programs copy the earlier message with
@@ -66,9 +74,12 @@ an unreadable file or a mistake in the corrections, and 3 if the output couldn't
 ## Which stamp counts
 
 A message is dated by its arrival, which is the first stamp that the office added. The server stamps
-it again each time it comes back from the virus scanner, so there may be several:
+it again each time it comes back from the virus scanner, and when it's put in the mailbox, so there
+may be several:
 
 ```text
+Received: from mail.county.example
+    by mail.county.example with LMTP; 4 Jan 2027 09:07:01 -0500      put in the mailbox
 Received: from localhost (localhost [127.0.0.1])
     by mail.county.example (Postfix); 4 Jan 2027 09:07:00 -0500      back from the scan
 Received: from mail.county.example ([127.0.0.1])
@@ -80,10 +91,11 @@ Received: from desk (desk [198.51.100.7])
 ```
 
 The office's stamps are read from the top down, for as long as each shows that the message came from
-the server's own machine (127.0.0.1 or `IPv6:::1`). The first that doesn't is the arrival, and if they
-all do, it's the lowest. **Nothing below the arrival counts, even in the office's name,** since the
-sender could have written it. That goes by the address that the server recorded, and not by a name
-such as `localhost`. The stamps' times play no part in the choice.
+the server's own machine. One does if it has the address 127.0.0.1 or ::1, in any spelling, or has no
+address and says `with LMTP` after the office's name. The first that doesn't is the arrival, and if
+they all do, it's the lowest. **Nothing below the arrival counts, even in the office's name,** since
+the sender could have written it. That goes by the address that the server recorded, and not by the
+sender's greeting or a name such as `localhost`. The stamps' times play no part in the choice.
 
 If the arrival's stamp, or one of the office's above it, can't be read, the message is held. The
 arrival is its time everywhere in the report, and is the one that a correction has to give.
@@ -157,8 +169,26 @@ its entry's first line. It's a mistake if:
 
 - Whoever can send mail from the server's own machine can backdate it. Their forged stamp looks just
   like an arrival before a scan, unless a stamp above it shows an outside address.
-- A stamp of the office's that has no address, or another machine's, is taken for the arrival. So
-  mail that a backup server passes to the main one is dated by the main one's stamp.
+- A stamp of the office's that has another machine's address, or has none and doesn't say `with LMTP`,
+  is taken for the arrival. So mail that a backup server passes to the main one is dated by the main
+  one's stamp. A return that's written `from localhost [127.0.0.1]`, with no parentheses, is taken for
+  the arrival too, since a greeting could look like that.
+- The server has to record each outsider's address. If it records none, a greeting such as
+  `a ([127.0.0.1])` can't be told from a return. Nor can one if the server writes
+  `from [ADDRESS] (GREETING)`, with no word such as `HELO`.
+- Where a label's cell and the next have different counts of lines, the answer isn't guessed. The
+  message is held, even if the label is a grantor's, and any rival whose number is in those two cells
+  says `see held`.
+- Lines are only paired if both cells have several, and only as far as a table inside either cell.
+  Otherwise the last line of one cell is read with the first of the next. So an answer that's in a
+  table of its own is lost, and in `File no:<br>Parcel:` beside one line, the parcel gets that line.
+- A message inside another still goes unnoticed, and is on no list, if:
+  - the line that it was joined to begins with `>`;
+  - its separator isn't one that the reader knows, such as `From MAILER-DAEMON` alone, or one with a
+    date such as `1/4/2027`, even on a line of its own;
+  - no header field follows its separator;
+  - its separator has no date in the usual form, and its header has no Received field; or
+  - it was joined inside an HTML quotation, and has an end tag that closes that.
 - The check on an entry's `Received:` can't tell apart two messages of the same second. If one takes
   the other's position in a later export, the entry is applied to the wrong one.
 - Every row of the queue is as wide as the longest list of parcels. One entry with 1,000 parcels
@@ -176,6 +206,10 @@ its entry's first line. It's a mistake if:
   isn't UTF-8 can garble the sender's own accents and dashes, which can hold the message too.
 - Nor is a quoted `>From ` line that the export didn't escape. It loses its `>`, and in flowed text
   it can then swallow the sender's next line, or be added to a grantor's name.
+- Nor is a quoted separator line with a header field after it, if its quotation is never closed or is
+  marked by `&gt;` in HTML. It holds the message, as a joined export would.
+- In a table whose lines aren't paired, a cell that ends with a line quoted by `>` hides the line that
+  follows it in the next cell.
 
 ## What's proved, and what's tested
 
@@ -188,15 +222,14 @@ no warning. Limits, above, and REVIEWS.md give the known cases.
 - The arrival's stamp gives the time. If it can't be read, the message has no time.
 - Nothing below the arrival changes the time, unless the arrival's stamp was read as coming from the
   server's own machine.
-- Scans don't change the time, however many there are and however long they take. That's proved where
-  each of the office's stamps above the arrival shows the server's own address, and no other stamp
-  there shows an outside one. It fails if one of the office's has no address, as can happen when mail
-  is put in the mailbox: that stamp is taken for the arrival.
-- If one of the office's stamps from a scan can't be read, the message has no time.
+- Scans and deliveries don't change the time, however many there are and however long they take.
+  That's proved where each of the office's stamps above the arrival was read as coming from the
+  server's own machine, and no other stamp there as coming from outside.
+- If one of the office's stamps from a scan or a delivery can't be read, the message has no time.
 
-Splitting the header, recognizing the office's stamps, reading their times and addresses, and passing
-the time on to the queue are only tested. So it isn't proved that a sender can't fool that reading,
-and with some servers' stamps they can: see REVIEWS.md.
+Splitting the header, recognizing the office's stamps, reading their times, addresses and `with LMTP`,
+and passing the time on to the queue are only tested. So it isn't proved that a sender can't fool that
+reading. It's tested with generated greetings in many servers' forms, and Limits gives the exceptions.
 
 **The queue.** Proved, once each message's stamp, parcel and grantor have been found:
 - The queue is in the order of the stamps, and equal stamps keep the order of the export.
@@ -218,7 +251,8 @@ and with some servers' stamps they can: see REVIEWS.md.
 - A held message's `May name` row is made from just the queued parcels that its refused values have.
 
 The rest of printing is only tested: the times, parcels and names in each row, lining up the columns,
-the held and set-aside lists, the places under `May name`, and writing the report out.
+keeping a parcel or a sender to 40 of them, the held and set-aside lists, the places under `May name`,
+and writing the report out.
 
 **Corrections.** Proved, once the file has been read into entries:
 - They never change a message's time or the order of two filings that stay queued, and never take an
@@ -257,13 +291,14 @@ the reason and rejecting a wrong format are only tested.
 - Once HTML has been split into tags and text, nothing is read from inside a quotation, up to its
   own end tag or else the end of the part. All that's outside quotations is passed on to be read.
 
-Splitting HTML, telling which blockquotes are quotations, laying out the rest as lines, and choosing
-a message's parts and their formats are only tested. So is splitting the export and decoding its
-messages, where a quotation can still make a difference: see Limits.
+Splitting HTML, telling which blockquotes are quotations, laying out the rest as lines, pairing a
+table's lines, and choosing a message's parts and their formats are only tested. So are splitting the
+export, noticing a message inside another, and decoding the messages, where a quotation can still make
+a difference: see Limits.
 
 The proofs are about runs that finish, so they don't rule out a crash. The whole report, with its
-Review column, is also compared with a simple model on generated exports, with and without
-scans and corrections. Generated replies and flowed messages are compared, from their bytes, with the
-lines that their senders typed. An export of 100,000 filings takes about a second, even with a tenth
-of them refused or corrected, and half as long again if all were scanned. Searching the refused values
-takes longer the more lengths the queued numbers have, which `--parcel-format` limits.
+Review column, is also compared with a simple model on generated exports, with and without scans,
+deliveries and corrections. Generated replies and flowed messages are compared, from their bytes, with
+the lines that their senders typed. An export of 100,000 filings takes about a second, even with a
+tenth of them refused or corrected, and half as long again if all were scanned. Searching the refused
+values takes longer the more lengths the queued numbers have, which `--parcel-format` limits.

@@ -1,5 +1,10 @@
 # Reviews
 
+Since these were written, bugs 1 and 3 of the first review and 1, 4 and 5 of the second have been
+fixed. So have these gaps: delivery by LMTP, the IPv6 spellings, `(HELO localhost) (127.0.0.1)`, joined
+exports, and a row whose first label has no answer. Of the second review's bug 3, a bullet that's
+followed by a tab now works.
+
 ## 2027-01-07, of commit 1990169
 
 Six bugs were found. Each gives a wrong report with exit code 0 and no warning.
