@@ -132,15 +132,24 @@ fn Page.add(edit self, token: html.Token) {
     :text(words) => {
       if @is_hidden { return }
       if not words.trim().is_empty() and not @is_preformatted { @has_line = true }
-      if words.is_blank() and @gap is not :nothing { return }
+
+      // A page doesn't show a line break that comes straight after <pre>.
+      shown = if follows_pre_tag { words.trim_prefix("\n") } else { words }
+      if shown.is_blank() and @gap is not :nothing {
+        if @is_preformatted {
+          for _ in 0..shown.count("\n") { @end_line() }
+        }
+
+        return
+      }
+
       match replace(edit @gap, :nothing) {
         :nothing => {}
         :new_line => @text.push('\n')
         :next_cell => @text.push('\t')
       }
 
-      // A page doesn't show a line break that comes straight after <pre>.
-      @add_words(if follows_pre_tag { words.trim_prefix("\n") } else { words })
+      @add_words(shown)
     }
     :comment(_) => {}
   }

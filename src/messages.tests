@@ -281,6 +281,7 @@ test "a row may have other cells around a pair" {
     "<td>Parcel: 12-345<td>Grantor<br>Address<td>Zoë Lee<br>14 Mill Rd",
     "<td><table><tr><td>Logo</table>Parcel:<br>Grantor:<td>12-345<br>Zoë Lee",
     "<td>Parcel:<br>Fee:<td>12-345<br>Grantor:<td>Zoë Lee",
+    "<td><pre>\n\n<b>Parcel</b>\nGrantor</pre><td>Suite 9<br>12-345<br>Zoë Lee",
   )
   expect details_in_html("<table><tr>{cells}{each("", "</table>")}") == wanted
 }
