@@ -3,9 +3,9 @@
 ## Open questions
 - **Should `with LMTPA` or `with LMTPS` count as delivery by LMTP?** The ticket names only `with LMTP`,
   and keeps other stamps with no address as they were. So such a stamp is taken for the arrival.
-- **Is it right that a quoted or wrapped separator line doesn't go by the export's lines?** The ticket
-  would hold a reply whose HTML quotation has one, and would let a flowed message's wraps decide.
-  Rules 6 and 7 outrank it, so see Other rules for what's done.
+- **Is it right that some lines which end in a separator don't hold their message?** The ticket
+  would hold a reply whose HTML quotation has one, and would let a Date or a flowed message's wraps
+  decide. Rules 1, 6 and 7 outrank it, so see Other rules for what's done.
 
 ## Rules that must always hold
 1. The queue is in the order in which the office's server received the filings. A Date never moves a
@@ -108,6 +108,7 @@
 - Rules 6 and 7 outrank that. Such a line doesn't count in an HTML quotation that's closed, or if it's
   quoted with `>` after spaces or before a soft line break. In flowed text, it's the lines as typed
   that count. In a quotation that's never closed it does count, as a joined message would be lost there.
+- So does rule 1: such a line doesn't count in a message's Date, unless its header has a second Date.
 - A held message gets one reason: its stamp first, then damage, its parcel and its grantor.
 - Every message in the export counts, even a duplicate or one that's marked as deleted.
 - Times are printed in UTC, and control characters as U+FFFD. A parcel or a sender that's too wide

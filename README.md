@@ -187,7 +187,8 @@ its entry's first line. It's a mistake if:
   - its separator isn't one that the reader knows, such as `From MAILER-DAEMON` alone, or one with a
     date such as `1/4/2027`, even on a line of its own;
   - no header field follows its separator;
-  - its separator has no date in the usual form, and its header has no Received field; or
+  - its separator has no date in the usual form, and its header has no Received field;
+  - it was joined inside the other's Date field, and has no Date of its own; or
   - it was joined inside an HTML quotation, and has an end tag that closes that.
 - The check on an entry's `Received:` can't tell apart two messages of the same second. If one takes
   the other's position in a later export, the entry is applied to the wrong one.

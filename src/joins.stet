@@ -1,6 +1,7 @@
 // Notices where another message may begin inside one, as it does if two exports were joined and the
 // first lacked its last newline. A sender could type the same, so a message is never split there.
 import extra/mbox
+import extra/mime
 import ./details
 
 pub const reason = "another message may begin inside it"
@@ -10,6 +11,24 @@ pub const reason = "another message may begin inside it"
 type Separator = dated | undated
 
 pub fn count(exported: [u8]) -> Int { find(exported, is_unescaped: true).size }
+
+// Counts for a whole message. A Date mustn't take a filing out of the queue, so it's left out if
+// it's the header's only one. A message that was joined on there would have brought another.
+pub fn count_in_message(exported: [u8], headers: mime.Headers) -> Int {
+  total = count(exported)
+  if total == 0 or headers.fields().count(field => is_date(field.name)) != 1 { return total }
+
+  var others = List<u8>(), is_in_date = false
+  for line in headers.raw.split('\n') {
+    if field_name(line) is some(name) { is_in_date = is_date(name) }
+    others.extend(if is_in_date { "Date:".bytes } else { line })
+    others.push('\n')
+  }
+
+  total - count(headers.raw) + count(others)
+}
+
+fn is_date(name: [u8]) -> Bool { name.equals_no_case_ascii("Date") }
 
 // Counts for a part whose text, without its quotations, is `own_text`. What only appears when it's
 // decoded isn't a line of the export.

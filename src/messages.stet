@@ -42,7 +42,7 @@ pub fn parse(bytes: [u8], servers: [HostName], parcel_formats: [parcels.Format] 
 
   // A stray header line is tolerated, or a malformed Date would take a filing out of the queue.
   damage = problems.first_where(each => each is not :stray_line).map(each => "{each}")
-  var contents = Contents { damage, joins: joins.count(bytes) }
+  var contents = Contents { damage, joins: joins.count_in_message(bytes, root.headers) }
   contents.add(root)
 
   var found = details.find(contents.texts, parcel_formats)

@@ -613,6 +613,14 @@ test "but one does beside a quotation, or in one that's never closed" {
   expect parse(carrying(page + text, "text/html", each(Place.all)), servers).damage == joins.reason
 }
 
+test "a Date that ends in a separator doesn't hold a message, but a join in a Date does" {
+  ending = each("From ", separator, "4 Jan\n 2027{separator}")
+  expect_date_is_ignored(ending, each(false, true))
+
+  joined = "{stamp}Date: 4 Ja{ending}\n{stamp}Date: 4 Jan 2027 09:00 -0500\n\n{body}"
+  expect parse(joined, servers).damage == joins.reason
+}
+
 test "a join is noticed at every byte of a body, however the body is written" {
   header = each("", "Content-Type: text/html\n", "Content-Type: text/plain; format=flowed\n")
     + each("", "Content-Transfer-Encoding: quoted-printable\n")
