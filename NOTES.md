@@ -1,17 +1,12 @@
 # Notes
 
-## Open questions
-- **Should `with LMTPA` or `with LMTPS` count as delivery by LMTP?** The ticket names only `with LMTP`,
-  and keeps other stamps with no address as they were. So such a stamp is taken for the arrival.
-- **Is it right that some lines which end in a separator don't hold their message?** The ticket
-  would hold a reply whose HTML quotation has one, and would let a Date or a flowed message's wraps
-  decide. Rules 1, 6 and 7 outrank it, so see Other rules for what's done.
-
 ## Rules that must always hold
-1. The queue is in the order in which the office's server received the filings. A Date never moves a
-   filing, and no stamp or greeting that an outside sender writes makes theirs earlier. The server's
+1. The queue is in the order in which the filings arrived at the office's server. A Date never moves a
+   filing, and no stamp or greeting that an outside sender writes makes theirs earlier. Neither a scan
+   nor delivery by LMTP changes its time, however many it has and however long they take. The server's
    own machine is trusted.
-2. Two filings with the same stamp stay in the order of the export.
+2. Two filings that arrive in the same second stay in the order of the export, whichever comes back
+   from its scan first.
 3. A message with no stamp from the office's server, or whose stamp can't be read, is never queued.
    It's always listed as held, with the reason.
 4. Any two queued filings that share a parcel are both in that parcel's flagged group.
@@ -25,11 +20,7 @@
    formats never refuse a number that fits.
 10. Corrections never change a message's time or the order of two filings that stay queued, and
     never take an undated message off the held list.
-11. Neither a scan nor delivery by LMTP changes a filing's time or its place in the queue, however
-    many it has and however long they take.
-12. Two filings that arrive in the same second stay in the order of the export, whichever comes back
-    from its scan first.
-13. A parcel or a sender never takes more than 40 printed columns in the queue or the groups.
+11. A parcel or a sender never takes more than 40 printed columns in the queue or the groups.
 
 ## Other rules
 - The arrival is the topmost of the office's stamps that doesn't show the message coming from the

@@ -173,6 +173,8 @@ its entry's first line. It's a mistake if:
   is taken for the arrival. So mail that a backup server passes to the main one is dated by the main
   one's stamp. A return that's written `from localhost [127.0.0.1]`, with no parentheses, is taken for
   the arrival too, since a greeting could look like that.
+- `with LMTPA` and `with LMTPS` aren't delivery by LMTP. So such a stamp is taken for the arrival, if it
+  has no address.
 - The server has to record each outsider's address. If it records none, a greeting such as
   `a ([127.0.0.1])` can't be told from a return. Nor can one if the server writes
   `from [ADDRESS] (GREETING)`, with no word such as `HELO`.

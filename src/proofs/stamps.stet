@@ -1,4 +1,4 @@
-// Rules 1 and 11 of NOTES.md, for the stamp that dates a message.
+// Rule 1 of NOTES.md, for the stamp that dates a message.
 part of stamps
 
 // The stamp that counts, if `above` is the one that was found above these fields.
