@@ -1,40 +1,17 @@
 // These tests run the real main on a simulated machine.
-import server/scenarios { CommandResult, run_command, start_command, write_file }
-
-const separator = "From a@title.example Fri Jan  1 00:00:00 2027\n"
-const command = "--server mail.county.example"
-
-fn with_tool(scene: fn()) {
-  scenarios.run(main, autostart: false, files: [("in", filing("09:00", "1"))], scene)
+import server/scenarios { run_command, start_command, write_file }
+import ./helpers/command {
+  flags_in, may_name_cells, office_option, report_on, run_on, times_in, with_tool,
 }
-
-fn stamp(time: Str) -> Text {
-  "Received: by mail.county.example; 4 Jan 2027 {time} -0500\n"
-}
-
-fn mail(header: Str, body: Str) -> Text {
-  "{separator}{header}From: a@title.example\nSubject: Deed\n\n{body}\n\n"
-}
-
-fn filing(time: Str, parcel: Str, header: Str = "") -> Text {
-  mail(stamp(time) + header, "Parcel: {parcel}\nGrantor: Ann Lee")
-}
-
-fn typed_mail(time: Str, content_type: Str, body: Str) -> Text {
-  mail("{stamp(time)}Content-Type: {content_type}\n", body)
-}
-
-fn report_on(export: Str, formats: [Text] = []) -> Text {
-  options = formats.map(format => " --parcel-format '{format}'").join("")
-  outcome = run_command("{command}{options} -", input: export)
-  expect outcome.exit_code == 0 and outcome.stderr == ""
-  outcome.stdout
+import ./helpers/exports { entry, filing, mail, rival, separator_line, typed_mail }
+import ./helpers/headers {
+  arrival, delivery, forged_stamp, hop, local_stamp, scanned, scanner_stamp, stamp,
 }
 
 test "prints the queue in the order of the stamps" with scenarios {
-  export = filing("10:00", "1", "Date: 1 Jan 2020 00:00 +0000\n{stamp("01:00")}")
-    + filing("09:00", "22-3")
-    + filing("09:00", "4")
+  export = filing(stamp("10:00") + "Date: 1 Jan 2020 00:00 +0000\n{stamp("01:00")}", "1")
+    + filing(stamp("09:00"), "22-3")
+    + filing(stamp("09:00"), "4")
   with_tool(() => {
     expect report_on(export) == """
       RECORDING QUEUE: 3 filings
@@ -52,7 +29,9 @@ test "prints the queue in the order of the stamps" with scenarios {
 }
 
 test "flags the filings that compete for a parcel" with scenarios {
-  export = filing("11:00", "12 345") + filing("10:00", "7") + filing("09:00", "12-345")
+  export = filing(stamp("11:00"), "12 345")
+    + filing(stamp("10:00"), "7")
+    + filing(stamp("09:00"), "12-345")
   with_tool(() => {
     expect report_on(export) == """
       RECORDING QUEUE: 3 filings
@@ -73,11 +52,11 @@ test "flags the filings that compete for a parcel" with scenarios {
 }
 
 test "a filing is flagged when a held message names its parcel" with scenarios {
-  export = filing("10:00", "1")
-    + filing("11:00", "1")
-    + filing("12:00", "2")
-    + filing("13:00", "3")
-    + filing("09:00", "1\nParcel: 2\nParcel: 4")
+  export = filing(stamp("10:00"), "1")
+    + filing(stamp("11:00"), "1")
+    + filing(stamp("12:00"), "2")
+    + filing(stamp("13:00"), "3")
+    + filing(stamp("09:00"), "1\nParcel: 2\nParcel: 4")
   with_tool(() => {
     text = report_on(export)
     expect text.lines()[1..6] == [
@@ -91,25 +70,17 @@ test "a filing is flagged when a held message names its parcel" with scenarios {
   })
 }
 
-// Returns the Review cell of each row of the queue.
-fn flags_in(text: Str) -> List<Text> {
-  rows = text.cut_text("\n\n").0.lines()[1..]
-  start = rows[0].find_bytes("Review") else panic("a Review column")
-  end = rows[0].find_bytes("From") else panic("a From column")
-  rows[1..].map(row => copy row[start..end].trim())
-}
-
 test "a held message flags its parcel, whatever it's held for and wherever it is" with scenarios {
   held = each(
     mail("", "Parcel: r 12.345\nGrantor: Ann Lee"),
-    filing("noon", "R12345"),
-    filing("11:00", "R12-345", "Content-Transfer-Encoding: rot13\n"),
-    filing("09:00", "R12-345\nParcel: 6, 8"),
-    filing("09:00", "9\nParcel: R12-345"),
+    filing(stamp("noon"), "R12345"),
+    filing(stamp("11:00") + "Content-Transfer-Encoding: rot13\n", "R12-345"),
+    filing(stamp("09:00"), "R12-345\nParcel: 6, 8"),
+    filing(stamp("09:00"), "9\nParcel: R12-345"),
     mail(stamp("11:00"), "APN: R12-345"),
     typed_mail("09:00", "text/html", "<table><tr><th>Parcel<td>R12&ndash;345</table>"),
   )
-  queued = filing("10:30", "R12-345") + filing("10:00", "7")
+  queued = filing(stamp("10:30"), "R12-345") + filing(stamp("10:00"), "7")
   export = each(held + queued, queued + held, held + queued + held)
   with_tool(() => {
     text = report_on(export)
@@ -130,7 +101,7 @@ test "a held message flags no parcel that it doesn't name" with scenarios {
     mail("Content-Type: application/pdf\n", "Parcel: 12-345"),
   )
   with_tool(() => {
-    text = report_on(filing("10:00", "12-345") + held)
+    text = report_on(filing(stamp("10:00"), "12-345") + held)
     expect flags_in(text) == [""]
     expect text.contains("\nHELD: 1 message\n") and not text.contains("also claimed")
     expect not text.contains("May name")
@@ -138,10 +109,10 @@ test "a held message flags no parcel that it doesn't name" with scenarios {
 }
 
 test "a number that's refused still flags its rival" with scenarios {
-  export = filing("09:00", "12-345 (lot 4)")
-    + filing("10:00", "12 345")
-    + filing("11:00", "12-346")
-    + filing("12:00", "ID 40-118")
+  export = filing(stamp("09:00"), "12-345 (lot 4)")
+    + filing(stamp("10:00"), "12 345")
+    + filing(stamp("11:00"), "12-346")
+    + filing(stamp("12:00"), "ID 40-118")
   with_tool(() => {
     expect report_on(export) == """
       RECORDING QUEUE: 3 filings
@@ -168,10 +139,10 @@ test "a number that's refused still flags its rival" with scenarios {
 test "so does each refused value of a message that's held for something else" with scenarios {
   lines = "Parcel: 7-1 (portion)\nParcel: 40-118\nParcel: part of r-55\n> Parcel: 12-345 (lot 4)"
   export = mail("", "{lines}\nGrantor: Ann Lee")
-    + filing("10:00", "R 55")
-    + filing("11:00", "12-345")
-    + filing("12:00", "7-1")
-    + filing("13:00", "40-118")
+    + filing(stamp("10:00"), "R 55")
+    + filing(stamp("11:00"), "12-345")
+    + filing(stamp("12:00"), "7-1")
+    + filing(stamp("13:00"), "40-118")
   with_tool(() => {
     expect report_on(export) == """
       RECORDING QUEUE: 4 filings
@@ -198,15 +169,15 @@ test "so does each refused value of a message that's held for something else" wi
 
 test "each kind of refused value flags its rival" with scenarios {
   held = each(
-    filing("09:00", "12-345 and 12-346"),
-    filing("09:00", "12-345¹"),
-    filing("09:00", "12-345\t1/4/2027"),
-    filing("09:00", "12-345 (lot 4)", "Content-Transfer-Encoding: rot13\n"),
+    filing(stamp("09:00"), "12-345 and 12-346"),
+    filing(stamp("09:00"), "12-345¹"),
+    filing(stamp("09:00"), "12-345\t1/4/2027"),
+    filing(stamp("09:00") + "Content-Transfer-Encoding: rot13\n", "12-345 (lot 4)"),
     mail(stamp("09:00"), "APN 12-345: 2.5 ac"),
     typed_mail("09:00", "text/html", "Parcel: 12-<s>345</s>"),
   )
   with_tool(() => {
-    text = report_on(filing("10:00", "12-345") + held)
+    text = report_on(filing(stamp("10:00"), "12-345") + held)
     expect flags_in(text) == ["see held"] and may_name_cells(text) == ["#1"]
   })
 }
@@ -214,7 +185,7 @@ test "each kind of refused value flags its rival" with scenarios {
 test "held messages for one parcel don't make a group" with scenarios {
   held = mail("", "Parcel: 1\nGrantor: Ann Lee")
   with_tool(() => {
-    text = report_on(held + held + filing("10:00", "2"))
+    text = report_on(held + held + filing(stamp("10:00"), "2"))
     expect flags_in(text) == [""] and text.contains("REVIEW: 0 groups\n")
   })
 }
@@ -248,12 +219,12 @@ test "prints what's known of each held message" with scenarios {
 
 test "words each of the other reasons" with scenarios {
   (export, reason) = each(
-    (filing("noon", "1"), "the office's Received stamp can't be read"),
-    (filing("09:00", "1, 2"), "\"1, 2\" can't be read as one parcel number"),
-    (filing("09:00", "1\nParcel: 2"), "it names more than one parcel"),
+    (filing(stamp("noon"), "1"), "the office's Received stamp can't be read"),
+    (filing(stamp("09:00"), "1, 2"), "\"1, 2\" can't be read as one parcel number"),
+    (filing(stamp("09:00"), "1\nParcel: 2"), "it names more than one parcel"),
     (mail(stamp("09:00"), "Parcel: 1"), "no grantor was found"),
     (
-      filing("09:00", "1", "Content-Transfer-Encoding: rot13\n"),
+      filing(stamp("09:00") + "Content-Transfer-Encoding: rot13\n", "1"),
       "the message is damaged: a part's Content-Transfer-Encoding isn't known",
     ),
   )
@@ -262,7 +233,7 @@ test "words each of the other reasons" with scenarios {
 
 test "a footnote's mark doesn't make a rival's parcel into another" with scenarios {
   with_tool(() => {
-    text = report_on(filing("09:00", "12-345¹") + filing("10:00", "12-345"))
+    text = report_on(filing(stamp("09:00"), "12-345¹") + filing(stamp("10:00"), "12-345"))
     expect text.starts_with("RECORDING QUEUE: 1 filing\n")
     expect text.contains("  \"12-345¹\" can't be read as one parcel number\n")
   })
@@ -271,7 +242,7 @@ test "a footnote's mark doesn't make a rival's parcel into another" with scenari
 test "nor does a mark that's raised by HTML" with scenarios {
   footnoted = typed_mail("09:00", "text/html", "Parcel: 12-345<sup>1</sup><br>Grantor: Ann Lee")
   with_tool(() => {
-    text = report_on(footnoted + filing("10:00", "12-345"))
+    text = report_on(footnoted + filing(stamp("10:00"), "12-345"))
     expect text.starts_with("RECORDING QUEUE: 1 filing\n")
     expect text.contains("  \"12-345‸1\" can't be read as one parcel number\n")
   })
@@ -280,34 +251,35 @@ test "nor does a mark that's raised by HTML" with scenarios {
 test "text that doesn't fit the format is held, and flags its rival" with scenarios {
   value = each("No.12-345", "APN#12-345", "ID 12-345", "12-345 / 12-346")
   with_tool(() => {
-    expect report_on(filing("09:00", value) + filing("10:00", "12-345"), ["99-999"]) == """
-      RECORDING QUEUE: 1 filing
-      #  Received (UTC)       Message  Parcel  Review    From             Grantor
-      1  2027-01-04 15:00:00        2  12-345  see held  a@title.example  Ann Lee
+    expect report_on(filing(stamp("09:00"), value) + filing(stamp("10:00"), "12-345"), ["99-999"])
+      == """
+        RECORDING QUEUE: 1 filing
+        #  Received (UTC)       Message  Parcel  Review    From             Grantor
+        1  2027-01-04 15:00:00        2  12-345  see held  a@title.example  Ann Lee
 
-      COMPETING CLAIMS, FLAGGED FOR REVIEW: 0 groups
+        COMPETING CLAIMS, FLAGGED FOR REVIEW: 0 groups
 
-      HELD: 1 message
-      Message 1
-        Reason:    "{value}" doesn't fit the parcel format
-        Received:  2027-01-04 14:00:00 UTC
-        From:      a@title.example
-        Subject:   Deed
-        May name:  #1
-        Grantor:   Ann Lee
+        HELD: 1 message
+        Message 1
+          Reason:    "{value}" doesn't fit the parcel format
+          Received:  2027-01-04 14:00:00 UTC
+          From:      a@title.example
+          Subject:   Deed
+          May name:  #1
+          Grantor:   Ann Lee
 
-      """
+        """
   })
 }
 
 test "a number may fit any of the formats" with scenarios {
-  export = filing("09:00", "12-345 / 12-346")
-    + filing("11:00", "12345")
-    + filing("10:00", "12.346")
-    + filing("12:00", "1-2345")
-    + filing("13:00", "r-12-34")
-    + filing("14:00", "12-34")
-    + filing("15:00", "12-34R")
+  export = filing(stamp("09:00"), "12-345 / 12-346")
+    + filing(stamp("11:00"), "12345")
+    + filing(stamp("10:00"), "12.346")
+    + filing(stamp("12:00"), "1-2345")
+    + filing(stamp("13:00"), "r-12-34")
+    + filing(stamp("14:00"), "12-34")
+    + filing(stamp("15:00"), "12-34R")
   with_tool(() => {
     expect report_on(export, ["99-999", "A 99.99"]) == """
       RECORDING QUEUE: 4 filings
@@ -348,7 +320,7 @@ test "a number may fit any of the formats" with scenarios {
 }
 
 test "parcels under a plural label hold the message, and flag their rivals" with scenarios {
-  export = filing("09:00", "12-345\nParcels: 12-346, 12-347")
+  export = filing(stamp("09:00"), "12-345\nParcels: 12-346, 12-347")
     + mail(stamp("10:00"), "APN(s): 12-346\nGrantor: Ann Lee")
     + mail(stamp("11:00"), "Parcel Nos.: 12-345\nGrantor: Ann Lee")
   with_tool(() => {
@@ -375,7 +347,8 @@ test "parcels under a plural label hold the message, and flag their rivals" with
 }
 
 test "a number in a parcel's label holds the message, and flags its rival" with scenarios {
-  export = filing("09:00", "12-344\nParcel 12-345: also conveyed") + filing("10:00", "12-345")
+  export = filing(stamp("09:00"), "12-344\nParcel 12-345: also conveyed")
+    + filing(stamp("10:00"), "12-345")
   with_tool(() => {
     expect report_on(export) == """
       RECORDING QUEUE: 1 filing
@@ -422,7 +395,7 @@ fn reply(time: Str, words: Str) -> Text {
 }
 
 test "a reply that only quotes a deed is held, and doesn't flag it" with scenarios {
-  export = filing("09:00", "12-345") + reply("10:00", "Has this been recorded yet?")
+  export = filing(stamp("09:00"), "12-345") + reply("10:00", "Has this been recorded yet?")
   with_tool(() => {
     expect report_on(export) == """
       RECORDING QUEUE: 1 filing
@@ -443,7 +416,7 @@ test "a reply that only quotes a deed is held, and doesn't flag it" with scenari
 }
 
 test "a new deed that's sent as a reply keeps its place and its rival" with scenarios {
-  export = filing("09:00", "12-345")
+  export = filing(stamp("09:00"), "12-345")
     + reply("10:00", "Parcel: 40-118\nGrantor: Sam Ruiz")
     + mail(stamp("11:00"), "Parcel: 40 118\nGrantor: Sam Ruiz")
   with_tool(() => {
@@ -560,26 +533,29 @@ test "a sender can't add a line to the report, or control the terminal" with sce
 
 test "a sender's Content-Length can't swallow the next filing" with scenarios {
   body = "Parcel: 1\nGrantor: Ann Lee\n\n"
-  rival = filing("09:00", "1")
-  greedy = filing("10:00", "1", "Content-Length: {body.size + rival.size - 1}\n")
+  rival = filing(stamp("09:00"), "1")
+  greedy = filing(stamp("10:00") + "Content-Length: {body.size + rival.size - 1}\n", "1")
   with_tool(() => {
     expect report_on(greedy + rival).starts_with("RECORDING QUEUE: 2 filings\n")
   })
 }
 
 test "where the export writes Content-Length, a body can't pose as a message" with scenarios {
-  body = "Parcel: 1\nGrantor: Ann Lee\n\n{filing("01:00", "1")}"
-  export = mail(stamp("10:00") + "Content-Length: {body.size + 1}\n", body) + filing("09:00", "1")
+  body = "Parcel: 1\nGrantor: Ann Lee\n\n{filing(stamp("01:00"), "1")}"
+  export =
+    mail(stamp("10:00") + "Content-Length: {body.size + 1}\n", body) + filing(stamp("09:00"), "1")
   with_tool(() => {
-    text = run_command("{command} --trust-content-length -", input: export).stdout
+    text = run_command("{office_option} --trust-content-length -", input: export).stdout
     expect text.starts_with("RECORDING QUEUE: 2 filings\n")
     expect text.contains("\n1  2027-01-04 14:00:00        2  1 ")
   })
 }
 
 test "a filing that the export cuts short is held" with scenarios {
-  export =
-    filing("09:00", "12-345") + separator + stamp("10:00") + "\nGrantor: Bo Ek\nParcel: 12-34"
+  export = filing(stamp("09:00"), "12-345")
+    + separator_line
+    + stamp("10:00")
+    + "\nGrantor: Bo Ek\nParcel: 12-34"
   with_tool(() => {
     text = report_on(export)
     expect text.starts_with("RECORDING QUEUE: 1 filing\n")
@@ -589,10 +565,10 @@ test "a filing that the export cuts short is held" with scenarios {
 
 test "wherever an export is cut, no filing is queued with part of a line" with scenarios {
   last = each("Grantor: Bo Ek\nParcel: 12-345\n", "Parcel: 12-345\r\nGrantor: Bo Ek\r\n")
-  whole = "{separator}{stamp("10:00")}\n{last}"
+  whole = "{separator_line}{stamp("10:00")}\n{last}"
   size = each(whole.size - last.size - 5..=whole.size)
   with_tool(() => {
-    text = report_on(filing("09:00", "12-345") + whole[..size])
+    text = report_on(filing(stamp("09:00"), "12-345") + whole[..size])
     expect flags_in(text).size == if size == whole.size { 2 } else { 1 }
   })
 }
@@ -607,7 +583,7 @@ test "an empty export has an empty queue" with scenarios {
 test "any of the named servers can date a filing" with scenarios {
   with_tool(() => {
     expect run_command("--server b.example in").stdout.contains("QUEUE: 0 filings\n")
-    expect run_command("--server b.example {command} in").stdout.contains("QUEUE: 1 filing\n")
+    expect run_command("--server b.example {office_option} in").stdout.contains("QUEUE: 1 filing\n")
   })
 }
 
@@ -615,9 +591,9 @@ test "a wrong command line or an unreadable export prints no queue" with scenari
   (arguments, complaint) = each(
     ("in", "--server"),
     ("--server 'a b' in", "must be a host name"),
-    (command, "MAILBOX"),
-    ("{command} absent", "no such file or folder"),
-    ("{command} -", "mbox"),
+    (office_option, "MAILBOX"),
+    ("{office_option} absent", "no such file or folder"),
+    ("{office_option} -", "mbox"),
   )
   with_tool(() => {
     outcome = run_command(arguments, input: "Subject: not a mailbox\n")
@@ -628,7 +604,7 @@ test "a wrong command line or an unreadable export prints no queue" with scenari
 test "a format needs a 9, and may only have As, hyphens, dots and spaces too" with scenarios {
   format = each("12-345", "", "A-AA", "-. ", "a99", "99/999", "99\t999", "９９", "99\u{2013}999")
   with_tool(() => {
-    outcome = run_command("{command} --parcel-format 9 '--parcel-format={format}' in")
+    outcome = run_command("{office_option} --parcel-format 9 '--parcel-format={format}' in")
     expect outcome.exit_code == 2 and outcome.stdout == ""
     expect outcome.stderr.contains("--parcel-format") and outcome.stderr.contains("like 99-999")
   })
@@ -636,25 +612,10 @@ test "a format needs a 9, and may only have As, hyphens, dots and spaces too" wi
 
 test "a reader that goes away ends the tool with 141" with scenarios {
   with_tool(() => {
-    process = start_command("{command} in")
+    process = start_command("{office_option} in")
     process.close_output()
     expect process.wait_for_exit(1m) == 141
   })
-}
-
-fn run_corrected(export: Str, entries: Str, options: Str = "") -> CommandResult {
-  write_file("fixes.txt", entries)
-  run_command("{command} {options} --corrections fixes.txt -", input: export)
-}
-
-fn corrected_report(export: Str, entries: Str, options: Str = "") -> Text {
-  outcome = run_corrected(export, entries, options)
-  expect outcome.exit_code == 0 and outcome.stderr == ""
-  outcome.stdout
-}
-
-fn entry(position: Int, time: Str, lines: Str) -> Text {
-  "Message: {position}\nReceived: 2027-01-04 {time}\n{lines}\n\n"
 }
 
 fn pdf_filing(time: Str) -> Text {
@@ -664,35 +625,36 @@ fn pdf_filing(time: Str) -> Text {
 }
 
 test "a corrected message takes its place in the queue, and meets its rival" with scenarios {
-  export = filing("10:00", "12-345") + pdf_filing("09:00")
+  export = filing(stamp("10:00"), "12-345") + pdf_filing("09:00")
   with_tool(() => {
-    expect corrected_report(export, entry(2, "14:00:00", "Parcel: 12 345\nGrantor: Ann Lee")) == """
-      RECORDING QUEUE: 2 filings
-      #  Received (UTC)       Message  Parcel  Review              From             Grantor
-      1  2027-01-04 14:00:00        2  12 345  group 1, corrected  a@title.example  Ann Lee
-      2  2027-01-04 15:00:00        1  12-345  group 1             a@title.example  Ann Lee
+    expect report_on(export, entries: entry(2, "14:00:00", "Parcel: 12 345\nGrantor: Ann Lee"))
+      == """
+        RECORDING QUEUE: 2 filings
+        #  Received (UTC)       Message  Parcel  Review              From             Grantor
+        1  2027-01-04 14:00:00        2  12 345  group 1, corrected  a@title.example  Ann Lee
+        2  2027-01-04 15:00:00        1  12-345  group 1             a@title.example  Ann Lee
 
-      COMPETING CLAIMS, FLAGGED FOR REVIEW: 1 group
-      Group 1: parcel 12345
-        #1  2027-01-04 14:00:00  12 345  Ann Lee
-        #2  2027-01-04 15:00:00  12-345  Ann Lee
+        COMPETING CLAIMS, FLAGGED FOR REVIEW: 1 group
+        Group 1: parcel 12345
+          #1  2027-01-04 14:00:00  12 345  Ann Lee
+          #2  2027-01-04 15:00:00  12-345  Ann Lee
 
-      HELD: 0 messages
+        HELD: 0 messages
 
-      """
+        """
   })
 }
 
 test "an entry can give a filing several parcels" with scenarios {
-  export = filing("11:00", "12-345")
+  export = filing(stamp("11:00"), "12-345")
     + mail(stamp("09:00"), "Parcels: 12-345 to 12-347\nGrantor: Ann Lee")
-    + filing("10:00", "12.346")
-    + filing("12:00", "12-346 and 12-347")
-    + filing("13:00", "40-118\nParcel: 12-347")
+    + filing(stamp("10:00"), "12.346")
+    + filing(stamp("12:00"), "12-346 and 12-347")
+    + filing(stamp("13:00"), "40-118\nParcel: 12-347")
   lines = "Parcel: 12-346\nParcel: 12-345\nParcel: 12-347\nParcel: 12345\n"
     + "Grantor: Ann Lee\nGrantor: Bo Lee"
   with_tool(() => {
-    expect corrected_report(export, entry(2, "14:00:00", lines), "--parcel-format 99-999") == """
+    expect report_on(export, ["99-999"], entries: entry(2, "14:00:00", lines)) == """
       RECORDING QUEUE: 3 filings
       #  Received (UTC)       Message  Parcel                  Review                                 From             Grantor
       1  2027-01-04 14:00:00        2  12-346; 12-345; 12-347  group 1, group 2, see held, corrected  a@title.example  Ann Lee; Bo Lee
@@ -730,13 +692,13 @@ test "an entry can give a filing several parcels" with scenarios {
 test "an entry replaces all that was read, whether the message was held or queued" with scenarios {
   damaged = "--b\n\nParcel: 40-118 (lot 4)\nGrantor: Ann"
   export = typed_mail("10:00", "multipart/mixed; boundary=b", damaged)
-    + filing("10:00", "40-118")
-    + each(filing("10:00", "40-118"), filing("10:00", "40-118").trim_end() + " Jr")
+    + filing(stamp("10:00"), "40-118")
+    + each(filing(stamp("10:00"), "40-118"), filing(stamp("10:00"), "40-118").trim_end() + " Jr")
   entries = "\u{feff}Message: 3\r\nReceived: 2027-01-04 15:00:00\r\nParcel: 40-181\r\n"
     + "Grantor: Kim Cho\r\n\r\n  MESSAGE: 1\r\n  grantor:  Ann M. Lee \r\n"
     + "  Received:  2027-01-04 15:00:00 UTC\r\n\r\nparcel: 40-181\r\n"
   with_tool(() => {
-    expect corrected_report(export, entries) == """
+    expect report_on(export, entries: entries) == """
       RECORDING QUEUE: 3 filings
       #  Received (UTC)       Message  Parcel  Review              From             Grantor
       1  2027-01-04 15:00:00        1  40-181  group 1, corrected  a@title.example  Ann M. Lee
@@ -755,13 +717,13 @@ test "an entry replaces all that was read, whether the message was held or queue
 }
 
 test "a message that's set aside is listed last, and flags nothing" with scenarios {
-  export = filing("11:00", "12-345")
-    + filing("09:00", "12-345")
+  export = filing(stamp("11:00"), "12-345")
+    + filing(stamp("09:00"), "12-345")
     + mail(stamp("08:00"), "Parcel: 12-345 (who owns it?)")
   entries = entry(3, "13:00:00", "Set aside: not a filing")
     + entry(1, "16:00:00", "Set aside: duplicate of message 2")
   with_tool(() => {
-    expect corrected_report(export, entries) == """
+    expect report_on(export, entries: entries) == """
       RECORDING QUEUE: 1 filing
       #  Received (UTC)       Message  Parcel  Review  From             Grantor
       1  2027-01-04 14:00:00        2  12-345          a@title.example  Ann Lee
@@ -787,12 +749,16 @@ test "a message that's set aside is listed last, and flags nothing" with scenari
 }
 
 test "an empty file of corrections changes nothing" with scenarios {
-  export = filing("09:00", "12-344\nParcel 12-345: also conveyed") + filing("10:00", "12-345")
-  with_tool(() => { expect corrected_report(export, "") == report_on(export) })
+  export = filing(stamp("09:00"), "12-344\nParcel 12-345: also conveyed")
+    + filing(stamp("10:00"), "12-345")
+  with_tool(() => { expect report_on(export, entries: "") == report_on(export) })
 }
 
 test "a mistake in the corrections prints no report, and is named" with scenarios {
-  export = filing("10:00", "12-345") + pdf_filing("09:00") + mail("", "") + filing("noon", "1")
+  export = filing(stamp("10:00"), "12-345")
+    + pdf_filing("09:00")
+    + mail("", "")
+    + filing(stamp("noon"), "1")
   lines = "Parcel: 12-345\nGrantor: Ann Lee"
   good = entry(2, "14:00:00", lines)
   (entries, complaint) = each(
@@ -808,7 +774,7 @@ test "a mistake in the corrections prints no report, and is named" with scenario
     (entry(2, "14:00:00", "Parcel: 12-34\nGrantor: Ann Lee"), "line 3: the number doesn't fit"),
   )
   with_tool(() => {
-    outcome = run_corrected(export, entries, "--parcel-format 99-999")
+    outcome = run_on(export, ["99-999"], entries)
     expect outcome.exit_code == 2 and outcome.stdout == ""
     expect outcome.stderr.starts_with("deed-queue: \"fixes.txt\": {complaint}")
   })
@@ -818,39 +784,15 @@ test "so does a file of corrections that can't be read" with scenarios {
   name = each("absent.txt", "latin.txt")
   with_tool(() => {
     write_file("latin.txt", concat([entry(1, "14:00:00", "Parcel: 1"), "Grantor: Zo", [0xeb]]))
-    outcome = run_command("{command} --corrections {name} in")
+    outcome = run_command("{office_option} --corrections {name} in")
     expect outcome.exit_code == 2 and outcome.stdout == "" and outcome.stderr.contains(name)
   })
 }
 
-fn hop(from: Str, server: Str, time: Str) -> Text {
-  "Received: from {from}\n\tby {server} with ESMTP id 4Xk9;\n\tMon, 4 Jan 2027 {time} -0500\n"
-}
-
-fn arrival(time: Str) -> Text {
-  hop("out.example (out.example [192.0.2.10])", "mail.county.example (Postfix)", time)
-}
-
-fn local_stamp(time: Str, address: Str = "127.0.0.1") -> Text {
-  hop("localhost (localhost [{address}])", "mail.county.example (Postfix)", time)
-}
-
-fn scanner_stamp(time: Str, name: Str = "localhost", address: Str = "127.0.0.1") -> Text {
-  hop("mail.county.example ([{address}])", "{name} (amavisd-new, port 10024)", time)
-}
-
-fn scanned(arrived: Str, taken: Str, returned: Str) -> Text {
-  local_stamp(returned) + scanner_stamp(taken) + arrival(arrived)
-}
-
-fn deed(header: Str, parcel: Str = "12-345") -> Text {
-  mail(header, "Parcel: {parcel}\nGrantor: Ann Lee")
-}
-
 test "a slow scan doesn't put a deed behind its rival" with scenarios {
   senders_own = hop("desk (desk [198.51.100.7])", "out.example", "08:55:00")
-  export = deed(scanned("09:02:00", "09:02:01", "09:02:03") + each("", arrival("08:00:00")))
-    + deed(scanned("09:00:00", "09:00:02", "09:07:00") + senders_own)
+  export = filing(scanned("09:02:00", "09:02:01", "09:02:03") + each("", arrival("08:00:00")))
+    + filing(scanned("09:00:00", "09:00:02", "09:07:00") + senders_own)
   with_tool(() => {
     expect report_on(export) == """
       RECORDING QUEUE: 2 filings
@@ -873,11 +815,11 @@ test "a filing is dated by its arrival, however it was scanned" with scenarios {
   over_ipv6 = local_stamp("09:06:00", "IPv6:::1")
     + scanner_stamp("09:03:30", "mail.county.example", "IPv6:::1")
   second_scan = local_stamp("09:09:00") + scanner_stamp("09:07:01")
-  export = deed(arrival("09:03:00"))
-    + deed(local_stamp("09:04:00"))
-    + deed(local_stamp("09:05:00") + arrival("09:02:00"))
-    + deed(over_ipv6 + arrival("09:01:00"))
-    + deed(second_scan + scanned("09:00:00", "09:00:02", "09:07:00"))
+  export = filing(arrival("09:03:00"))
+    + filing(local_stamp("09:04:00"))
+    + filing(local_stamp("09:05:00") + arrival("09:02:00"))
+    + filing(over_ipv6 + arrival("09:01:00"))
+    + filing(second_scan + scanned("09:00:00", "09:00:02", "09:07:00"))
   with_tool(() => {
     expect report_on(export) == """
       RECORDING QUEUE: 5 filings
@@ -903,9 +845,9 @@ test "a filing is dated by its arrival, however it was scanned" with scenarios {
 }
 
 test "a scan doesn't break a tie, and nor does a clock that's set back" with scenarios {
-  export = deed(scanned("09:00:00", "09:00:02", "09:07:00"))
-    + deed(scanned("09:00:00", "09:00:00", "09:00:01"))
-    + deed(scanned("09:00:30", "08:59:40", "08:59:50"), "40-118")
+  export = filing(scanned("09:00:00", "09:00:02", "09:07:00"))
+    + filing(scanned("09:00:00", "09:00:00", "09:00:01"))
+    + filing(scanned("09:00:30", "08:59:40", "08:59:50"), "40-118")
   with_tool(() => {
     expect report_on(export) == """
       RECORDING QUEUE: 3 filings
@@ -926,9 +868,9 @@ test "a scan doesn't break a tie, and nor does a clock that's set back" with sce
 }
 
 test "a scanned message is held if a stamp can't be read, or else with its arrival" with scenarios {
-  export = deed(scanned("noon", "09:00:02", "09:07:00"))
-    + deed(scanned("09:01:00", "09:01:02", "noon"))
-    + deed(scanned("09:02:00", "09:02:01", "09:02:03"))
+  export = filing(scanned("noon", "09:00:02", "09:07:00"))
+    + filing(scanned("09:01:00", "09:01:02", "noon"))
+    + filing(scanned("09:02:00", "09:02:01", "09:02:03"))
     + mail(scanned("09:00:00", "09:00:02", "09:07:00"), "Parcel: 40-118")
   with_tool(() => {
     expect report_on(export.replace("Mon, 4 Jan 2027 noon -0500", "(no date)")) == """
@@ -963,13 +905,13 @@ test "a scanned message is held if a stamp can't be read, or else with its arriv
 }
 
 test "an entry has to give the time of its message's arrival" with scenarios {
-  export = deed(scanned("09:02:00", "09:02:01", "09:02:03"))
+  export = filing(scanned("09:02:00", "09:02:01", "09:02:03"))
     + mail(scanned("09:00:00", "09:00:02", "09:07:00"), "The sheet is attached.")
     + mail(local_stamp("09:11:00") + arrival("09:10:00"), "Who owns it?")
   lines = "Parcel: 12-345\nGrantor: Ann Lee"
   entries = entry(2, "14:00:00", lines) + entry(3, "14:10:00", "Set aside: not a filing")
   with_tool(() => {
-    expect corrected_report(export, entries) == """
+    expect report_on(export, entries: entries) == """
       RECORDING QUEUE: 2 filings
       #  Received (UTC)       Message  Parcel  Review              From             Grantor
       1  2027-01-04 14:00:00        2  12-345  group 1, corrected  a@title.example  Ann Lee
@@ -991,46 +933,31 @@ test "an entry has to give the time of its message's arrival" with scenarios {
 
       """
 
-    late = run_corrected(export, entry(2, "14:07:00", lines))
+    late = run_on(export, entries: entry(2, "14:07:00", lines))
     expect late.exit_code == 2 and late.stdout == ""
     expect late.stderr.contains("\"fixes.txt\": line 1: Received: isn't that message's time")
   })
 }
 
-fn rival() -> Text { deed(scanned("09:02:00", "09:02:01", "09:02:03")) }
-
-// Returns the time of day and the message of each row of the queue.
-fn times_in(text: Str) -> List<Text> {
-  text.cut_text("\n\n").0.lines()[2..].map(row => row.words().list()[2..4].join(" "))
-}
-
-const forged_stamp =
-  "Received: from desk (desk [198.51.100.7]) by mail.county.example; 4 Jan 2027 08:00:00 -0500\n"
-
 test "an outsider who greets the server as 127.0.0.1 doesn't jump the queue" with scenarios {
   webmail = "Received: from [192.0.2.10] by webmail.county.example with HTTP;"
     + " 4 Jan 2027 09:06:59 -0500\n"
-  export = deed(
+  export = filing(
     hop("[192.0.2.10] (HELO [127.0.0.1])", "mail.county.example", "09:05:00") + forged_stamp
   )
-    + deed(hop("192.0.2.10 (EHLO 127.0.0.1)", "mail.county.example", "09:06:00") + forged_stamp)
-    + deed(local_stamp("09:07:00") + webmail + forged_stamp)
+    + filing(hop("192.0.2.10 (EHLO 127.0.0.1)", "mail.county.example", "09:06:00") + forged_stamp)
+    + filing(local_stamp("09:07:00") + webmail + forged_stamp)
     + rival()
   with_tool(() => {
     expect times_in(report_on(export)) == ["14:02:00 4", "14:05:00 1", "14:06:00 2", "14:07:00 3"]
   })
 }
 
-fn delivery(time: Str) -> Text {
-  "Received: from mail.county.example by mail.county.example with LMTP id aB1;"
-    + " 4 Jan 2027 {time} -0500\n"
-}
-
 test "neither delivery by LMTP nor a return over IPv6 makes a deed late" with scenarios {
   export = rival()
-    + deed(delivery("09:07:01") + scanned("09:00:00", "09:00:02", "09:07:00"))
-    + deed(local_stamp("09:08:00", "IPv6:0:0:0:0:0:0:0:1") + arrival("09:00:30"))
-    + deed(local_stamp("09:09:00", "IPv6:::ffff:127.0.0.1") + arrival("09:01:00"))
+    + filing(delivery("09:07:01") + scanned("09:00:00", "09:00:02", "09:07:00"))
+    + filing(local_stamp("09:08:00", "IPv6:0:0:0:0:0:0:0:1") + arrival("09:00:30"))
+    + filing(local_stamp("09:09:00", "IPv6:::ffff:127.0.0.1") + arrival("09:01:00"))
   with_tool(() => {
     expect times_in(report_on(export)) == ["14:00:00 2", "14:00:30 3", "14:01:00 4", "14:02:00 1"]
   })
@@ -1038,10 +965,10 @@ test "neither delivery by LMTP nor a return over IPv6 makes a deed late" with sc
 
 test "delivery by LMTP doesn't let a forged stamp count" with scenarios {
   from_outside = arrival("09:04:00").replace("(Postfix) with ESMTP", "with LMTP")
-  export = deed(delivery("09:03:01") + arrival("09:03:00") + forged_stamp)
-    + deed(from_outside + forged_stamp)
-    + deed(hop("out.example", "mail.county.example", "09:05:00") + forged_stamp)
-    + deed(delivery("09:06:00"))
+  export = filing(delivery("09:03:01") + arrival("09:03:00") + forged_stamp)
+    + filing(from_outside + forged_stamp)
+    + filing(hop("out.example", "mail.county.example", "09:05:00") + forged_stamp)
+    + filing(delivery("09:06:00"))
     + rival()
   with_tool(() => {
     expect times_in(report_on(export))
@@ -1128,7 +1055,7 @@ test "cells with several lines are paired line by line" with scenarios {
 test "cells whose lines can't be paired hold the message, and flag its rival" with scenarios {
   rows = ["File no:<br>Parcel: | 27-004<br>(copy)<br>12-345", "Grantor: | Bo Ray"]
   with_tool(() => {
-    expect report_on(table_mail("09:00", rows) + rival() + filing("09:03", "40-118")) == """
+    expect report_on(table_mail("09:00", rows) + rival() + filing(stamp("09:03"), "40-118")) == """
       RECORDING QUEUE: 2 filings
       #  Received (UTC)       Message  Parcel  Review    From             Grantor
       1  2027-01-04 14:02:00        2  12-345  see held  a@title.example  Ann Lee
@@ -1154,9 +1081,9 @@ const join_reason = "the message is damaged: another message may begin inside it
 test "a message that has swallowed the next is held, and flags its rivals" with scenarios {
   swallowed = mail(stamp("09:01"), "Parcel: 12-345\nGrantor: Kim Cho")
   marked = mail(stamp("09:04"), "Parcel: 55-001\nGrantor: Kim Cho")
-  export = "{filing("09:00", "12-345").trim_end()}\nThanks{swallowed}"
-    + "{filing("09:03", "40-118")}\u{feff}{marked}"
-    + "{filing("09:05", "55-001")}>{separator}Subject: Earlier\n\n"
+  export = "{filing(stamp("09:00"), "12-345").trim_end()}\nThanks{swallowed}"
+    + "{filing(stamp("09:03"), "40-118")}\u{feff}{marked}"
+    + "{filing(stamp("09:05"), "55-001")}>{separator_line}Subject: Earlier\n\n"
     + rival()
   with_tool(() => {
     expect report_on(export) == """
@@ -1213,7 +1140,7 @@ test "wherever an export is cut and another is joined on, no message is lost unn
   lacks_last_newline: Bool,
 ) with scenarios {
   whole = mail_in_parts()
-  shortest = separator.size + stamp("09:00").size
+  shortest = separator_line.size + stamp("09:00").size
   first = whole[..shortest + Int(cut) % (whole.size - shortest + 1)]
   second = "{if has_mark { "\u{feff}" } else { "" }}{next.line}\nX-Status: A\n{stamp("09:01")}"
     + "\nParcel: 8\nGrantor: Kim Cho{if lacks_last_newline { "" } else { "\n" }}"
@@ -1255,17 +1182,17 @@ test "a line that's only like that holds nothing" with scenarios {
 }
 
 test "a typed separator makes no message, and the clerk can correct its own" with scenarios {
-  export = "{filing("10:00", "1")}Thanks{Separator.usual.line}\n{stamp("01:00")}"
+  export = "{filing(stamp("10:00"), "1")}Thanks{Separator.usual.line}\n{stamp("01:00")}"
   with_tool(() => {
     expect report_on(export).contains("HELD: 1 message\nMessage 1\n  Reason:    {join_reason}\n")
-    text = corrected_report(export, entry(1, "15:00:00", "Parcel: 1\nGrantor: Ann Lee"))
+    text = report_on(export, entries: entry(1, "15:00:00", "Parcel: 1\nGrantor: Ann Lee"))
     expect times_in(text) == ["15:00:00 1"]
   })
 }
 
 test "invisible or control characters don't widen the queue" with scenarios {
-  export = filing("09:00", "12-345{"\u{202c}".repeat(300)}")
-    + filing("09:01", "40-118").replace("From: a@title", "From: kim{"\u{1}".repeat(90)}@cho")
+  export = filing(stamp("09:00"), "12-345{"\u{202c}".repeat(300)}")
+    + filing(stamp("09:01"), "40-118").replace("From: a@title", "From: kim{"\u{1}".repeat(90)}@cho")
     + rival()
   parcel = "12-345{"\u{fffd}".repeat(33)}…"
   sender = "kim{"\u{fffd}".repeat(36)}…"
@@ -1547,7 +1474,7 @@ fn expect_model(samples: [Sample]) {
   for index, sample in reverse samples { entries.add(sample_entry(index + 1, sample)) }
   with_tool(() => {
     expect_report(report_on(export), samples.map(sample => Sample { ..sample, fix: :no_entry }))
-    expect_report(corrected_report(export, entries), samples)
+    expect_report(report_on(export, entries: entries), samples)
   })
 }
 
@@ -1609,19 +1536,12 @@ fn HeldSample.has(self, number: Str) -> Bool {
   @values.any(value => number_text(value.map(typed => typed.symbol)).contains(number))
 }
 
-// Returns the May name cell of each held message, which is empty if it has no such row.
-fn may_name_cells(text: Str) -> List<Text> {
-  text.split_text("\nMessage ").list()[1..].map(hold => {
-    copy (hold.cut_text("  May name:").1 else "").cut('\n').0.trim()
-  })
-}
-
 test "a filing is flagged just when a refused value has its number" (
   drawn: List<Number>,
   held: List<HeldSample>,
 ) with scenarios {
   numbers = ["1"] + drawn.map(number_text).filter(number => number.has('1') or number.has('2'))
-  var export = numbers.map(number => filing("10:00", number)).join("")
+  var export = numbers.map(number => filing(stamp("10:00"), number)).join("")
   for sample in held {
     header = if sample.has_stamp { stamp("09:00") } else { "" }
     export.add(mail(header, sample.values.map(value => value_line(value)).join("")))
@@ -1674,7 +1594,7 @@ test "a number is refused just when it's unreadable or fits no format" (
     }
   }
 
-  export = filing("09:00", answers.map(answer => answer.text()).join("\nParcel: "))
+  export = filing(stamp("09:00"), answers.map(answer => answer.text()).join("\nParcel: "))
   with_tool(() => {
     text = report_on(export, formats)
     expect text.starts_with("RECORDING QUEUE: 1 filing\n")
