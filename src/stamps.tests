@@ -1,8 +1,12 @@
 import time
+import ./helpers/headers { arrival, hop, local_stamp, scanner_stamp }
 
 const servers: List<HostName> = ["mail.county.example", "backup.county.example"]
 const office = "Received: from a.example by mail.county.example; Mon, 4 Jan 2027 09:30:00 -0500\n"
 const forged = "Received: from a.example by mail.county.example; Fri, 1 Jan 2027 00:00:00 +0000\n"
+
+// An outsider can have the name that a return from a scan has.
+const outsider = "localhost (localhost [192.0.2.10])"
 
 fn stamp_of(header: Str) -> Stamp {
   find_stamp(mime.Headers.parse("{header}\n").fields(), servers)
@@ -153,55 +157,53 @@ test "Dates above and below the office's stamp don't change it" (
   expect stamp_of(top + bottom) == :missing
 }
 
-fn stamp_from(address: Str, server: Str, time: Str) -> Text {
-  "Received: from localhost (localhost [{address}])\n\tby {server}; 4 Jan 2027 {time} -0500\n"
-}
-
-fn returned(time: Str) -> Text { stamp_from("127.0.0.1", "mail.county.example", time) }
-
-fn arrived(time: Str) -> Text { stamp_from("192.0.2.10", "mail.county.example", time) }
-
 test "a scanned message is dated by its arrival, and not by a stamp below that" {
   address = each("127.0.0.1", "IPv6:::1")
   scanner = each(
     "",
-    stamp_from(address, "localhost", "09:30:02"),
-    stamp_from(address, "localhost", "noon"),
-    stamp_from(address, "mail.county.example", "09:30:02"),
+    scanner_stamp("09:30:02", "localhost", address),
+    scanner_stamp("noon", "localhost", address),
+    scanner_stamp("09:30:02", "mail.county.example", address),
     "Received: by localhost\nX-Scanned: from a ([192.0.2.10]) by localhost\n",
   )
-  scan = stamp_from(address, "mail.county.example", each("09:37", "09:00")) + scanner
-  arrival =
-    each(arrived("09:30"), office, stamp_from("192.0.2.10", "backup.county.example", "09:30"))
-  below = each("", forged, arrived("noon"), returned("08:05") + arrived("08:00"))
-  expect stamp_of(scan.repeat(each(0..=3)) + arrival + below) == half_past_two()
+  scan = local_stamp(each("09:37", "09:00"), address) + scanner
+  first =
+    each(arrival("09:30", "localhost"), office, hop(outsider, "backup.county.example", "09:30"))
+  below = each(
+    "",
+    forged,
+    arrival("noon", "localhost"),
+    local_stamp("08:05") + arrival("08:00", "localhost"),
+  )
+  expect stamp_of(scan.repeat(each(0..=3)) + first + below) == half_past_two()
 }
 
 test "a message from the server's own machine is dated by its first stamp" {
   first = each(
-    returned("09:30"),
+    local_stamp("09:30"),
     "Received: by mail.county.example (Postfix, from userid 0); 4 Jan 2027 14:30 GMT\n{forged}",
   )
-  expect stamp_of(each("", returned("09:37")) + first) == half_past_two()
+  expect stamp_of(each("", local_stamp("09:37")) + first) == half_past_two()
 }
 
 test "the office's stamps have to be readable, from the top down to the arrival" {
   header = each(
-    returned("noon") + returned("09:35") + arrived("09:30"),
-    returned("09:37") + returned("noon") + arrived("09:30"),
-    returned("09:37") + returned("09:35") + arrived("noon"),
+    local_stamp("noon") + local_stamp("09:35") + arrival("09:30", "localhost"),
+    local_stamp("09:37") + local_stamp("noon") + arrival("09:30", "localhost"),
+    local_stamp("09:37") + local_stamp("09:35") + arrival("noon", "localhost"),
   )
   expect stamp_of(header + each("", forged)) == :unreadable
 }
 
 test "nothing counts below another program's stamp that took the message from outside" {
-  webmail = stamp_from("192.0.2.10", "webmail.example", "09:29")
-  expect stamp_of(returned("09:30") + webmail + each(forged, arrived("noon"))) == half_past_two()
+  webmail = hop(outsider, "webmail.example", "09:29")
+  expect stamp_of(local_stamp("09:30") + webmail + each(forged, arrival("noon", "localhost")))
+    == half_past_two()
 }
 
 test "a stamp above the office's topmost doesn't hide the arrival" {
-  mailbox = stamp_from("192.0.2.25", "imap.example", "09:40")
-  expect stamp_of(mailbox + returned("09:37") + arrived("09:30")) == half_past_two()
+  mailbox = hop("localhost (localhost [192.0.2.25])", "imap.example", "09:40")
+  expect stamp_of(mailbox + local_stamp("09:37") + arrival("09:30", "localhost")) == half_past_two()
 }
 
 test "a sender's greeting can't make its arrival look like a return from a scan" {
@@ -211,9 +213,9 @@ test "a sender's greeting can't make its arrival look like a return from a scan"
     "localhost (localhost [127.0.0.1])",
     "localhost (localhost [127.0.0.1]) by mail.county.example",
   )
-  arrival = "Received: from {greeting} (a.example [192.0.2.10]) by mail.county.example;"
+  greeted = "Received: from {greeting} (a.example [192.0.2.10]) by mail.county.example;"
     + " 4 Jan 2027 14:30 GMT\n"
-  expect stamp_of(each("", returned("09:37")) + arrival + forged) == half_past_two()
+  expect stamp_of(each("", local_stamp("09:37")) + greeted + forged) == half_past_two()
 }
 
 table OwnAddress | text: Str {
@@ -247,10 +249,10 @@ type Handling = scan(OwnAddress) | scan_with_stamp(OwnAddress) | delivery(Delive
 
 fn handling_stamps(handling: Handling, time: Str, remark: Remark) -> Text {
   text = match handling {
-    :scan(address) => stamp_from(address.text, "mail.county.example", time)
-    :scan_with_stamp(address) => stamp_from(address.text, "mail.county.example", time)
-      + stamp_from(address.text, "localhost", time)
-    :delivery(delivery) => "Received: {delivery.clauses}; 4 Jan 2027 {time} -0500\n"
+    :scan(address) => local_stamp(time, address.text)
+    :scan_with_stamp(address) =>
+      local_stamp(time, address.text) + scanner_stamp(time, "localhost", address.text)
+    :delivery(form) => "Received: {form.clauses}; 4 Jan 2027 {time} -0500\n"
   }
 
   text.replace("-0500", "-0500{remark.text}")
@@ -264,7 +266,8 @@ test "nothing that the office does with a message changes its time" (
       handling_stamps(handling, "{(Int(hour) % 24).zero_pad(2)}:15:00", remark)
     })
     .join("")
-  expect stamp_of(above + each(arrived("09:30"), office) + each("", forged)) == half_past_two()
+  expect stamp_of(above + each(arrival("09:30", "localhost"), office) + each("", forged))
+    == half_past_two()
 }
 
 // Pieces of the text with which a sender may try to pass for a delivery.
