@@ -22,7 +22,7 @@ test "finds a grantor under each of its labels" {
   expect find(["{label}: Zoë O'Neil, Jr."]) == Details { grantors: ["Zoë O'Neil, Jr."] }
 }
 
-test "other lines give nothing" {
+test "a line with no label or no answer gives nothing, and nor does a quoted one" {
   line = each(
     "Grantee: Bo Park",
     "Adjoining parcel: 12-345",
@@ -78,7 +78,7 @@ test "a parcel's label with three digits is refused, whatever follows it" (lot: 
   expect find([label + ending]) == Details { refused: [unreadable(label + quoted)] }
 }
 
-test "so is one that comes later in a row" {
+test "a parcel's label with three digits is refused later in a row too" {
   (cells, value) = each(
     ("Parcel 12-345: also conveyed", "Parcel 12-345: also conveyed"),
     ("Grantee: Bo Ek\tAPN 12-345\t2.5 ac", "APN 12-345 | 2.5 ac"),

@@ -136,7 +136,7 @@ test "a number that's refused still flags its rival" with scenarios {
   })
 }
 
-test "so does each refused value of a message that's held for something else" with scenarios {
+test "each refused value flags its rival, whatever its message is held for" with scenarios {
   lines = "Parcel: 7-1 (portion)\nParcel: 40-118\nParcel: part of r-55\n> Parcel: 12-345 (lot 4)"
   export = mail("", "{lines}\nGrantor: Ann Lee")
     + filing(stamp("10:00"), "R 55")
@@ -217,7 +217,7 @@ test "prints what's known of each held message" with scenarios {
   })
 }
 
-test "words each of the other reasons" with scenarios {
+test "a held message's reason is given in words" with scenarios {
   (export, reason) = each(
     (filing(stamp("noon"), "1"), "the office's Received stamp can't be read"),
     (filing(stamp("09:00"), "1, 2"), "\"1, 2\" can't be read as one parcel number"),
@@ -239,7 +239,7 @@ test "a footnote's mark doesn't make a rival's parcel into another" with scenari
   })
 }
 
-test "nor does a mark that's raised by HTML" with scenarios {
+test "a mark that's raised by HTML doesn't make a rival's parcel into another" with scenarios {
   footnoted = typed_mail("09:00", "text/html", "Parcel: 12-345<sup>1</sup><br>Grantor: Ann Lee")
   with_tool(() => {
     text = report_on(footnoted + filing(stamp("10:00"), "12-345"))
@@ -780,7 +780,7 @@ test "a mistake in the corrections prints no report, and is named" with scenario
   })
 }
 
-test "so does a file of corrections that can't be read" with scenarios {
+test "a file of corrections that can't be read prints no report, and is named" with scenarios {
   name = each("absent.txt", "latin.txt")
   with_tool(() => {
     write_file("latin.txt", concat([entry(1, "14:00:00", "Parcel: 1"), "Grantor: Zo", [0xeb]]))
@@ -1006,7 +1006,7 @@ test "a label counts in a row that begins with other text" with scenarios {
   })
 }
 
-test "a second parcel in such a row holds the message, and flags its rival" with scenarios {
+test "a second parcel later in a row holds the message, and flags its rival" with scenarios {
   rows = ["Property | Parcel: 12-345<br>Parcel: 40-118", "Grantor: | Bo Ray"]
   with_tool(() => {
     expect report_on(table_mail("09:00", rows) + rival()) == """
@@ -1163,7 +1163,7 @@ test "wherever an export is cut and another is joined on, no message is lost unn
   })
 }
 
-test "a line that's only like that holds nothing" with scenarios {
+test "a line that only looks like a join doesn't hold its message" with scenarios {
   whole = Separator.usual.line
   lines = each(
     "Thanks{whole}",
@@ -1490,8 +1490,11 @@ test "the report matches a simple model" (samples: List<Sample>) with scenarios 
 }
 
 // Most drawn messages are held, so groups would otherwise be rare, and nearly always "see held".
-test "so does one where most filings are queued" (drawn: List<(Sample, Few)>, other: Sample, at: u8)
-    with scenarios {
+test "the report matches the model when most filings are queued" (
+  drawn: List<(Sample, Few)>,
+  other: Sample,
+  at: u8,
+) with scenarios {
   var samples = drawn.map(((sample, hour)) => Sample { ..sample, office: :hour(hour), flaw: none })
   samples.insert(Int(at) % (samples.size + 1), other)
   expect_model(samples)

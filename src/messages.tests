@@ -125,7 +125,7 @@ test "a raised, struck or hidden symbol is never read into a number" (aside: Asi
   expect found.parcels.is_empty() and not found.refused.is_empty()
 }
 
-test "that markup changes nothing outside a number" {
+test "raised, struck or hidden text changes nothing outside a number" {
   aside = each(Aside.all)
   (start, end) = (aside.start, aside.end)
   source = each(
@@ -249,7 +249,7 @@ test "two cells with several lines read as a row for each line would" (
     == details_in_html("<table>{rows}</table>")
 }
 
-test "if their counts of lines differ, no answer is guessed and no number is lost" (
+test "if two cells' counts of lines differ, no answer is guessed and no number is lost" (
   left: Stacking,
   right: Stacking,
 ) {
@@ -262,7 +262,7 @@ test "if their counts of lines differ, no answer is guessed and no number is los
   expect numbers.all(number => found.refused.any(refusal => refusal.value.contains(number)))
 }
 
-test "other cells with several lines are read in order" {
+test "cells with several lines that needn't be paired are read in order" {
   cells = each(
     "<td>Parcel: 12-345<br>Grantor: Zoë Lee<br>Thanks<td>Acme Title<br>14 Mill Rd",
     "<td>Parcel:<td>12-345<br>Grantor: Zoë Lee",
@@ -387,7 +387,7 @@ test "any Date gives the same result" (date: Text, is_above_stamp: Bool) {
   expect_date_is_ignored(date.replace("\n", "\n "), is_above_stamp)
 }
 
-test "so does a backdated, malformed or huge one" {
+test "a backdated, malformed or huge Date changes nothing" {
   date = each("1 Jan 1990 00:00 +0000", "a\rb", "4 Jan\n2027", "(", "9".repeat(1 << 21))
   expect_date_is_ignored(date, each(false, true))
 }
@@ -606,7 +606,7 @@ test "a separator in a quotation doesn't hold a message" {
     == parse("{stamp}\n{body}", servers)
 }
 
-test "but one does beside a quotation, or in one that's never closed" {
+test "a separator holds a message if it's beside a quotation, or in one that's never closed" {
   joined = "Thanks{separator}\n{stamp}"
   quotation = "<blockquote type=cite>{joined}</blockquote>"
   text = each(quotation + joined, joined + quotation, "<blockquote type=cite>{joined}")

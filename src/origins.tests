@@ -22,7 +22,7 @@ test "knows the server's own machine, as common servers write it" {
   expect origin_of(clause) == :own_machine
 }
 
-test "any other address is outside, whatever its name" {
+test "any address but the server's own is outside, whatever its name" {
   address = each(
     "192.0.2.10",
     "127.0.0.10",
@@ -104,7 +104,10 @@ test "no short greeting makes an outsider pass for the server's own machine" {
   expect_no_disguise(greeting, recipient: greeting)
 }
 
-test "nor does a longer one" (greeting: List<Piece>, recipient: List<Piece>) {
+test "no long greeting makes an outsider pass for the server's own machine" (
+  greeting: List<Piece>,
+  recipient: List<Piece>,
+) {
   expect_no_disguise(
     greeting.map(piece => piece.text).join(""),
     recipient.map(piece => piece.text).join(""),

@@ -90,9 +90,11 @@ test "no parcel or sender takes more than 40 printed columns" (runs: List<(Odd, 
   expect_narrow(runs.map(((a, b, count)) => "{a.text}{b.text}".repeat(Int(count))).join(""))
 }
 
-test "nor does any other text" (text: Text) { expect_narrow(text.repeat(50)) }
+test "no text at all takes more than 40 printed columns as a parcel or a sender" (text: Text) {
+  expect_narrow(text.repeat(50))
+}
 
-test "a group's heading is shortened too" {
+test "a long parcel is shortened in its group's heading" {
   message = sent(1, "Parcel: {"1".repeat(41)}")
   expect report_on([message, message]).contains("\nGroup 1: parcel {"1".repeat(39)}…\n")
 }

@@ -299,7 +299,7 @@ test "nothing that a sender writes makes a stamp with no address pass for a deli
   }
 }
 
-test "any other stamp with no address is the arrival" {
+test "a stamp with no address is the arrival, unless it says \"with LMTP\"" {
   ending = each("with ESMTP", "with LMTPX", "(with LMTP)", "id LMTP", "with SpamAssassin")
   top = "Received: from localhost by mail.county.example {ending}; 4 Jan 2027 14:30 GMT\n"
   expect stamp_of(top + forged) == half_past_two()
