@@ -1,30 +1,14 @@
 import codec
-import ./parcels { Parcel }
-
-const servers: List<HostName> = ["mail.county.example"]
-const stamp = "Received: by mail.county.example; 4 Jan 2027 14:30:00 +0000\n"
-const body = "Parcel: 12-345\nGrantor: Zoë Lee\n"
-
-const wanted = Details {
-  parcels: [Parcel { written: "12-345", normalized: "12345" }],
-  grantors: ["Zoë Lee"],
-}
-
-fn multipart(kind: Str, parts: [Str]) -> Text {
-  var text = "{stamp}Content-Type: multipart/{kind}; boundary=b\n\n"
-  for part in parts { text.add("--b\n{part}\n") }
-  text + "--b--\n"
-}
-
-fn attachment(content_type: Str, name: Str, rest: Str) -> Text {
-  "Content-Type: {content_type}\nContent-Disposition: attachment; filename={name}\n{rest}"
+import ./helpers/bodies {
+  OwnLine, Place, Width, attachment, carrying, deed_details, details_in_html,
+  expect_date_is_ignored, flow, html_deed, message_in, multipart, office_stamp, plain_deed,
 }
 
 test "reads a plain message" {
-  text = "{stamp}From: Al <al@title.example>\nSubject: =?utf-8?Q?Deed_=E2=84=96_1?=\n\n{body}"
-  expect parse(text.replace("\n", each("\n", "\r\n")), servers) == Message {
+  text = "{office_stamp}From: Al <al@title.example>\nSubject: =?utf-8?Q?Deed_=E2=84=96_1?=\n\n{plain_deed}"
+  expect message_in(text.replace("\n", each("\n", "\r\n"))) == Message {
     stamp: :at(Moment.from_seconds(1_799_073_000)),
-    details: wanted,
+    details: deed_details,
     sender: "al@title.example",
     subject: "Deed № 1",
   }
@@ -32,8 +16,8 @@ test "reads a plain message" {
 
 test "reads an attached sheet in any encoding" {
   sheet = each(
-    attachment("text/plain", "sheet", "\n{body}"),
-    attachment("application/octet-stream", "SHEET.TXT", "\n{body}"),
+    attachment("text/plain", "sheet", "\n{plain_deed}"),
+    attachment("application/octet-stream", "SHEET.TXT", "\n{plain_deed}"),
     attachment(
       "text/plain; charset=utf-8",
       "sheet.txt",
@@ -45,37 +29,37 @@ test "reads an attached sheet in any encoding" {
       "Content-Transfer-Encoding: quoted-printable\n\nParcel: 12-=\n345\nGrantor: Zo=EB Lee",
     ),
   )
-  message = parse(multipart("mixed", ["\nPlease record this.", sheet]), servers)
-  expect message.details == wanted and message.damage is none
+  message = message_in(multipart("mixed", ["\nPlease record this.", sheet]))
+  expect message.details == deed_details and message.damage is none
 }
 
 test "the body and the sheet can each give a part" {
   sheet = attachment("text/plain", "sheet.txt", "\nGrantor: Zoë Lee")
-  expect parse(multipart("mixed", ["\nParcel: 12-345", sheet]), servers).details == wanted
+  expect message_in(multipart("mixed", ["\nParcel: 12-345", sheet])).details == deed_details
 }
-
-const page = "<p>Parcel: <b>12-345</b></p><p>Grantor: Zo&euml; Lee</p>"
 
 test "reads an HTML body or sheet" {
   text = each(
-    "{stamp}Content-Type: text/html\n\n{page}",
-    multipart("alternative", ["\nPlease view this in HTML.", "Content-Type: text/html\n\n{page}"]),
-    multipart("alternative", ["\n{body}", "Content-Type: text/html\n\n{page}"]),
-    multipart("mixed", ["\nHello", attachment("text/html", "sheet", "\n{page}")]),
-    multipart("mixed", ["\nHello", attachment("application/octet-stream", "a.htm", "\n{page}")]),
+    "{office_stamp}Content-Type: text/html\n\n{html_deed}",
+    multipart("alternative", [
+      "\nPlease view this in HTML.",
+      "Content-Type: text/html\n\n{html_deed}",
+    ]),
+    multipart("alternative", ["\n{plain_deed}", "Content-Type: text/html\n\n{html_deed}"]),
+    multipart("mixed", ["\nHello", attachment("text/html", "sheet", "\n{html_deed}")]),
+    multipart("mixed", [
+      "\nHello",
+      attachment("application/octet-stream", "a.htm", "\n{html_deed}"),
+    ]),
   )
-  expect parse(text, servers).details == wanted
+  expect message_in(text).details == deed_details
 }
 
 test "a list's blank or quoted answer doesn't swallow the next label" {
   answer = each("", "<blockquote type=cite>Bo Ek</blockquote>")
   list = "<dl><dt>Grantor</dt><dd>{answer}</dd><dt>Parcel</dt><dd>12-345</dd>"
     + "<dt>Grantor</dt><dd>Zoë Lee</dd></dl>"
-  expect parse("{stamp}Content-Type: text/html\n\n{list}", servers).details == wanted
-}
-
-fn details_in_html(source: Str) -> Details {
-  parse("{stamp}Content-Type: text/html\n\n{source}", servers).details
+  expect message_in("{office_stamp}Content-Type: text/html\n\n{list}").details == deed_details
 }
 
 test "the next cell isn't part of a parcel's number" {
@@ -99,7 +83,7 @@ test "the grantee isn't listed as a grantor" {
 
 test "the next block isn't part of a parcel's number" {
   source = "<p>Grantor: Zoë Lee</p><section>Parcel: 12-345</section><footer>1/4/2027</footer>"
-  expect details_in_html(source) == wanted
+  expect details_in_html(source) == deed_details
 }
 
 // Markup whose text a reader wouldn't take for part of a number.
@@ -134,7 +118,7 @@ test "raised, struck or hidden text changes nothing outside a number" {
     "Parcel: {start}{end}12-345<br>{start}&gt; Parcel: 9{end}<br>Grantor: Zoë Lee",
     `Parcel: <img hidden><span style="vertical-align:baseline">12-345</span><br>Grantor: Zoë Lee`,
   )
-  expect details_in_html(source) == wanted
+  expect details_in_html(source) == deed_details
 }
 
 table Field    | label: Str   | answer: Str {
@@ -156,9 +140,9 @@ test "fields in one row read as they would on lines of their own" (fields: List<
     lines.add("{field.label}: {field.answer}\n")
   }
 
-  separate = parse("{stamp}\n{lines}", servers).details
+  separate = message_in("{office_stamp}\n{lines}").details
   expect details_in_html("<table><tr><td>{cells.join("<td>")}</table>") == separate
-  expect parse("{stamp}\n{cells.join("\t")}", servers).details == separate
+  expect message_in("{office_stamp}\n{cells.join("\t")}").details == separate
 }
 
 // Cells that give nothing themselves.
@@ -185,9 +169,9 @@ test "a field reads the same after any cells that give nothing" (fillers: List<F
   )
 
   row = "Deed\t{fillers.map(filler => "{filler.cells}\t").join("")}{field}"
-  alone = parse("{stamp}\n{field}", servers).details
+  alone = message_in("{office_stamp}\n{field}").details
   expect alone != Details {}
-  expect parse("{stamp}\n{row}", servers).details == alone
+  expect message_in("{office_stamp}\n{row}").details == alone
   expect details_in_html("<table><tr><td>{row.replace("\t", "<td>")}</table>") == alone
 }
 
@@ -269,9 +253,9 @@ test "cells with several lines that needn't be paired are read in order" {
     "<td>Grantor: Zoë Lee<br>Parcel:<td>12-345<br>",
     "<td>Parcel: 12-345<br>Grantor: Zoë Lee<br>Grantee:<td>Bo Park<br>Suite 9",
     "<td><dl><dt>Parcel</dt><dd>12-345</dd><dt>Grantor</dt><dd>Zoë Lee</dl>Thanks<td>7<br>8",
-    "<td>Date<td>Grantor<br>name<td>Address<br>of<br>record<tr><td>{page}",
+    "<td>Date<td>Grantor<br>name<td>Address<br>of<br>record<tr><td>{html_deed}",
   )
-  expect details_in_html("<table><tr>{cells}</table>") == wanted
+  expect details_in_html("<table><tr>{cells}</table>") == deed_details
 }
 
 test "a row may have other cells around a pair" {
@@ -283,7 +267,7 @@ test "a row may have other cells around a pair" {
     "<td>Parcel:<br>Fee:<td>12-345<br>Grantor:<td>Zoë Lee",
     "<td><pre>\n\n<b>Parcel</b>\nGrantor</pre><td>Suite 9<br>12-345<br>Zoë Lee",
   )
-  expect details_in_html("<table><tr>{cells}{each("", "</table>")}") == wanted
+  expect details_in_html("<table><tr>{cells}{each("", "</table>")}") == deed_details
 }
 
 test "a second column of answers isn't lost" {
@@ -301,14 +285,14 @@ test "a parcel's number is never made from several cells" (numbers: List<u16>, l
 }
 
 test "a body whose two versions disagree names both parcels" {
-  text = multipart("alternative", ["\nParcel: 99", "Content-Type: text/html\n\n{page}"])
-  expect parse(text, servers).details.parcels.map(parcel => parcel.normalized) == ["99", "12345"]
+  text = multipart("alternative", ["\nParcel: 99", "Content-Type: text/html\n\n{html_deed}"])
+  expect message_in(text).details.parcels.map(parcel => parcel.normalized) == ["99", "12345"]
 }
 
 test "the plain version is read, even if the HTML one has plain text in it" {
   rich = "Content-Type: multipart/mixed; boundary=c\n\n"
     + "--c\nContent-Type: text/html\n\n<p>Hello</p>\n--c\n\nSent from my phone\n--c--"
-  expect parse(multipart("alternative", ["\n{body}", rich]), servers).details == wanted
+  expect message_in(multipart("alternative", ["\n{plain_deed}", rich])).details == deed_details
 }
 
 table Leaf | header: Str                                       | is_read: Bool {
@@ -344,43 +328,38 @@ fn tree_text(tree: Tree, edit count: Int, edit readable: Set<Text>) -> Text {
 
 test "every plain or HTML part is read, however the parts nest" (tree: Tree) {
   var count = 0, readable = Set<Text>()
-  message = parse(stamp + tree_text(tree, edit count, edit readable), servers)
+  message = message_in(office_stamp + tree_text(tree, edit count, edit readable))
   expect Set.of(message.details.parcels.map(parcel => parcel.normalized)) == readable
 }
 
 test "a file that's uuencoded in plain text is an attachment" {
   sheet = "begin 644 sheet.txt\n.4&%R8V5L.B`Q,BTS-#4`\n`\nend\n"
   scan = "begin 644 deed.pdf\n#86)C\n`\nend\n"
-  message = parse("{stamp}\n{sheet}{scan}Grantor: Zoë Lee\n", servers)
-  expect message.details == wanted and message.damage is none
+  message = message_in("{office_stamp}\n{sheet}{scan}Grantor: Zoë Lee\n")
+  expect message.details == deed_details and message.damage is none
   expect message.unread_attachments == ["deed.pdf"]
 }
 
 test "a file in another format is named, and isn't read" {
   deed = attachment("application/pdf", "deed.pdf", "\nParcel: 99")
-  message = parse(multipart("mixed", ["\n{body}", deed]), servers)
-  expect message.details == wanted and message.unread_attachments == ["deed.pdf"]
+  message = message_in(multipart("mixed", ["\n{plain_deed}", deed]))
+  expect message.details == deed_details and message.unread_attachments == ["deed.pdf"]
 }
 
 test "a stamp in the body or in an attached message doesn't count" {
-  expect parse("Subject: Deed\n\n{stamp}{body}", servers).stamp == :missing
-  forward = multipart("mixed", ["Content-Type: message/rfc822\n\n{stamp}\n{body}"])
-  expect parse(forward.trim_prefix(stamp), servers).stamp == :missing
+  expect message_in("Subject: Deed\n\n{office_stamp}{plain_deed}").stamp == :missing
+  forward = multipart("mixed", ["Content-Type: message/rfc822\n\n{office_stamp}\n{plain_deed}"])
+  expect message_in(forward.trim_prefix(office_stamp)).stamp == :missing
 }
 
 test "text that may be incomplete is reported" {
   text = each(
-    multipart("mixed", ["\n{body}"]).replace("--b--\n", ""),
-    "{stamp}Content-Type: multipart/mixed; boundary=b\n\n{body}",
-    "{stamp}Content-Transfer-Encoding: base64\n\nUGFyY2VsOiAxMi0zN!!",
-    "{stamp}Content-Transfer-Encoding: rot13\n\n{body}",
+    multipart("mixed", ["\n{plain_deed}"]).replace("--b--\n", ""),
+    "{office_stamp}Content-Type: multipart/mixed; boundary=b\n\n{plain_deed}",
+    "{office_stamp}Content-Transfer-Encoding: base64\n\nUGFyY2VsOiAxMi0zN!!",
+    "{office_stamp}Content-Transfer-Encoding: rot13\n\n{plain_deed}",
   )
-  expect parse(text, servers).damage is not none
-}
-
-fn expect_date_is_ignored(date: Str, is_above_stamp: Bool) {
-  header = if is_above_stamp { "Date: {date}\n{stamp}" } else { "{stamp}Date: {date}\n" }
-  expect parse("{header}To: a@b\n\n{body}", servers) == parse("{stamp}To: a@b\n\n{body}", servers)
+  expect message_in(text).damage is not none
 }
 
 test "any Date gives the same result" (date: Text, is_above_stamp: Bool) {
@@ -390,27 +369,6 @@ test "any Date gives the same result" (date: Text, is_above_stamp: Bool) {
 test "a backdated, malformed or huge Date changes nothing" {
   date = each("1 Jan 1990 00:00 +0000", "a\rb", "4 Jan\n2027", "(", "9".repeat(1 << 21))
   expect_date_is_ignored(date, each(false, true))
-}
-
-type Place = whole_body | version | sheet
-
-// Returns a message that has the text as its body, as one version of its body or as a sheet.
-fn carrying(text: Str, content_type: Str, place: Place) -> Text {
-  part = "Content-Type: {content_type}\n\n{text}"
-  match place {
-    :whole_body => stamp + part
-    :version => multipart("alternative", ["\nHello", part])
-    :sheet => multipart("mixed", ["\nHello", attachment(content_type, "sheet", "\n{text}")])
-  }
-}
-
-table Line     | words: Str {
-  first_lot    | "Parcel: 12-345"
-  second_lot   | "APN: 40 118"
-  two_lots     | "Parcel: 7, 8"
-  first_owner  | "Grantor: Zoë Lee"
-  second_owner | "Grantor: Sam Ruiz"
-  remark       | "Thank you"
 }
 
 // Markup that doesn't make a quotation.
@@ -443,8 +401,13 @@ table Leftover | markup: Str {
   comment      | "<!-- </blockquote> -->"
 }
 
-type Quoted = line(Line) | leftover(Leftover) | indent(List<Quoted>) | quotation(Mark, List<Quoted>)
-type Piece = own(Line, Layout) | quotation(Mark, List<Quoted>)
+type Quoted =
+  | line(OwnLine)
+  | leftover(Leftover)
+  | indent(List<Quoted>)
+  | quotation(Mark, List<Quoted>)
+
+type Piece = own(OwnLine, Layout) | quotation(Mark, List<Quoted>)
 
 fn quoted_html(contents: [Quoted]) -> Text {
   contents
@@ -476,14 +439,14 @@ test "a reply reads as its own lines would alone" (
   }
 
   if unclosed is some((mark, contents)) { source.add(mark.start + quoted_html(contents)) }
-  expect parse(carrying(source, "text/html", place), servers)
-    == parse("{stamp}\n{own_lines}", servers)
+  expect message_in(carrying(source, "text/html", place))
+    == message_in("{office_stamp}\n{own_lines}")
 }
 
 test "an unclosed quotation doesn't reach the next part" {
   reply = "Content-Type: text/html\n\n<blockquote type=cite>Parcel: 99"
-  text = multipart("mixed", [reply, attachment("text/html", "sheet", "\n{page}")])
-  expect parse(text, servers).details == wanted
+  text = multipart("mixed", [reply, attachment("text/html", "sheet", "\n{html_deed}")])
+  expect message_in(text).details == deed_details
 }
 
 // What a sender may type after a line's words. A wrap can put any of it at the start of a line.
@@ -506,29 +469,7 @@ table Interruption | lines: Str {
   signature        | " \n-- \n"
 }
 
-type Width = Int where 1 <= it <= 30
-data TypedLine { line: Line, tails: List<Tail>, width: Width, after: Interruption }
-
-// Wraps a line as RFC 3676 tells a sender to. With delsp, that can be in the middle of a word.
-fn flow(typed: Str, width: Width, has_delsp: Bool) -> Text {
-  var lines: List<Text> = [""]
-  for c in typed.chars {
-    last = lines.size - 1
-    if lines[last].size >= width and (has_delsp or lines[last].ends_with(" ")) {
-      if has_delsp { lines[last].push(' ') }
-      lines.push("")
-    }
-
-    lines[lines.size - 1].push_char(c)
-  }
-
-  lines
-    .map(line => {
-      needs_stuffing = [" ", ">", "From ", "-- "].any(start => line.starts_with(start))
-      if needs_stuffing { " {line}" } else { line }
-    })
-    .join("\n")
-}
+data TypedLine { line: OwnLine, tails: List<Tail>, width: Width, after: Interruption }
 
 test "flowed text reads as it was typed, wherever it was wrapped" (
   lines: List<TypedLine>,
@@ -545,7 +486,7 @@ test "flowed text reads as it was typed, wherever it was wrapped" (
 
   content_type = "text/plain; format=flowed{if has_delsp { "; delsp=yes" } else { "" }}"
   text = carrying(sent, content_type, place).replace("\n", if has_crlf { "\r\n" } else { "\n" })
-  expect parse(text, servers) == parse("{stamp}\n{typed}", servers)
+  expect message_in(text) == message_in("{office_stamp}\n{typed}")
 }
 
 test "only plain text that's marked as flowed is joined" {
@@ -558,25 +499,27 @@ test "only plain text that's marked as flowed is joined" {
     ("text/html; format=flowed; delsp=yes", "Ann Lee"),
   )
   text = carrying("Grantor: Ann \nLee", content_type, each(Place.all))
-  expect parse(text, servers).details.grantors == [grantor]
+  expect message_in(text).details.grantors == [grantor]
 }
 
 test "flowed text is joined after it's decoded" {
   (encoding, encoded) =
     each(("quoted-printable", "Grantor: Ann=20\nL=\nee"), ("base64", "R3JhbnRvcjogQW5uIA0KTGVl"))
   header = "Content-Type: text/plain; format=flowed\nContent-Transfer-Encoding: {encoding}\n"
-  expect parse("{stamp}{header}\n{encoded}", servers).details.grantors == ["Ann Lee"]
+  expect message_in("{office_stamp}{header}\n{encoded}").details.grantors == ["Ann Lee"]
 }
 
 test "a flowed line doesn't go on in the next part" {
-  text =
-    multipart("mixed", ["Content-Type: text/plain; format=flowed\n\nParcel: 12-345 ", "\n{body}"])
-  expect parse(text, servers).details == wanted
+  text = multipart("mixed", [
+    "Content-Type: text/plain; format=flowed\n\nParcel: 12-345 ",
+    "\n{plain_deed}",
+  ])
+  expect message_in(text).details == deed_details
 }
 
 // The proofs start from decoded text, so this goes from a message's bytes.
 test "a plain reply reads as its own lines would alone, whatever it quotes" (
-  pieces: List<(Line, List<Text>)>,
+  pieces: List<(OwnLine, List<Text>)>,
   place: Place,
 ) {
   var sent = "", own_lines = ""
@@ -587,48 +530,49 @@ test "a plain reply reads as its own lines would alone, whatever it quotes" (
   }
 
   format = each("fixed", "flowed", "flowed; delsp=yes")
-  expect parse(carrying(sent, "text/plain; charset=utf-8; format={format}", place), servers)
-    == parse("{stamp}\n{own_lines}", servers)
+  expect message_in(carrying(sent, "text/plain; charset=utf-8; format={format}", place))
+    == message_in("{office_stamp}\n{own_lines}")
 }
 
 const separator = "From kim@cho.example Mon Jan  4 00:00:00 2027"
 
 test "a separator in a quotation doesn't hold a message" {
-  quoted = "As it said: {separator}\n{each("Subject: Deed\n", stamp)}"
+  quoted = "As it said: {separator}\n{each("Subject: Deed\n", office_stamp)}"
   encoded = "\nContent-Transfer-Encoding: quoted-printable"
   (content_type, text) = each(
-    ("text/html", "{page}<blockquote type=cite>{quoted}</blockquote>"),
-    ("text/html{encoded}", "{page}<blockquote type=3D\"cite\">\n{quoted}</blockquote>"),
-    ("text/plain", " > As it said: {separator}\n{body}"),
-    ("text/plain{encoded}", "> As it =\nsaid: {separator}\n{body}"),
+    ("text/html", "{html_deed}<blockquote type=cite>{quoted}</blockquote>"),
+    ("text/html{encoded}", "{html_deed}<blockquote type=3D\"cite\">\n{quoted}</blockquote>"),
+    ("text/plain", " > As it said: {separator}\n{plain_deed}"),
+    ("text/plain{encoded}", "> As it =\nsaid: {separator}\n{plain_deed}"),
   )
-  expect parse(carrying(text, content_type, each(Place.all)), servers)
-    == parse("{stamp}\n{body}", servers)
+  expect message_in(carrying(text, content_type, each(Place.all)))
+    == message_in("{office_stamp}\n{plain_deed}")
 }
 
 test "a separator holds a message if it's beside a quotation, or in one that's never closed" {
-  joined = "Thanks{separator}\n{stamp}"
+  joined = "Thanks{separator}\n{office_stamp}"
   quotation = "<blockquote type=cite>{joined}</blockquote>"
   text = each(quotation + joined, joined + quotation, "<blockquote type=cite>{joined}")
-  expect parse(carrying(page + text, "text/html", each(Place.all)), servers).damage == joins.reason
+  expect message_in(carrying(html_deed + text, "text/html", each(Place.all))).damage == joins.reason
 }
 
 test "a Date that ends in a separator doesn't hold a message, but a join in a Date does" {
   ending = each("From ", separator, "4 Jan\n 2027{separator}")
   expect_date_is_ignored(ending, each(false, true))
 
-  joined = "{stamp}Date: 4 Ja{ending}\n{stamp}Date: 4 Jan 2027 09:00 -0500\n\n{body}"
-  expect parse(joined, servers).damage == joins.reason
+  joined =
+    "{office_stamp}Date: 4 Ja{ending}\n{office_stamp}Date: 4 Jan 2027 09:00 -0500\n\n{plain_deed}"
+  expect message_in(joined).damage == joins.reason
 }
 
 test "a join is noticed at every byte of a body, however the body is written" {
   header = each("", "Content-Type: text/html\n", "Content-Type: text/plain; format=flowed\n")
     + each("", "Content-Transfer-Encoding: quoted-printable\n")
   text = "Zo=C3=AB=\na \nb<blockquote type=cite>c</blockquote>"
-  next = "{each(separator, "From ")}\n{stamp}"
+  next = "{each(separator, "From ")}\n{office_stamp}"
   for cut in 0..=text.size {
     mark = if cut == 0 or text[cut - 1] == '\n' { "\u{feff}" } else { "" }
-    expect parse("{stamp}{header}\n{text[..cut]}{mark}{next}", servers).damage == joins.reason
+    expect message_in("{office_stamp}{header}\n{text[..cut]}{mark}{next}").damage == joins.reason
   }
 }
 
@@ -645,7 +589,7 @@ test "where flowed text was wrapped doesn't decide whether a separator holds it"
   )
   content_type = "text/plain; format=flowed{if has_delsp { "; delsp=yes" } else { "" }}"
   sent = [typed, "Parcel: 12-345"].map(line => "{flow(line, width, has_delsp)}\n").join("")
-  expect (parse(carrying(sent, content_type, place), servers).damage is not none) == is_held
+  expect (message_in(carrying(sent, content_type, place)).damage is not none) == is_held
 }
 
 test "a separator that's only there once the text is decoded isn't a line of the export" {
@@ -653,5 +597,6 @@ test "a separator that's only there once the text is decoded isn't a line of the
     ("quoted-printable", "Thanks=46{separator[1..]}\nSubject: Deed"),
     ("base64", codec.base64("Thanks{separator}\nSubject: Deed")),
   )
-  expect parse("{stamp}Content-Transfer-Encoding: {encoding}\n\n{encoded}", servers).damage is none
+  expect message_in("{office_stamp}Content-Transfer-Encoding: {encoding}\n\n{encoded}").damage
+    is none
 }

@@ -1,5 +1,5 @@
 import time
-import ./helpers/headers { arrival, hop, local_stamp, scanner_stamp }
+import ./helpers/headers { arrival, delivery, hop, local_stamp, scanner_stamp }
 
 const servers: List<HostName> = ["mail.county.example", "backup.county.example"]
 const office = "Received: from a.example by mail.county.example; Mon, 4 Jan 2027 09:30:00 -0500\n"
