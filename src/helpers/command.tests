@@ -47,3 +47,6 @@ pub fn may_name_cells(text: Str) -> List<Text> {
     copy (hold.cut_text("  May name:").1 else "").cut('\n').0.trim()
   })
 }
+
+// Writes places in the queue, which count from 0, as the report does.
+pub fn places_text(places: [Int]) -> Text { places.map(place => "#{place + 1}").join(", ") }
