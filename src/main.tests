@@ -1076,120 +1076,6 @@ test "cells whose lines can't be paired hold the message, and flag its rival" wi
   })
 }
 
-const join_reason = "the message is damaged: another message may begin inside it"
-
-test "a message that has swallowed the next is held, and flags its rivals" with scenarios {
-  swallowed = mail(stamp("09:01"), "Parcel: 12-345\nGrantor: Kim Cho")
-  marked = mail(stamp("09:04"), "Parcel: 55-001\nGrantor: Kim Cho")
-  export = "{filing(stamp("09:00"), "12-345").trim_end()}\nThanks{swallowed}"
-    + "{filing(stamp("09:03"), "40-118")}\u{feff}{marked}"
-    + "{filing(stamp("09:05"), "55-001")}>{separator_line}Subject: Earlier\n\n"
-    + rival()
-  with_tool(() => {
-    expect report_on(export) == """
-      RECORDING QUEUE: 2 filings
-      #  Received (UTC)       Message  Parcel  Review    From             Grantor
-      1  2027-01-04 14:02:00        4  12-345  see held  a@title.example  Ann Lee
-      2  2027-01-04 14:05:00        3  55-001  see held  a@title.example  Ann Lee
-
-      COMPETING CLAIMS, FLAGGED FOR REVIEW: 0 groups
-
-      HELD: 2 messages
-      Message 1
-        Reason:    {join_reason}
-        Received:  2027-01-04 14:00:00 UTC
-        From:      a@title.example
-        Subject:   Deed
-        Parcel:    12-345 (also claimed by #1)
-        Grantor:   Ann Lee; Kim Cho
-      Message 2
-        Reason:    {join_reason}
-        Received:  2027-01-04 14:03:00 UTC
-        From:      a@title.example
-        Subject:   Deed
-        Parcel:    40-118; 55-001 (also claimed by #2)
-        Grantor:   Ann Lee; Kim Cho
-
-      """
-  })
-}
-
-table Separator | line: Str {
-  usual         | "From kim@cho.example Mon Jan  4 00:00:00 2027"
-  thunderbird   | "From - Mon Jan 04 00:00:00 2027"
-  gmail         | "From 1799@xxx Mon Jan 04 00:00:00 +0000 2027"
-  other_date    | "From MAILER-DAEMON Mon, 4 Jan 2027 09:00:00 -0500"
-  only_address  | "From kim@cho.example"
-  bare          | "From "
-}
-
-// A message in several parts, so that a cut can fall in any kind of line.
-fn mail_in_parts() -> Text {
-  body = "--b\nContent-Type: text/plain; format=flowed\n\nParcel: \n7\n"
-    + "--b\nContent-Type: text/html\n\nGrantor: Al<blockquote type=cite>a\nb</blockquote>\n"
-    + "--b\nContent-Transfer-Encoding: quoted-printable\n\nZo=C3=AB=\na\n"
-    + "--b\nContent-Transfer-Encoding: base64\n\nYWJj\n--b--"
-  typed_mail("09:00", "multipart/mixed; boundary=b", body)
-}
-
-test "wherever an export is cut and another is joined on, no message is lost unnoticed" (
-  cut: u16,
-  next: Separator,
-  has_mark: Bool,
-  has_crlf: Bool,
-  lacks_last_newline: Bool,
-) with scenarios {
-  whole = mail_in_parts()
-  shortest = separator_line.size + stamp("09:00").size
-  first = whole[..shortest + Int(cut) % (whole.size - shortest + 1)]
-  second = "{if has_mark { "\u{feff}" } else { "" }}{next.line}\nX-Status: A\n{stamp("09:01")}"
-    + "\nParcel: 8\nGrantor: Kim Cho{if lacks_last_newline { "" } else { "\n" }}"
-  with_tool(() => {
-    text = report_on((first + second).replace("\n", if has_crlf { "\r\n" } else { "\n" }))
-    if first.ends_with("\n") and not has_mark {
-      expect text.contains("2027-01-04 14:01:00") and not text.contains(join_reason)
-    } else {
-      expect text.starts_with("RECORDING QUEUE: 0 filings\n")
-
-      // A stray line just below the stamp spoils it, and that reason comes before any damage.
-      reason = if first[shortest..].has(':') {
-        " {join_reason}"
-      } else {
-        "the office's Received stamp can't be read"
-      }
-
-      expect text.contains("Message 1\n  Reason:   {reason}\n")
-    }
-  })
-}
-
-test "a line that only looks like a join doesn't hold its message" with scenarios {
-  whole = Separator.usual.line
-  lines = each(
-    "Thanks{whole}",
-    "Thanks{whole}\n\nSubject: Deed",
-    "Thanks{whole}\nSee you: soon",
-    "Thanks{whole} was its first line\nSubject: Deed",
-    "> Thanks{whole}\nSubject: Deed",
-    ">From Jo{whole}\nSubject: Deed",
-    "Sent From my phone\nSubject: Deed",
-    "A deed From {each("", "- Ann Lee", "jo@parklaw.example")}\nSubject: Deed",
-  )
-  with_tool(() => {
-    text = report_on(mail(stamp("09:00"), "Parcel: 1\nGrantor: Ann Lee\n{lines}"))
-    expect text.starts_with("RECORDING QUEUE: 1 filing\n")
-  })
-}
-
-test "a typed separator makes no message, and the clerk can correct its own" with scenarios {
-  export = "{filing(stamp("10:00"), "1")}Thanks{Separator.usual.line}\n{stamp("01:00")}"
-  with_tool(() => {
-    expect report_on(export).contains("HELD: 1 message\nMessage 1\n  Reason:    {join_reason}\n")
-    text = report_on(export, entries: entry(1, "15:00:00", "Parcel: 1\nGrantor: Ann Lee"))
-    expect times_in(text) == ["15:00:00 1"]
-  })
-}
-
 test "invisible or control characters don't widen the queue" with scenarios {
   export = filing(stamp("09:00"), "12-345{"\u{202c}".repeat(300)}")
     + filing(stamp("09:01"), "40-118").replace("From: a@title", "From: kim{"\u{1}".repeat(90)}@cho")

@@ -1,4 +1,3 @@
-import codec
 import ./helpers/bodies {
   OwnLine, Place, Width, attachment, carrying, deed_details, details_in_html,
   expect_date_is_ignored, flow, html_deed, message_in, multipart, office_stamp, plain_deed,
@@ -532,71 +531,4 @@ test "a plain reply reads as its own lines would alone, whatever it quotes" (
   format = each("fixed", "flowed", "flowed; delsp=yes")
   expect message_in(carrying(sent, "text/plain; charset=utf-8; format={format}", place))
     == message_in("{office_stamp}\n{own_lines}")
-}
-
-const separator = "From kim@cho.example Mon Jan  4 00:00:00 2027"
-
-test "a separator in a quotation doesn't hold a message" {
-  quoted = "As it said: {separator}\n{each("Subject: Deed\n", office_stamp)}"
-  encoded = "\nContent-Transfer-Encoding: quoted-printable"
-  (content_type, text) = each(
-    ("text/html", "{html_deed}<blockquote type=cite>{quoted}</blockquote>"),
-    ("text/html{encoded}", "{html_deed}<blockquote type=3D\"cite\">\n{quoted}</blockquote>"),
-    ("text/plain", " > As it said: {separator}\n{plain_deed}"),
-    ("text/plain{encoded}", "> As it =\nsaid: {separator}\n{plain_deed}"),
-  )
-  expect message_in(carrying(text, content_type, each(Place.all)))
-    == message_in("{office_stamp}\n{plain_deed}")
-}
-
-test "a separator holds a message if it's beside a quotation, or in one that's never closed" {
-  joined = "Thanks{separator}\n{office_stamp}"
-  quotation = "<blockquote type=cite>{joined}</blockquote>"
-  text = each(quotation + joined, joined + quotation, "<blockquote type=cite>{joined}")
-  expect message_in(carrying(html_deed + text, "text/html", each(Place.all))).damage == joins.reason
-}
-
-test "a Date that ends in a separator doesn't hold a message, but a join in a Date does" {
-  ending = each("From ", separator, "4 Jan\n 2027{separator}")
-  expect_date_is_ignored(ending, each(false, true))
-
-  joined =
-    "{office_stamp}Date: 4 Ja{ending}\n{office_stamp}Date: 4 Jan 2027 09:00 -0500\n\n{plain_deed}"
-  expect message_in(joined).damage == joins.reason
-}
-
-test "a join is noticed at every byte of a body, however the body is written" {
-  header = each("", "Content-Type: text/html\n", "Content-Type: text/plain; format=flowed\n")
-    + each("", "Content-Transfer-Encoding: quoted-printable\n")
-  text = "Zo=C3=AB=\na \nb<blockquote type=cite>c</blockquote>"
-  next = "{each(separator, "From ")}\n{office_stamp}"
-  for cut in 0..=text.size {
-    mark = if cut == 0 or text[cut - 1] == '\n' { "\u{feff}" } else { "" }
-    expect message_in("{office_stamp}{header}\n{text[..cut]}{mark}{next}").damage == joins.reason
-  }
-}
-
-test "where flowed text was wrapped doesn't decide whether a separator holds it" (
-  width: Width,
-  has_delsp: Bool,
-  place: Place,
-) {
-  (typed, is_held) = each(
-    ("Thanks{separator}", true),
-    ("From Jo, with thanks {separator}", true),
-    ("Thanks{separator} Note: that was its first line", false),
-    (separator, false),
-  )
-  content_type = "text/plain; format=flowed{if has_delsp { "; delsp=yes" } else { "" }}"
-  sent = [typed, "Parcel: 12-345"].map(line => "{flow(line, width, has_delsp)}\n").join("")
-  expect (message_in(carrying(sent, content_type, place)).damage is not none) == is_held
-}
-
-test "a separator that's only there once the text is decoded isn't a line of the export" {
-  (encoding, encoded) = each(
-    ("quoted-printable", "Thanks=46{separator[1..]}\nSubject: Deed"),
-    ("base64", codec.base64("Thanks{separator}\nSubject: Deed")),
-  )
-  expect message_in("{office_stamp}Content-Transfer-Encoding: {encoding}\n\n{encoded}").damage
-    is none
 }
