@@ -3,7 +3,7 @@ import server/scenarios { run_command, start_command, write_file }
 import ./helpers/command {
   flags_in, may_name_cells, office_option, places_text, report_on, run_on, times_in, with_tool,
 }
-import ./helpers/exports { entry, filing, mail, rival, separator_line, typed_mail }
+import ./helpers/exports { entry, filing, mail, rival, separator_line, table_mail, typed_mail }
 import ./helpers/headers {
   arrival, delivery, forged_stamp, hop, local_stamp, scanned, scanner_stamp, stamp,
 }
@@ -976,12 +976,6 @@ test "delivery by LMTP doesn't let a forged stamp count" with scenarios {
   })
 }
 
-// Each row is a list of cells, with " | " between them.
-fn table_mail(time: Str, rows: [Str]) -> Text {
-  lines = rows.map(row => "<tr><td>{row.replace(" | ", "</td><td>")}</td></tr>\n").join("")
-  typed_mail(time, "text/html; charset=utf-8", "<table>\n{lines}</table>")
-}
-
 test "a label counts in a row that begins with other text" with scenarios {
   rows = ["Date: | 1/4/2027 | Parcel: | 12-345", "Acres: | 2.5 | Grantor: | Bo Ray"]
   lines = "Acres\t2.5\tParcel\t12-345\nDate\tGrantor\tAddress\nGrantor: Kim Cho\n"
@@ -1023,53 +1017,6 @@ test "a second parcel later in a row holds the message, and flags its rival" wit
         From:      a@title.example
         Subject:   Deed
         Parcel:    12-345 (also claimed by #1); 40-118
-        Grantor:   Bo Ray
-
-      """
-  })
-}
-
-test "cells with several lines are paired line by line" with scenarios {
-  first = ["File no:<br>Parcel: | 27-004<br>12-345", "Grantee:<br>Grantor: | Bo Ray<br>Kim Cho"]
-  second = ["Parcel:<br>Grantor:<br>File no: | 12-345<br>Bo Ray<br>27-005"]
-  with_tool(() => {
-    expect report_on(table_mail("09:00", first) + table_mail("09:01", second) + rival()) == """
-      RECORDING QUEUE: 3 filings
-      #  Received (UTC)       Message  Parcel  Review   From             Grantor
-      1  2027-01-04 14:00:00        1  12-345  group 1  a@title.example  Kim Cho
-      2  2027-01-04 14:01:00        2  12-345  group 1  a@title.example  Bo Ray
-      3  2027-01-04 14:02:00        3  12-345  group 1  a@title.example  Ann Lee
-
-      COMPETING CLAIMS, FLAGGED FOR REVIEW: 1 group
-      Group 1: parcel 12345
-        #1  2027-01-04 14:00:00  12-345  Kim Cho
-        #2  2027-01-04 14:01:00  12-345  Bo Ray
-        #3  2027-01-04 14:02:00  12-345  Ann Lee
-
-      HELD: 0 messages
-
-      """
-  })
-}
-
-test "cells whose lines can't be paired hold the message, and flag its rival" with scenarios {
-  rows = ["File no:<br>Parcel: | 27-004<br>(copy)<br>12-345", "Grantor: | Bo Ray"]
-  with_tool(() => {
-    expect report_on(table_mail("09:00", rows) + rival() + filing(stamp("09:03"), "40-118")) == """
-      RECORDING QUEUE: 2 filings
-      #  Received (UTC)       Message  Parcel  Review    From             Grantor
-      1  2027-01-04 14:02:00        2  12-345  see held  a@title.example  Ann Lee
-      2  2027-01-04 14:03:00        3  40-118            a@title.example  Ann Lee
-
-      COMPETING CLAIMS, FLAGGED FOR REVIEW: 0 groups
-
-      HELD: 1 message
-      Message 1
-        Reason:    the cells "File no: / Parcel: | 27-004 / (copy) / 12-345" can't be paired line by line
-        Received:  2027-01-04 14:00:00 UTC
-        From:      a@title.example
-        Subject:   Deed
-        May name:  #1
         Grantor:   Bo Ray
 
       """

@@ -21,3 +21,9 @@ pub fn typed_mail(time: Str, content_type: Str, body: Str) -> Text {
 pub fn entry(position: Int, time: Str, lines: Str) -> Text {
   "Message: {position}\nReceived: 2027-01-04 {time}\n{lines}\n\n"
 }
+
+// Each row is a list of cells, with " | " between them.
+pub fn table_mail(time: Str, rows: [Str]) -> Text {
+  lines = rows.map(row => "<tr><td>{row.replace(" | ", "</td><td>")}</td></tr>\n").join("")
+  typed_mail(time, "text/html; charset=utf-8", "<table>\n{lines}</table>")
+}
