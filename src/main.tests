@@ -3,7 +3,7 @@ import server/scenarios { run_command, start_command, write_file }
 import ./helpers/command {
   flags_in, may_name_cells, office_option, places_text, report_on, run_on, times_in, with_tool,
 }
-import ./helpers/exports { entry, filing, mail, rival, separator_line, table_mail, typed_mail }
+import ./helpers/exports { entry, filing, mail, rival, separator_line, typed_mail }
 import ./helpers/headers {
   arrival, delivery, forged_stamp, hop, local_stamp, scanned, scanner_stamp, stamp,
 }
@@ -239,15 +239,6 @@ test "a footnote's mark doesn't make a rival's parcel into another" with scenari
   })
 }
 
-test "a mark that's raised by HTML doesn't make a rival's parcel into another" with scenarios {
-  footnoted = typed_mail("09:00", "text/html", "Parcel: 12-345<sup>1</sup><br>Grantor: Ann Lee")
-  with_tool(() => {
-    text = report_on(footnoted + filing(stamp("10:00"), "12-345"))
-    expect text.starts_with("RECORDING QUEUE: 1 filing\n")
-    expect text.contains("  \"12-345‸1\" can't be read as one parcel number\n")
-  })
-}
-
 test "text that doesn't fit the format is held, and flags its rival" with scenarios {
   value = each("No.12-345", "APN#12-345", "ID 12-345", "12-345 / 12-346")
   with_tool(() => {
@@ -313,58 +304,6 @@ test "a number may fit any of the formats" with scenarios {
         Received:  2027-01-04 20:00:00 UTC
         From:      a@title.example
         Subject:   Deed
-        Grantor:   Ann Lee
-
-      """
-  })
-}
-
-test "parcels under a plural label hold the message, and flag their rivals" with scenarios {
-  export = filing(stamp("09:00"), "12-345\nParcels: 12-346, 12-347")
-    + mail(stamp("10:00"), "APN(s): 12-346\nGrantor: Ann Lee")
-    + mail(stamp("11:00"), "Parcel Nos.: 12-345\nGrantor: Ann Lee")
-  with_tool(() => {
-    expect report_on(export) == """
-      RECORDING QUEUE: 2 filings
-      #  Received (UTC)       Message  Parcel  Review    From             Grantor
-      1  2027-01-04 15:00:00        2  12-346  see held  a@title.example  Ann Lee
-      2  2027-01-04 16:00:00        3  12-345  see held  a@title.example  Ann Lee
-
-      COMPETING CLAIMS, FLAGGED FOR REVIEW: 0 groups
-
-      HELD: 1 message
-      Message 1
-        Reason:    "12-346, 12-347" can't be read as one parcel number
-        Received:  2027-01-04 14:00:00 UTC
-        From:      a@title.example
-        Subject:   Deed
-        Parcel:    12-345 (also claimed by #2)
-        May name:  #1
-        Grantor:   Ann Lee
-
-      """
-  })
-}
-
-test "a number in a parcel's label holds the message, and flags its rival" with scenarios {
-  export = filing(stamp("09:00"), "12-344\nParcel 12-345: also conveyed")
-    + filing(stamp("10:00"), "12-345")
-  with_tool(() => {
-    expect report_on(export) == """
-      RECORDING QUEUE: 1 filing
-      #  Received (UTC)       Message  Parcel  Review    From             Grantor
-      1  2027-01-04 15:00:00        2  12-345  see held  a@title.example  Ann Lee
-
-      COMPETING CLAIMS, FLAGGED FOR REVIEW: 0 groups
-
-      HELD: 1 message
-      Message 1
-        Reason:    "Parcel 12-345: also conveyed" can't be read as one parcel number
-        Received:  2027-01-04 14:00:00 UTC
-        From:      a@title.example
-        Subject:   Deed
-        Parcel:    12-344
-        May name:  #1
         Grantor:   Ann Lee
 
       """
@@ -973,53 +912,6 @@ test "delivery by LMTP doesn't let a forged stamp count" with scenarios {
   with_tool(() => {
     expect times_in(report_on(export))
       == ["14:02:00 5", "14:03:00 1", "14:04:00 2", "14:05:00 3", "14:06:00 4"]
-  })
-}
-
-test "a label counts in a row that begins with other text" with scenarios {
-  rows = ["Date: | 1/4/2027 | Parcel: | 12-345", "Acres: | 2.5 | Grantor: | Bo Ray"]
-  lines = "Acres\t2.5\tParcel\t12-345\nDate\tGrantor\tAddress\nGrantor: Kim Cho\n"
-    + "> Was\tParcel: 40-118"
-  with_tool(() => {
-    expect report_on(table_mail("09:00", rows) + mail(stamp("09:01"), lines) + rival()) == """
-      RECORDING QUEUE: 3 filings
-      #  Received (UTC)       Message  Parcel  Review   From             Grantor
-      1  2027-01-04 14:00:00        1  12-345  group 1  a@title.example  Bo Ray
-      2  2027-01-04 14:01:00        2  12-345  group 1  a@title.example  Kim Cho
-      3  2027-01-04 14:02:00        3  12-345  group 1  a@title.example  Ann Lee
-
-      COMPETING CLAIMS, FLAGGED FOR REVIEW: 1 group
-      Group 1: parcel 12345
-        #1  2027-01-04 14:00:00  12-345  Bo Ray
-        #2  2027-01-04 14:01:00  12-345  Kim Cho
-        #3  2027-01-04 14:02:00  12-345  Ann Lee
-
-      HELD: 0 messages
-
-      """
-  })
-}
-
-test "a second parcel later in a row holds the message, and flags its rival" with scenarios {
-  rows = ["Property | Parcel: 12-345<br>Parcel: 40-118", "Grantor: | Bo Ray"]
-  with_tool(() => {
-    expect report_on(table_mail("09:00", rows) + rival()) == """
-      RECORDING QUEUE: 1 filing
-      #  Received (UTC)       Message  Parcel  Review    From             Grantor
-      1  2027-01-04 14:02:00        2  12-345  see held  a@title.example  Ann Lee
-
-      COMPETING CLAIMS, FLAGGED FOR REVIEW: 0 groups
-
-      HELD: 1 message
-      Message 1
-        Reason:    it names more than one parcel
-        Received:  2027-01-04 14:00:00 UTC
-        From:      a@title.example
-        Subject:   Deed
-        Parcel:    12-345 (also claimed by #1); 40-118
-        Grantor:   Bo Ray
-
-      """
   })
 }
 

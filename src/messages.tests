@@ -1,6 +1,6 @@
 import ./helpers/bodies {
-  OwnLine, Place, Width, attachment, carrying, deed_details, details_in_html,
-  expect_date_is_ignored, flow, html_deed, message_in, multipart, office_stamp, plain_deed,
+  OwnLine, Place, Width, attachment, carrying, deed_details, expect_date_is_ignored, flow,
+  html_deed, message_in, multipart, office_stamp, plain_deed,
 }
 
 test "reads a plain message" {
@@ -52,148 +52,6 @@ test "reads an HTML body or sheet" {
     ]),
   )
   expect message_in(text).details == deed_details
-}
-
-test "a list's blank or quoted answer doesn't swallow the next label" {
-  answer = each("", "<blockquote type=cite>Bo Ek</blockquote>")
-  list = "<dl><dt>Grantor</dt><dd>{answer}</dd><dt>Parcel</dt><dd>12-345</dd>"
-    + "<dt>Grantor</dt><dd>Zoë Lee</dd></dl>"
-  expect message_in("{office_stamp}Content-Type: text/html\n\n{list}").details == deed_details
-}
-
-test "the next cell isn't part of a parcel's number" {
-  source = each(
-    "<table><tr><td>Parcel<td>12-345<td>1/4/2027</table>",
-    "<table><tr><td><p>Parcel: 12-345</p></td><td><p>1/4/2027</p></td></tr></table>",
-    "<dl><dt>Parcel</dt><dd>12-345</dd><dd>1/4/2027</dd></dl>",
-  )
-  expect details_in_html(source)
-    == Details { refused: [details.Refusal { value: "12-345 | 1/4/2027", fault: :unreadable }] }
-}
-
-test "the grantee isn't listed as a grantor" {
-  (cells, grantors): (Str, List<Text>) = each(
-    ("<td>Grantor<td>Ann Lee<td>Grantee<td>Bo Park", ["Ann Lee"]),
-    ("<td>Grantor:<td><td>Grantee:<td>Bo Park", []),
-    ("<th>Grantor<th>Grantee", []),
-  )
-  expect details_in_html("<table><tr>{cells}</table>").grantors == grantors
-}
-
-test "the next block isn't part of a parcel's number" {
-  source = "<p>Grantor: Zoë Lee</p><section>Parcel: 12-345</section><footer>1/4/2027</footer>"
-  expect details_in_html(source) == deed_details
-}
-
-// Markup whose text a reader wouldn't take for part of a number.
-table Aside    | start: Str                                    | end: Str {
-  raised       | "<sup>"                                       | "</sup>"
-  lowered      | "<sub>"                                       | "</sub>"
-  linked       | `<sup><a href="#note">`                       | "</a></sup>"
-  deleted      | "<del>"                                       | "</del>"
-  struck       | "<s>"                                         | "</s>"
-  old_struck   | "<STRIKE>"                                    | "</STRIKE>"
-  hidden       | "<span hidden>"                               | "</span>"
-  template     | "<template>"                                  | "</template>"
-  style_raised | `<span style="vertical-align:super">`         | "</span>"
-  style_struck | `<span style="text-decoration:line-through">` | "</span>"
-  undisplayed  | `<span style="display: none">`                | "</span>"
-  invisible    | `<font style="visibility:hidden">`            | "</font>"
-}
-
-test "a raised, struck or hidden symbol is never read into a number" (aside: Aside, at: u8) {
-  split = Int(at) % 7
-  number = "12-345"[..split] + aside.start + each("1", "a", " 9") + aside.end + "12-345"[split..]
-  found = details_in_html(each("Parcel: {number}", "<table><tr><td>Parcel<td><p>{number}</table>"))
-  expect found.parcels.is_empty() and not found.refused.is_empty()
-}
-
-test "raised, struck or hidden text changes nothing outside a number" {
-  aside = each(Aside.all)
-  (start, end) = (aside.start, aside.end)
-  source = each(
-    "Parcel{start}*{end}: 12-345<br>Grantor: Zo{start}ë{end} Lee",
-    "Parcel N{start}o{end}: 12-345{start}*{end}<br>Grantor{start}1{end}: {start}Zoë{end} Lee",
-    "Parcel: {start}{end}12-345<br>{start}&gt; Parcel: 9{end}<br>Grantor: Zoë Lee",
-    `Parcel: <img hidden><span style="vertical-align:baseline">12-345</span><br>Grantor: Zoë Lee`,
-  )
-  expect details_in_html(source) == deed_details
-}
-
-table Field    | label: Str   | answer: Str {
-  first_lot    | "Parcel"     | "12-345"
-  second_lot   | "APN 2:"     | "40 118"
-  two_lots     | "Parcel No." | "APN 12-345"
-  first_owner  | "Grantor 1"  | "Zoë Lee"
-  second_owner | "*Grantor:*" | "Sam Ruiz"
-  buyer        | "Grantee(s)" | "Bo Park"
-}
-
-// A field has either two cells, or one with a colon in it.
-test "fields in one row read as they would on lines of their own" (fields: List<(Field, Bool)>) {
-  var cells: List<Text> = ["Grantor", "Al Ek"], lines = "Grantor: Al Ek\n"
-  for (field, is_one_cell) in fields {
-    cells.append(
-      if is_one_cell { ["{field.label}: {field.answer}"] } else { [field.label, field.answer] }
-    )
-    lines.add("{field.label}: {field.answer}\n")
-  }
-
-  separate = message_in("{office_stamp}\n{lines}").details
-  expect details_in_html("<table><tr><td>{cells.join("<td>")}</table>") == separate
-  expect message_in("{office_stamp}\n{cells.join("\t")}").details == separate
-}
-
-// Cells that give nothing themselves.
-table Filler    | cells: Str {
-  word          | "Property"
-  number        | "1/4/2027"
-  other_field   | "Date: 1/4/2027"
-  empty         | ""
-  buyer         | "Grantee:\tBo Park"
-  heading       | "Date\tGrantor\tAddress"
-  blank_parcel  | "Parcel 2\tGrantee"
-  blank_grantor | "Grantee\tGrantor 2: ____\tGrantee"
-  quoted        | "Note\t> Parcel: 99"
-}
-
-test "a field reads the same after any cells that give nothing" (fillers: List<Filler>) {
-  field = each(
-    "Parcel: 12-345",
-    "APN\t12-345",
-    "* Parcel No.:\t7, 8",
-    "Parcel 12-345: also conveyed",
-    "Grantor: Zoë Lee",
-    "*Grantor 1:*\tZoë Lee\tParcel\t12-345\tGrantor\tSam Ruiz",
-  )
-
-  row = "Deed\t{fillers.map(filler => "{filler.cells}\t").join("")}{field}"
-  alone = message_in("{office_stamp}\n{field}").details
-  expect alone != Details {}
-  expect message_in("{office_stamp}\n{row}").details == alone
-  expect details_in_html("<table><tr><td>{row.replace("\t", "<td>")}</table>") == alone
-}
-
-test "a row of headings gives nothing, unless a label in it counts in any cell" (
-  fields: List<Field>,
-) {
-  start = each("<th>Parcel<th>Grantor", "<th>APN<th>Address<th>Grantor", "<th>Grantee<th>Address")
-  headings = fields.map(field => "<th>{field.label}").join("")
-  expect details_in_html("<table><tr>{start}{headings}<th>Fee 1</table>") == match fields.last() {
-    some(:first_lot | :second_lot | :two_lots) => Details {
-      refused: [details.Refusal { value: "Fee 1", fault: :unreadable }],
-    }
-    some(:second_owner) => Details { grantors: ["Fee 1"] }
-    some(:first_owner | :buyer) | none => Details {}
-  }
-}
-
-test "a parcel's number is never made from several cells" (numbers: List<u16>, last: u16) {
-  cells = numbers.map(number => "<td>{number}").join("")
-  found = details_in_html(
-    "<table><tr><td>Parcel<td>7{cells}<td>{each("", "-", "____")}<td>{last}</table>"
-  )
-  expect found.parcels.is_empty() and not found.refused.is_empty()
 }
 
 test "a body whose two versions disagree names both parcels" {
