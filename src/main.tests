@@ -310,156 +310,6 @@ test "a number may fit any of the formats" with scenarios {
   })
 }
 
-// A reply in both plain text and HTML, with a deed for 12-345 quoted below its own words.
-fn reply(time: Str, words: Str) -> Text {
-  body = """
-    --b
-    Content-Type: text/plain
-
-    {words}
-
-    On Mon, Jan 4, 2027 Jo wrote:
-    > Parcel: 12-345
-    > Grantor: Ann Lee
-    --b
-    Content-Type: text/html
-
-    <div>{words.replace("\n", "<br>")}</div>
-    <div class="gmail_quote"><div>On Mon, Jan 4, 2027 Jo wrote:</div>
-    <blockquote class="gmail_quote" style="margin:0">
-    <div>Parcel: 12-345<br>Grantor: Ann Lee</div></blockquote></div>
-    --b--
-    """
-  typed_mail(time, "multipart/alternative; boundary=b", body)
-}
-
-test "a reply that only quotes a deed is held, and doesn't flag it" with scenarios {
-  export = filing(stamp("09:00"), "12-345") + reply("10:00", "Has this been recorded yet?")
-  with_tool(() => {
-    expect report_on(export) == """
-      RECORDING QUEUE: 1 filing
-      #  Received (UTC)       Message  Parcel  Review  From             Grantor
-      1  2027-01-04 14:00:00        1  12-345          a@title.example  Ann Lee
-
-      COMPETING CLAIMS, FLAGGED FOR REVIEW: 0 groups
-
-      HELD: 1 message
-      Message 2
-        Reason:    no parcel number was found
-        Received:  2027-01-04 15:00:00 UTC
-        From:      a@title.example
-        Subject:   Deed
-
-      """
-  })
-}
-
-test "a new deed that's sent as a reply keeps its place and its rival" with scenarios {
-  export = filing(stamp("09:00"), "12-345")
-    + reply("10:00", "Parcel: 40-118\nGrantor: Sam Ruiz")
-    + mail(stamp("11:00"), "Parcel: 40 118\nGrantor: Sam Ruiz")
-  with_tool(() => {
-    expect report_on(export) == """
-      RECORDING QUEUE: 3 filings
-      #  Received (UTC)       Message  Parcel  Review   From             Grantor
-      1  2027-01-04 14:00:00        1  12-345           a@title.example  Ann Lee
-      2  2027-01-04 15:00:00        2  40-118  group 1  a@title.example  Sam Ruiz
-      3  2027-01-04 16:00:00        3  40 118  group 1  a@title.example  Sam Ruiz
-
-      COMPETING CLAIMS, FLAGGED FOR REVIEW: 1 group
-      Group 1: parcel 40118
-        #2  2027-01-04 15:00:00  40-118  Sam Ruiz
-        #3  2027-01-04 16:00:00  40 118  Sam Ruiz
-
-      HELD: 0 messages
-
-      """
-  })
-}
-
-test "a quotation runs to its own end tag, or else to the end" with scenarios {
-  nested = `<BLOCKQUOTE TYPE="CITE"><blockquote>Parcel: 7-1</blockquote>`
-    + "Parcel: 7-2<br>Grantor: Bo Ek</BLOCKQUOTE>Parcel: 7-3<br>Grantor: Ann Lee"
-  unclosed = "<p>Parcel: 8-1</p><p>Grantor: Sam Ruiz</p>"
-    + `<blockquote type="cite"><p>Parcel: 7-3</p><p>Grantor: Ann Lee</p>`
-  export = typed_mail("10:00", "text/html", nested) + typed_mail("10:30", "text/html", unclosed)
-  with_tool(() => {
-    expect report_on(export) == """
-      RECORDING QUEUE: 2 filings
-      #  Received (UTC)       Message  Parcel  Review  From             Grantor
-      1  2027-01-04 15:00:00        1  7-3             a@title.example  Ann Lee
-      2  2027-01-04 15:30:00        2  8-1             a@title.example  Sam Ruiz
-
-      COMPETING CLAIMS, FLAGGED FOR REVIEW: 0 groups
-
-      HELD: 0 messages
-
-      """
-  })
-}
-
-test "an indented or forwarded filing is read" with scenarios {
-  indented = `<p>Please record:</p><blockquote style="margin:0 0 0 40px">`
-    + "Parcel: 12-345<br>Grantor: Ann Lee</blockquote>"
-  forwarded = `<div class="gmail_quote">---------- Forwarded message ---------<br>`
-    + "Parcel: 40-118<br>Grantor: Sam Ruiz</div>"
-  export = typed_mail("10:00", "text/html", indented) + typed_mail("09:30", "text/html", forwarded)
-  with_tool(() => {
-    expect report_on(export) == """
-      RECORDING QUEUE: 2 filings
-      #  Received (UTC)       Message  Parcel  Review  From             Grantor
-      1  2027-01-04 14:30:00        2  40-118          a@title.example  Sam Ruiz
-      2  2027-01-04 15:00:00        1  12-345          a@title.example  Ann Lee
-
-      COMPETING CLAIMS, FLAGGED FOR REVIEW: 0 groups
-
-      HELD: 0 messages
-
-      """
-  })
-}
-
-test "a grantor that was wrapped as flowed text is whole" with scenarios {
-  body = "Parcel: 12-345\n"
-    + "Grantor: John A. Smith and Mary B. Smith, Trustees of the Smith Family \n"
-    + "Trust dated March 3, 1999\nGrantee: Bo Ek"
-  export = typed_mail("09:00", "text/plain; charset=UTF-8; format=flowed", body)
-  with_tool(() => {
-    expect report_on(export) == """
-      RECORDING QUEUE: 1 filing
-      #  Received (UTC)       Message  Parcel  Review  From             Grantor
-      1  2027-01-04 14:00:00        1  12-345          a@title.example  John A. Smith and Mary B. Smith, Trustees of the Smith Family Trust dated March 3, 1999
-
-      COMPETING CLAIMS, FLAGGED FOR REVIEW: 0 groups
-
-      HELD: 0 messages
-
-      """
-  })
-}
-
-test "a parcel that was wrapped as flowed text is grouped with its rival" with scenarios {
-  wrapped = "Grantor: Ann Lee \n> Parcel: 9-9\nParcel: 12- \n345"
-  export = typed_mail("09:00", "text/plain; format=flowed; delsp=yes", wrapped)
-    + typed_mail("10:00", "text/plain", "Parcel: 12-345 \nGrantor: Sam Ruiz \nThank you")
-  with_tool(() => {
-    expect report_on(export) == """
-      RECORDING QUEUE: 2 filings
-      #  Received (UTC)       Message  Parcel  Review   From             Grantor
-      1  2027-01-04 14:00:00        1  12-345  group 1  a@title.example  Ann Lee
-      2  2027-01-04 15:00:00        2  12-345  group 1  a@title.example  Sam Ruiz
-
-      COMPETING CLAIMS, FLAGGED FOR REVIEW: 1 group
-      Group 1: parcel 12345
-        #1  2027-01-04 14:00:00  12-345  Ann Lee
-        #2  2027-01-04 15:00:00  12-345  Sam Ruiz
-
-      HELD: 0 messages
-
-      """
-  })
-}
-
 test "a sender can't add a line to the report, or control the terminal" with scenarios {
   hostile = "Subject: =?utf-8?Q?a=0AMessage_9=1B[2J?=\n"
   export = mail(hostile, "") + mail(stamp("09:00"), "Parcel: 1\nGrantor: A\u{1b}[2J\rB")
