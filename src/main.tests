@@ -1,12 +1,10 @@
 // These tests run the real main on a simulated machine.
 import server/scenarios { run_command, start_command, write_file }
 import ./helpers/command {
-  flags_in, may_name_cells, office_option, places_text, report_on, run_on, times_in, with_tool,
+  flags_in, may_name_cells, office_option, places_text, report_on, run_on, with_tool,
 }
 import ./helpers/exports { entry, filing, mail, rival, separator_line, typed_mail }
-import ./helpers/headers {
-  arrival, delivery, forged_stamp, hop, local_stamp, scanned, scanner_stamp, stamp,
-}
+import ./helpers/headers { arrival, local_stamp, scanned, stamp }
 
 test "prints the queue in the order of the stamps" with scenarios {
   export = filing(stamp("10:00") + "Date: 1 Jan 2020 00:00 +0000\n{stamp("01:00")}", "1")
@@ -578,121 +576,6 @@ test "a file of corrections that can't be read prints no report, and is named" w
   })
 }
 
-test "a slow scan doesn't put a deed behind its rival" with scenarios {
-  senders_own = hop("desk (desk [198.51.100.7])", "out.example", "08:55:00")
-  export = filing(scanned("09:02:00", "09:02:01", "09:02:03") + each("", arrival("08:00:00")))
-    + filing(scanned("09:00:00", "09:00:02", "09:07:00") + senders_own)
-  with_tool(() => {
-    expect report_on(export) == """
-      RECORDING QUEUE: 2 filings
-      #  Received (UTC)       Message  Parcel  Review   From             Grantor
-      1  2027-01-04 14:00:00        2  12-345  group 1  a@title.example  Ann Lee
-      2  2027-01-04 14:02:00        1  12-345  group 1  a@title.example  Ann Lee
-
-      COMPETING CLAIMS, FLAGGED FOR REVIEW: 1 group
-      Group 1: parcel 12345
-        #1  2027-01-04 14:00:00  12-345  Ann Lee
-        #2  2027-01-04 14:02:00  12-345  Ann Lee
-
-      HELD: 0 messages
-
-      """
-  })
-}
-
-test "a filing is dated by its arrival, however it was scanned" with scenarios {
-  over_ipv6 = local_stamp("09:06:00", "IPv6:::1")
-    + scanner_stamp("09:03:30", "mail.county.example", "IPv6:::1")
-  second_scan = local_stamp("09:09:00") + scanner_stamp("09:07:01")
-  export = filing(arrival("09:03:00"))
-    + filing(local_stamp("09:04:00"))
-    + filing(local_stamp("09:05:00") + arrival("09:02:00"))
-    + filing(over_ipv6 + arrival("09:01:00"))
-    + filing(second_scan + scanned("09:00:00", "09:00:02", "09:07:00"))
-  with_tool(() => {
-    expect report_on(export) == """
-      RECORDING QUEUE: 5 filings
-      #  Received (UTC)       Message  Parcel  Review   From             Grantor
-      1  2027-01-04 14:00:00        5  12-345  group 1  a@title.example  Ann Lee
-      2  2027-01-04 14:01:00        4  12-345  group 1  a@title.example  Ann Lee
-      3  2027-01-04 14:02:00        3  12-345  group 1  a@title.example  Ann Lee
-      4  2027-01-04 14:03:00        1  12-345  group 1  a@title.example  Ann Lee
-      5  2027-01-04 14:04:00        2  12-345  group 1  a@title.example  Ann Lee
-
-      COMPETING CLAIMS, FLAGGED FOR REVIEW: 1 group
-      Group 1: parcel 12345
-        #1  2027-01-04 14:00:00  12-345  Ann Lee
-        #2  2027-01-04 14:01:00  12-345  Ann Lee
-        #3  2027-01-04 14:02:00  12-345  Ann Lee
-        #4  2027-01-04 14:03:00  12-345  Ann Lee
-        #5  2027-01-04 14:04:00  12-345  Ann Lee
-
-      HELD: 0 messages
-
-      """
-  })
-}
-
-test "a scan doesn't break a tie, and nor does a clock that's set back" with scenarios {
-  export = filing(scanned("09:00:00", "09:00:02", "09:07:00"))
-    + filing(scanned("09:00:00", "09:00:00", "09:00:01"))
-    + filing(scanned("09:00:30", "08:59:40", "08:59:50"), "40-118")
-  with_tool(() => {
-    expect report_on(export) == """
-      RECORDING QUEUE: 3 filings
-      #  Received (UTC)       Message  Parcel  Review   From             Grantor
-      1  2027-01-04 14:00:00        1  12-345  group 1  a@title.example  Ann Lee
-      2  2027-01-04 14:00:00        2  12-345  group 1  a@title.example  Ann Lee
-      3  2027-01-04 14:00:30        3  40-118           a@title.example  Ann Lee
-
-      COMPETING CLAIMS, FLAGGED FOR REVIEW: 1 group
-      Group 1: parcel 12345
-        #1  2027-01-04 14:00:00  12-345  Ann Lee
-        #2  2027-01-04 14:00:00  12-345  Ann Lee
-
-      HELD: 0 messages
-
-      """
-  })
-}
-
-test "a scanned message is held if a stamp can't be read, or else with its arrival" with scenarios {
-  export = filing(scanned("noon", "09:00:02", "09:07:00"))
-    + filing(scanned("09:01:00", "09:01:02", "noon"))
-    + filing(scanned("09:02:00", "09:02:01", "09:02:03"))
-    + mail(scanned("09:00:00", "09:00:02", "09:07:00"), "Parcel: 40-118")
-  with_tool(() => {
-    expect report_on(export.replace("Mon, 4 Jan 2027 noon -0500", "(no date)")) == """
-      RECORDING QUEUE: 1 filing
-      #  Received (UTC)       Message  Parcel  Review    From             Grantor
-      1  2027-01-04 14:02:00        3  12-345  see held  a@title.example  Ann Lee
-
-      COMPETING CLAIMS, FLAGGED FOR REVIEW: 0 groups
-
-      HELD: 3 messages
-      Message 1
-        Reason:   the office's Received stamp can't be read
-        From:     a@title.example
-        Subject:  Deed
-        Parcel:   12-345 (also claimed by #1)
-        Grantor:  Ann Lee
-      Message 2
-        Reason:   the office's Received stamp can't be read
-        From:     a@title.example
-        Subject:  Deed
-        Parcel:   12-345 (also claimed by #1)
-        Grantor:  Ann Lee
-      Message 4
-        Reason:    no grantor was found
-        Received:  2027-01-04 14:00:00 UTC
-        From:      a@title.example
-        Subject:   Deed
-        Parcel:    40-118
-
-      """
-  })
-}
-
 test "an entry has to give the time of its message's arrival" with scenarios {
   export = filing(scanned("09:02:00", "09:02:01", "09:02:03"))
     + mail(scanned("09:00:00", "09:00:02", "09:07:00"), "The sheet is attached.")
@@ -725,43 +608,6 @@ test "an entry has to give the time of its message's arrival" with scenarios {
     late = run_on(export, entries: entry(2, "14:07:00", lines))
     expect late.exit_code == 2 and late.stdout == ""
     expect late.stderr.contains("\"fixes.txt\": line 1: Received: isn't that message's time")
-  })
-}
-
-test "an outsider who greets the server as 127.0.0.1 doesn't jump the queue" with scenarios {
-  webmail = "Received: from [192.0.2.10] by webmail.county.example with HTTP;"
-    + " 4 Jan 2027 09:06:59 -0500\n"
-  export = filing(
-    hop("[192.0.2.10] (HELO [127.0.0.1])", "mail.county.example", "09:05:00") + forged_stamp
-  )
-    + filing(hop("192.0.2.10 (EHLO 127.0.0.1)", "mail.county.example", "09:06:00") + forged_stamp)
-    + filing(local_stamp("09:07:00") + webmail + forged_stamp)
-    + rival()
-  with_tool(() => {
-    expect times_in(report_on(export)) == ["14:02:00 4", "14:05:00 1", "14:06:00 2", "14:07:00 3"]
-  })
-}
-
-test "neither delivery by LMTP nor a return over IPv6 makes a deed late" with scenarios {
-  export = rival()
-    + filing(delivery("09:07:01") + scanned("09:00:00", "09:00:02", "09:07:00"))
-    + filing(local_stamp("09:08:00", "IPv6:0:0:0:0:0:0:0:1") + arrival("09:00:30"))
-    + filing(local_stamp("09:09:00", "IPv6:::ffff:127.0.0.1") + arrival("09:01:00"))
-  with_tool(() => {
-    expect times_in(report_on(export)) == ["14:00:00 2", "14:00:30 3", "14:01:00 4", "14:02:00 1"]
-  })
-}
-
-test "delivery by LMTP doesn't let a forged stamp count" with scenarios {
-  from_outside = arrival("09:04:00").replace("(Postfix) with ESMTP", "with LMTP")
-  export = filing(delivery("09:03:01") + arrival("09:03:00") + forged_stamp)
-    + filing(from_outside + forged_stamp)
-    + filing(hop("out.example", "mail.county.example", "09:05:00") + forged_stamp)
-    + filing(delivery("09:06:00"))
-    + rival()
-  with_tool(() => {
-    expect times_in(report_on(export))
-      == ["14:02:00 5", "14:03:00 1", "14:04:00 2", "14:05:00 3", "14:06:00 4"]
   })
 }
 

@@ -1,20 +1,20 @@
 import time
-import ./helpers/headers { arrival, delivery, hop, local_stamp, scanner_stamp }
 
 const servers: List<HostName> = ["mail.county.example", "backup.county.example"]
-const office = "Received: from a.example by mail.county.example; Mon, 4 Jan 2027 09:30:00 -0500\n"
-const forged = "Received: from a.example by mail.county.example; Fri, 1 Jan 2027 00:00:00 +0000\n"
 
-// An outsider can have the name that a return from a scan has.
-const outsider = "localhost (localhost [192.0.2.10])"
+pub const office =
+  "Received: from a.example by mail.county.example; Mon, 4 Jan 2027 09:30:00 -0500\n"
 
-fn stamp_of(header: Str) -> Stamp {
+pub const forged =
+  "Received: from a.example by mail.county.example; Fri, 1 Jan 2027 00:00:00 +0000\n"
+
+pub fn stamp_of(header: Str) -> Stamp {
   find_stamp(mime.Headers.parse("{header}\n").fields(), servers)
 }
 
 fn stamp_dated(date: Str) -> Stamp { stamp_of("Received: by mail.county.example; {date}\n") }
 
-fn half_past_two() -> Stamp {
+pub fn half_past_two() -> Stamp {
   :at(time.parse("2027-01-04T14:30:00Z") else panic("a valid time"))
 }
 
@@ -155,152 +155,4 @@ test "Dates above and below the office's stamp don't change it" (
   bottom = below.map(line => line.text).join("")
   expect stamp_of("{top}{office}{bottom}{forged}") == half_past_two()
   expect stamp_of(top + bottom) == :missing
-}
-
-test "a scanned message is dated by its arrival, and not by a stamp below that" {
-  address = each("127.0.0.1", "IPv6:::1")
-  scanner = each(
-    "",
-    scanner_stamp("09:30:02", "localhost", address),
-    scanner_stamp("noon", "localhost", address),
-    scanner_stamp("09:30:02", "mail.county.example", address),
-    "Received: by localhost\nX-Scanned: from a ([192.0.2.10]) by localhost\n",
-  )
-  scan = local_stamp(each("09:37", "09:00"), address) + scanner
-  first =
-    each(arrival("09:30", "localhost"), office, hop(outsider, "backup.county.example", "09:30"))
-  below = each(
-    "",
-    forged,
-    arrival("noon", "localhost"),
-    local_stamp("08:05") + arrival("08:00", "localhost"),
-  )
-  expect stamp_of(scan.repeat(each(0..=3)) + first + below) == half_past_two()
-}
-
-test "a message from the server's own machine is dated by its first stamp" {
-  first = each(
-    local_stamp("09:30"),
-    "Received: by mail.county.example (Postfix, from userid 0); 4 Jan 2027 14:30 GMT\n{forged}",
-  )
-  expect stamp_of(each("", local_stamp("09:37")) + first) == half_past_two()
-}
-
-test "the office's stamps have to be readable, from the top down to the arrival" {
-  header = each(
-    local_stamp("noon") + local_stamp("09:35") + arrival("09:30", "localhost"),
-    local_stamp("09:37") + local_stamp("noon") + arrival("09:30", "localhost"),
-    local_stamp("09:37") + local_stamp("09:35") + arrival("noon", "localhost"),
-  )
-  expect stamp_of(header + each("", forged)) == :unreadable
-}
-
-test "nothing counts below another program's stamp that took the message from outside" {
-  webmail = hop(outsider, "webmail.example", "09:29")
-  expect stamp_of(local_stamp("09:30") + webmail + each(forged, arrival("noon", "localhost")))
-    == half_past_two()
-}
-
-test "a stamp above the office's topmost doesn't hide the arrival" {
-  mailbox = hop("localhost (localhost [192.0.2.25])", "imap.example", "09:40")
-  expect stamp_of(mailbox + local_stamp("09:37") + arrival("09:30", "localhost")) == half_past_two()
-}
-
-test "a sender's greeting can't make its arrival look like a return from a scan" {
-  greeting = each(
-    "localhost",
-    "[127.0.0.1]",
-    "localhost (localhost [127.0.0.1])",
-    "localhost (localhost [127.0.0.1]) by mail.county.example",
-  )
-  greeted = "Received: from {greeting} (a.example [192.0.2.10]) by mail.county.example;"
-    + " 4 Jan 2027 14:30 GMT\n"
-  expect stamp_of(each("", local_stamp("09:37")) + greeted + forged) == half_past_two()
-}
-
-table OwnAddress | text: Str {
-  ipv4           | "127.0.0.1"
-  with_port      | "127.0.0.1:40312"
-  short          | "IPv6:::1"
-  untagged       | "::1"
-  long           | "IPv6:0:0:0:0:0:0:0:1"
-  padded         | "ipv6:0000:0000:0000:0000:0000:0000:0000:0001"
-  mapped         | "IPv6:::ffff:127.0.0.1"
-  long_mapped    | "0:0:0:0:0:FFFF:127.0.0.1"
-  hex_mapped     | "IPv6:::ffff:7f00:1"
-}
-
-table Delivery | clauses: Str {
-  plain        | "from mail.county.example by mail.county.example with LMTP id aB1"
-  bare         | "BY Backup.county.example.\r\n\tWITH lmtp"
-  commented    | "from a ([unix socket]) by mail.county.example (Dovecot) with LMTP for <by@a>"
-  enveloped    | "from a by mail.county.example with LMTP id 1 (envelope-from <with@[192.0.2.1]>)"
-  linked       | "from [127.0.0.1] by mail.county.example via socket with LMTP"
-}
-
-table Remark | text: Str {
-  nothing    | ""
-  sender     | " (EST) (envelope-from by@title.example)"
-  scanner    | " (scanned by ClamAV with care)"
-}
-
-// What the office's own machine may do with a message that has arrived.
-type Handling = scan(OwnAddress) | scan_with_stamp(OwnAddress) | delivery(Delivery)
-
-fn handling_stamps(handling: Handling, time: Str, remark: Remark) -> Text {
-  text = match handling {
-    :scan(address) => local_stamp(time, address.text)
-    :scan_with_stamp(address) =>
-      local_stamp(time, address.text) + scanner_stamp(time, "localhost", address.text)
-    :delivery(form) => "Received: {form.clauses}; 4 Jan 2027 {time} -0500\n"
-  }
-
-  text.replace("-0500", "-0500{remark.text}")
-}
-
-test "nothing that the office does with a message changes its time" (
-  steps: List<(Handling, u8, Remark)>,
-) {
-  above = steps
-    .map(((handling, hour, remark)) => {
-      handling_stamps(handling, "{(Int(hour) % 24).zero_pad(2)}:15:00", remark)
-    })
-    .join("")
-  expect stamp_of(above + each(arrival("09:30", "localhost"), office) + each("", forged))
-    == half_past_two()
-}
-
-// Pieces of the text with which a sender may try to pass for a delivery.
-table Pretense | words: Str {
-  name         | "a"
-  protocol     | " with LMTP "
-  clause       | " by mail.county.example with LMTP "
-  end          | ";"
-  open         | "("
-  close        | ")"
-  quote        | `"`
-}
-
-test "nothing that a sender writes makes a stamp with no address pass for a delivery" {
-  first = each(Pretense.all).words + each(Pretense.all).words
-  second = each(Pretense.all).words + each(Pretense.all).words
-  for protocol in ["", " with ESMTP"] {
-    for clauses in [
-      "from {first} by mail.county.example{protocol} for <{second}@county.example>",
-      "from a by mail.county.example{protocol} for <{first}{second}@county.example>",
-      "from a by mail.county.example (helo={first}{second}) with ESMTP",
-      "from {first} by mail.county.example{protocol}",
-    ] {
-      for ending in ["", "\n {second}"] {
-        stamp = stamp_of("Received: {clauses}; 4 Jan 2027 14:30:00 GMT{ending}\n{forged}")
-        expect stamp == half_past_two() or stamp == :unreadable
-      }
-    }
-  }
-}
-
-test "a stamp with no address is the arrival, unless it says \"with LMTP\"" {
-  ending = each("with ESMTP", "with LMTPX", "(with LMTP)", "id LMTP", "with SpamAssassin")
-  top = "Received: from localhost by mail.county.example {ending}; 4 Jan 2027 14:30 GMT\n"
-  expect stamp_of(top + forged) == half_past_two()
 }
