@@ -1,3 +1,7 @@
+import server/scenarios
+import ./helpers/command { flags_in, report_on, with_tool }
+import ./helpers/exports { filing, mail }
+import ./helpers/headers { stamp }
 import ./parcels
 
 // A filing's parcels have semicolons between them.
@@ -29,4 +33,35 @@ test "a filing with no rival is in no group" {
 test "a filing is in the group of each of its parcels that has a rival, in its own order" {
   expect groups_of(["3;2;1-1", "11", "3"])
     == [group("3", [(0, "3"), (2, "3")]), group("11", [(0, "1-1"), (1, "11")])]
+}
+
+test "flags the filings that compete for a parcel" with scenarios {
+  export = filing(stamp("11:00"), "12 345")
+    + filing(stamp("10:00"), "7")
+    + filing(stamp("09:00"), "12-345")
+  with_tool(() => {
+    expect report_on(export) == """
+      RECORDING QUEUE: 3 filings
+      #  Received (UTC)       Message  Parcel  Review   From             Grantor
+      1  2027-01-04 14:00:00        3  12-345  group 1  a@title.example  Ann Lee
+      2  2027-01-04 15:00:00        2  7                a@title.example  Ann Lee
+      3  2027-01-04 16:00:00        1  12 345  group 1  a@title.example  Ann Lee
+
+      COMPETING CLAIMS, FLAGGED FOR REVIEW: 1 group
+      Group 1: parcel 12345
+        #1  2027-01-04 14:00:00  12-345  Ann Lee
+        #3  2027-01-04 16:00:00  12 345  Ann Lee
+
+      HELD: 0 messages
+
+      """
+  })
+}
+
+test "held messages for one parcel don't make a group" with scenarios {
+  held = mail("", "Parcel: 1\nGrantor: Ann Lee")
+  with_tool(() => {
+    text = report_on(held + held + filing(stamp("10:00"), "2"))
+    expect flags_in(text) == [""] and text.contains("REVIEW: 0 groups\n")
+  })
 }
