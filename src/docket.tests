@@ -1,4 +1,8 @@
+import server/scenarios
 import ./details { Details }
+import ./helpers/command { report_on, with_tool }
+import ./helpers/exports { filing }
+import ./helpers/headers { stamp }
 
 fn parcel_named(written: Str) -> Parcel { parcels.parse(written) else panic("a valid parcel") }
 
@@ -55,4 +59,24 @@ test "an undated message is held, whatever the clerk did with it" {
 
   arranged = arrange([message])
   expect arranged.held.size == 1 and arranged.queue.is_empty() and arranged.set_aside.is_empty()
+}
+
+test "prints the queue in the order of the stamps" with scenarios {
+  export = filing(stamp("10:00") + "Date: 1 Jan 2020 00:00 +0000\n{stamp("01:00")}", "1")
+    + filing(stamp("09:00"), "22-3")
+    + filing(stamp("09:00"), "4")
+  with_tool(() => {
+    expect report_on(export) == """
+      RECORDING QUEUE: 3 filings
+      #  Received (UTC)       Message  Parcel  Review  From             Grantor
+      1  2027-01-04 14:00:00        2  22-3            a@title.example  Ann Lee
+      2  2027-01-04 14:00:00        3  4               a@title.example  Ann Lee
+      3  2027-01-04 15:00:00        1  1               a@title.example  Ann Lee
+
+      COMPETING CLAIMS, FLAGGED FOR REVIEW: 0 groups
+
+      HELD: 0 messages
+
+      """
+  })
 }
