@@ -1,7 +1,7 @@
 // A filing is dated by its arrival, and not by a scan, a delivery or a forged stamp. That's rule 1
 // of NOTES.md. stamps.tests has the tests of reading one stamp.
-import server/scenarios
-import ./helpers/command { report_on, times_in, with_tool }
+import server/scenarios { run_command }
+import ./helpers/command { office_option, report_on, times_in, with_tool }
 import ./helpers/exports { filing, mail, rival }
 import ./helpers/headers {
   arrival, delivery, forged_stamp, hop, local_stamp, scanned, scanner_stamp,
@@ -163,6 +163,33 @@ test "delivery by LMTP doesn't let a forged stamp count" with scenarios {
   })
 }
 
+test "LMTPA isn't delivery, but a remark, a greeting or a backup server hides no arrival"
+    with scenarios {
+  by_lmtpa = delivery("09:07:01").replace("LMTP", "LMTPA")
+  remarked = local_stamp("09:08:00").replace("-0500", "-0500 (scanned by ClamAV)")
+  greeted = hop("unknown (HELO localhost) (127.0.0.1)", "mail.county.example", "09:09:00")
+  export = filing(by_lmtpa + scanned("09:00:00", "09:00:02", "09:07:00"), "1-1")
+    + filing(remarked + arrival("09:01:00"), "2-2")
+    + filing(greeted + arrival("09:02:00"), "3-3")
+    + filing(hop(outsider, "backup.county.example", "09:03:00") + forged_stamp, "4-4")
+  with_tool(() => {
+    expect run_command("{office_option} --server backup.county.example -", input: export).stdout
+      == """
+        RECORDING QUEUE: 4 filings
+        #  Received (UTC)       Message  Parcel  Review  From             Grantor
+        1  2027-01-04 14:01:00        2  2-2             a@title.example  Ann Lee
+        2  2027-01-04 14:02:00        3  3-3             a@title.example  Ann Lee
+        3  2027-01-04 14:03:00        4  4-4             a@title.example  Ann Lee
+        4  2027-01-04 14:07:01        1  1-1             a@title.example  Ann Lee
+
+        COMPETING CLAIMS, FLAGGED FOR REVIEW: 0 groups
+
+        HELD: 0 messages
+
+        """
+  })
+}
+
 test "a scanned message is dated by its arrival, and not by a stamp below that" {
   address = each("127.0.0.1", "IPv6:::1")
   scanner = each(
@@ -306,7 +333,15 @@ test "nothing that a sender writes makes a stamp with no address pass for a deli
 }
 
 test "a stamp with no address is the arrival, unless it says \"with LMTP\"" {
-  ending = each("with ESMTP", "with LMTPX", "(with LMTP)", "id LMTP", "with SpamAssassin")
+  ending = each(
+    "with ESMTP",
+    "with LMTPA",
+    "with LMTPS",
+    "with LMTPX",
+    "(with LMTP)",
+    "id LMTP",
+    "with SpamAssassin",
+  )
   top = "Received: from localhost by mail.county.example {ending}; 4 Jan 2027 14:30 GMT\n"
   expect stamp_of(top + forged) == half_past_two()
 }

@@ -113,6 +113,58 @@ test "a line that only looks like a join doesn't hold its message" with scenario
   })
 }
 
+test "a closed quotation, an only Date and prose hold no message, but an open quotation does"
+    with scenarios {
+  quoting = "<br>Grantor: Ann Lee<blockquote type=cite>Thanks{dated_separator}\nSubject: Old"
+  export = typed_mail("09:00", "text/html", "Parcel: 1-1{quoting}</blockquote>")
+    + filing(stamp("09:01") + "Date: 4 Jan 2027{dated_separator}\n", "2-2")
+    + mail(stamp("09:02"), "A deed From kim@cho.example\nParcel: 3-3\nGrantor: Ann Lee")
+    + typed_mail("09:03", "text/html", "Parcel: 4-4{quoting}")
+  with_tool(() => {
+    expect report_on(export) == """
+      RECORDING QUEUE: 3 filings
+      #  Received (UTC)       Message  Parcel  Review  From             Grantor
+      1  2027-01-04 14:00:00        1  1-1             a@title.example  Ann Lee
+      2  2027-01-04 14:01:00        2  2-2             a@title.example  Ann Lee
+      3  2027-01-04 14:02:00        3  3-3             a@title.example  Ann Lee
+
+      COMPETING CLAIMS, FLAGGED FOR REVIEW: 0 groups
+
+      HELD: 1 message
+      Message 4
+        Reason:    the message is damaged: another message may begin inside it
+        Received:  2027-01-04 14:03:00 UTC
+        From:      a@title.example
+        Subject:   Deed
+        Parcel:    4-4
+        Grantor:   Ann Lee
+
+      """
+  })
+}
+
+test "a join is still the reason if the export also ends in the middle of a line" with scenarios {
+  swallowed = mail(stamp("09:01"), "Parcel: 40-118\nGrantor: Kim Cho")
+  export = "{filing(stamp("09:00")).trim_end()}\nThanks{swallowed.trim_end()}"
+  with_tool(() => {
+    expect report_on(export) == """
+      RECORDING QUEUE: 0 filings
+
+      COMPETING CLAIMS, FLAGGED FOR REVIEW: 0 groups
+
+      HELD: 1 message
+      Message 1
+        Reason:    the message is damaged: another message may begin inside it
+        Received:  2027-01-04 14:00:00 UTC
+        From:      a@title.example
+        Subject:   Deed
+        Parcel:    12-345; 40-118
+        Grantor:   Ann Lee; Kim Cho
+
+      """
+  })
+}
+
 test "a typed separator makes no message, and the clerk can correct its own" with scenarios {
   export = "{filing(stamp("10:00"), "1")}Thanks{dated_separator}\n{stamp("01:00")}"
   with_tool(() => {

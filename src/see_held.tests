@@ -2,7 +2,7 @@
 // refused value. That's rule 8 of NOTES.md.
 import server/scenarios
 import ./helpers/command { flags_in, may_name_cells, places_text, report_on, with_tool }
-import ./helpers/exports { filing, mail, typed_mail }
+import ./helpers/exports { filing, mail, rival, table_mail, typed_mail }
 import ./helpers/headers { stamp }
 import ./helpers/numbers { Number, Symbol, number_text }
 
@@ -134,6 +134,50 @@ test "each kind of refused value flags its rival" with scenarios {
   with_tool(() => {
     text = report_on(filing(stamp("10:00"), "12-345") + held)
     expect flags_in(text) == ["see held"] and may_name_cells(text) == ["#1"]
+  })
+}
+
+test "a raised digit, a second cell and a sheet with no grantor each flag the rival"
+    with scenarios {
+  sheets = "--b\n\nBoth sheets are attached.\n"
+    + "--b\nContent-Type: text/plain; name=sheet.txt\nContent-Transfer-Encoding: base64\n\n"
+    + "UGFyY2VsOiAxMi0zNDUK\n--b\nContent-Type: application/pdf; name=deed.pdf\n\n%PDF\n--b--"
+  export = typed_mail("08:00", "text/html", "Parcel: 12-345<sup>1</sup><br>Grantor: Ann Lee")
+    + table_mail("08:01", ["Parcel | 12-345 | 1/4/2027", "Grantor | Bo Ray"])
+    + typed_mail("08:02", "multipart/mixed; boundary=b", sheets)
+    + rival()
+  with_tool(() => {
+    expect report_on(export) == """
+      RECORDING QUEUE: 1 filing
+      #  Received (UTC)       Message  Parcel  Review    From             Grantor
+      1  2027-01-04 14:02:00        4  12-345  see held  a@title.example  Ann Lee
+
+      COMPETING CLAIMS, FLAGGED FOR REVIEW: 0 groups
+
+      HELD: 3 messages
+      Message 1
+        Reason:    "12-345‸1" can't be read as one parcel number
+        Received:  2027-01-04 13:00:00 UTC
+        From:      a@title.example
+        Subject:   Deed
+        May name:  #1
+        Grantor:   Ann Lee
+      Message 2
+        Reason:    "12-345 | 1/4/2027" can't be read as one parcel number
+        Received:  2027-01-04 13:01:00 UTC
+        From:      a@title.example
+        Subject:   Deed
+        May name:  #1
+        Grantor:   Bo Ray
+      Message 3
+        Reason:    no grantor was found
+        Received:  2027-01-04 13:02:00 UTC
+        From:      a@title.example
+        Subject:   Deed
+        Parcel:    12-345 (also claimed by #1)
+        Not read:  deed.pdf
+
+      """
   })
 }
 

@@ -52,6 +52,32 @@ test "cells whose lines can't be paired hold the message, and flag its rival" wi
   })
 }
 
+test "a blank line counts in pairing two cells, unless it's at the end" with scenarios {
+  uneven = ["Parcel:<br>File no: | 12-345<br>(copy)<br>27-004", "Grantor: | Bo Ray"]
+  with_blanks = ["Parcel:<br><br>Grantor: | 40-118<br>Suite 9<br>Kim Cho<br><br>"]
+  export = table_mail("09:00", uneven) + table_mail("09:01", with_blanks) + rival()
+  with_tool(() => {
+    expect report_on(export) == """
+      RECORDING QUEUE: 2 filings
+      #  Received (UTC)       Message  Parcel  Review    From             Grantor
+      1  2027-01-04 14:01:00        2  40-118            a@title.example  Kim Cho
+      2  2027-01-04 14:02:00        3  12-345  see held  a@title.example  Ann Lee
+
+      COMPETING CLAIMS, FLAGGED FOR REVIEW: 0 groups
+
+      HELD: 1 message
+      Message 1
+        Reason:    the cells "Parcel: / File no: | 12-345 / (copy) / 27-004" can't be paired line by line
+        Received:  2027-01-04 14:00:00 UTC
+        From:      a@title.example
+        Subject:   Deed
+        May name:  #2
+        Grantor:   Bo Ray
+
+      """
+  })
+}
+
 // One line of a cell of labels, and the line beside it.
 table Entry    | label: Str   | answer: Str {
   file         | "File no:"   | "27-004"
