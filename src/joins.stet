@@ -1,8 +1,17 @@
 // Notices where another message may begin inside one, as it does if two exports were joined and the
 // first lacked its last newline. A sender could type the same, so a message is never split there.
+//
+// A join is a line that ends in a separator after other characters, and is followed by a header.
+// One anywhere in a message holds it, with these exceptions. The rules are those of NOTES.md.
+// - A join in the message's only Date doesn't, since a Date never moves a filing (rule 1).
+// - Nor does a quoted one, since a quotation never decides whether a message is queued (rule 6).
+// - Flowed text is judged as it was typed, since a wrap never changes the report (rule 7).
 import extra/mbox
 import extra/mime
 import ./details
+import ./flowed
+import ./html_text
+import ./parts { Leaf }
 
 pub const reason = "another message may begin inside it"
 
@@ -10,40 +19,77 @@ pub const reason = "another message may begin inside it"
 // can end that way, so an `undated` one only counts if the header after it has a Received field.
 type Separator = dated | undated
 
-pub fn count(exported: [u8]) -> Int { find(exported, is_unescaped: true).size }
+// `exported` is the whole message, from which the `headers` and the `leaves` were parsed.
+pub fn is_suspected(exported: [u8], headers: mime.Headers, leaves: [Leaf]) -> Bool {
+  texts = leaves.filter(leaf => is_written_out(leaf))
+  if texts.any(leaf => is_in_text(leaf)) { return true }
 
-// Counts for a whole message. A Date mustn't take a filing out of the queue, so it's left out if
-// it's the header's only one. A message that was joined on there would have brought another.
-pub fn count_in_message(exported: [u8], headers: mime.Headers) -> Int {
   total = count(exported)
-  if total == 0 or headers.fields().count(field => is_date(field.name)) != 1 { return total }
+  if total == 0 { return false }
 
-  var others = List<u8>(), is_in_date = false
-  for line in headers.raw.split('\n') {
+  // No exception covers the rest of the message, such as a PDF or a part's own header.
+  is_in_rest = total > count(headers.raw) + texts.sum(leaf => count(leaf.part.body))
+  is_in_rest or is_in_header(headers)
+}
+
+// Whether it's text whose lines are the export's own, as they aren't in Base64.
+fn is_written_out(leaf: Leaf) -> Bool {
+  leaf.format is not none and leaf.part.headers.transfer_encoding() is :identity | :quoted_printable
+}
+
+fn is_in_text(leaf: Leaf) -> Bool {
+  if leaf.format is some(:flowed(has_delsp)) { return is_in_flowed_text(leaf.part, has_delsp) }
+
+  // What only appears when the part is decoded isn't a line of the export.
+  if count(leaf.part.body) == 0 { return false }
+
+  // A quotation that's never closed is kept, since a message that was joined on there would be
+  // lost.
+  text = decoded_lines(leaf.part)
+  count(if leaf.format == :html { html_text.without_closed_quotations(text) } else { text }) > 0
+}
+
+fn is_in_flowed_text(part: mime.Part, has_delsp: Bool) -> Bool {
+  // A bare "From " ends in a space, so unwrapping would run it into the header after it. An undated
+  // separator therefore also counts as it was exported.
+  if find(part.body, is_unescaped: true).has(:undated) { return true }
+
+  // The blank line keeps a byte order mark that begins the body from being dropped.
+  typed = flowed.unwrap("\n{decoded_lines(part)}", has_delsp)
+  not find(typed, is_unescaped: false).is_empty()
+}
+
+// A joined separator is in ASCII whatever the part's charset. Decoding mustn't take its "F" into an
+// escape that was cut short, such as "=C", or drop the space that ends a bare one.
+fn decoded_lines(part: mime.Part) -> Text {
+  if part.headers.transfer_encoding() is :identity { return part.body.utf8_lossy() }
+  body = part.body.replace("From ", "=46rom=20")
+  mime.Part { ..part, body }.decoded_body_lossy().utf8_lossy()
+}
+
+// A message that was joined on inside a Date would have brought a second one.
+fn is_in_header(headers: mime.Headers) -> Bool {
+  has_one_date = headers.fields().count(field => is_date(field.name)) == 1
+  count(if has_one_date { with_empty_dates(headers.raw) } else { headers.raw }) > 0
+}
+
+fn with_empty_dates(header: [u8]) -> List<u8> {
+  var emptied = List<u8>(), is_in_date = false
+  for line in header.split('\n') {
     if field_name(line) is some(name) { is_in_date = is_date(name) }
-    others.extend(if is_in_date { "Date:".bytes } else { line })
-    others.push('\n')
+    emptied.extend(if is_in_date { "Date:".bytes } else { line })
+    emptied.push('\n')
   }
 
-  total - count(headers.raw) + count(others)
+  emptied
 }
 
 fn is_date(name: [u8]) -> Bool { name.equals_no_case_ascii("Date") }
 
-// Counts for a part whose text, without its quotations, is `own_text`. What only appears when it's
-// decoded isn't a line of the export.
-pub fn count_outside_quotations(exported: [u8], own_text: Str) -> Int {
-  min(count(exported), count(own_text))
-}
+fn count(exported: [u8]) -> Int { find(exported, is_unescaped: true).size }
 
-// Counts for flowed text as it was `typed`. That would join a bare "From " to the header after it.
-pub fn count_as_typed(exported: [u8], typed: Str) -> Int {
-  undated = find(exported, is_unescaped: true).count(separator => separator is :undated)
-  max(find(typed, is_unescaped: false).size, undated)
-}
-
-// Returns each separator that ends a line after other characters, and is followed by a header. If
-// the bytes are as the reader unescaped them, a line that begins "From " had a ">" in the export.
+// Returns the separator of each join. If the bytes are as the reader unescaped them, a line that
+// begins "From " had a ">" in the export, and so is quoted.
 fn find(bytes: [u8], is_unescaped: Bool) -> List<Separator> {
   if not bytes.contains("From ") { return [] }
   var found = List<Separator>(), previous = bytes[..0], awaits_stamp = false

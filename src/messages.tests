@@ -65,16 +65,16 @@ test "the plain version is read, even if the HTML one has plain text in it" {
   expect message_in(multipart("alternative", ["\n{plain_deed}", rich])).details == deed_details
 }
 
-table Leaf | header: Str                                       | is_read: Bool {
-  plain    | "Content-Type: text/plain\n"                      | true
-  html     | "Content-Type: text/html\n"                       | true
-  sheet    | "Content-Disposition: attachment; filename=sheet.txt\n" | true
-  scan     | "Content-Type: application/pdf\n"                 | false
-  forward  | "Content-Type: message/rfc822\n\nSubject: Deed\n" | false
+table PartKind | header: Str                                       | is_read: Bool {
+  plain        | "Content-Type: text/plain\n"                      | true
+  html         | "Content-Type: text/html\n"                       | true
+  sheet        | "Content-Disposition: attachment; filename=sheet.txt\n" | true
+  scan         | "Content-Type: application/pdf\n"                 | false
+  forward      | "Content-Type: message/rfc822\n\nSubject: Deed\n" | false
 }
 
 type Container = alternative | mixed | related
-type Tree = leaf(Leaf) | branch(Container, Tree, List<Tree>)
+type Tree = leaf(PartKind) | branch(Container, Tree, List<Tree>)
 
 // Each leaf names a parcel of its own, and `readable` gets those that should be found.
 fn tree_text(tree: Tree, edit count: Int, edit readable: Set<Text>) -> Text {
