@@ -1,6 +1,6 @@
 // Decides which messages are queued, in what order, and which are held or set aside.
 import ./details { Refusal }
-import ./messages { Message }
+import ./messages { Damage, Message }
 import ./parcels { Parcel }
 
 // In each of these, `index` is the message's position in the export.
@@ -11,7 +11,7 @@ pub data SetAside { index: Size, reason: Text }
 pub type Reason =
   | no_stamp
   | unreadable_stamp
-  | damaged(Text)
+  | damaged(Damage)
   | refused(Refusal)
   | no_parcel
   | several_parcels

@@ -29,7 +29,7 @@ test "each flaw has its own reason" {
   (message, reason) = each(
     (Message { stamp: :missing, details: Details {} }, Reason.no_stamp),
     (Message { ..good, stamp: :unreadable }, Reason.unreadable_stamp),
-    (Message { ..good, damage: "cut short" }, Reason.damaged("cut short")),
+    (Message { ..good, damage: :malformed("cut short") }, Reason.damaged(:malformed("cut short"))),
     (Message { ..good, details: Details { ..good.details, refused } }, Reason.refused(last)),
     (Message { ..good, details: Details { ..good.details, parcels: [] } }, Reason.no_parcel),
     (

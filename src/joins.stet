@@ -13,8 +13,6 @@ import ./flowed
 import ./html_text
 import ./parts { Leaf }
 
-pub const reason = "another message may begin inside it"
-
 // The reader also takes a line such as "From jo@a.example" or "From - Ann" for a separator. Prose
 // can end that way, so an `undated` one only counts if the header after it has a Received field.
 type Separator = dated | undated

@@ -191,7 +191,7 @@ test "a separator holds a message if it's beside a quotation, or in one that's n
   joined = "Thanks{dated_separator}\n{office_stamp}"
   quotation = "<blockquote type=cite>{joined}</blockquote>"
   text = each(quotation + joined, joined + quotation, "<blockquote type=cite>{joined}")
-  expect message_in(carrying(html_deed + text, "text/html", each(Place.all))).damage == reason
+  expect message_in(carrying(html_deed + text, "text/html", each(Place.all))).damage == :joined
 }
 
 test "a Date that ends in a separator doesn't hold a message, but a join in a Date does" {
@@ -200,7 +200,7 @@ test "a Date that ends in a separator doesn't hold a message, but a join in a Da
 
   joined =
     "{office_stamp}Date: 4 Ja{ending}\n{office_stamp}Date: 4 Jan 2027 09:00 -0500\n\n{plain_deed}"
-  expect message_in(joined).damage == reason
+  expect message_in(joined).damage == :joined
 }
 
 test "a join is noticed at every byte of a body, however the body is written" {
@@ -210,7 +210,7 @@ test "a join is noticed at every byte of a body, however the body is written" {
   next = "{each(dated_separator, "From ")}\n{office_stamp}"
   for cut in 0..=text.size {
     mark = if cut == 0 or text[cut - 1] == '\n' { "\u{feff}" } else { "" }
-    expect message_in("{office_stamp}{header}\n{text[..cut]}{mark}{next}").damage == reason
+    expect message_in("{office_stamp}{header}\n{text[..cut]}{mark}{next}").damage == :joined
   }
 }
 

@@ -7,7 +7,6 @@ import system
 import extra/mbox
 import ./corrections
 import ./docket
-import ./joins
 import ./messages { Message }
 import ./parcels
 import ./report
@@ -61,8 +60,8 @@ fn read_export(options: Options) -> List<Message> {
 
   // What's left of that line could pass for another parcel's number. A join keeps its reason, which
   // is all that tells the clerk of a lost message.
-  if is_mid_line and export[export.size - 1].damage != joins.reason {
-    export[export.size - 1].damage = "the export ends in the middle of a line"
+  if is_mid_line and edit export.last() is some(last) and last.damage != :joined {
+    last.damage = :cut_mid_line
   }
 
   export

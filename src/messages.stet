@@ -17,10 +17,14 @@ pub data Message {
   details: Details,
   sender: Text = "",
   subject: Text = "",
-  damage: Text? = none,
+  damage: Damage? = none,
   unread_attachments: List<Text> = [],
   clerk_action: ClerkAction = :untouched,
 }
+
+// A `joined` message may have another inside it, and one that's `cut_mid_line` ends the export in
+// the middle of a line. `malformed` has the mail library's words for the problem.
+pub type Damage = joined | cut_mid_line | malformed(Text)
 
 // If a message is `corrected`, its details are the clerk's. `set_aside` has the clerk's reason.
 pub type ClerkAction = untouched | corrected | set_aside(Text)
@@ -30,7 +34,7 @@ type Contents {
   texts: List<Text> = [],
   unpaired: List<Text> = [],
   unread: List<Text> = [],
-  damage: Text?,
+  damage: Damage?,
 }
 
 pub fn parse(bytes: [u8], servers: [HostName], parcel_formats: [parcels.Format] = []) -> Message {
@@ -39,14 +43,15 @@ pub fn parse(bytes: [u8], servers: [HostName], parcel_formats: [parcels.Format] 
   (root, problems) = mime.parse(bytes, mime.Limits { max_header_bytes: system.no_limit })
 
   // A stray header line is tolerated, or a malformed Date would take a filing out of the queue.
-  damage = problems.first_where(each => each is not :stray_line).map(each => "{each}")
+  damage =
+    problems.first_where(each => each is not :stray_line).map(each => Damage.malformed("{each}"))
   var contents = Contents { damage }
 
   // Every version of the body is read, so that a sender can't show the clerk one parcel in HTML and
   // be queued under another in plain text.
   leaves = parts.leaves_of(root)
   for leaf in leaves { contents.add(leaf) }
-  if joins.is_suspected(bytes, root.headers, leaves) { contents.damage = joins.reason }
+  if joins.is_suspected(bytes, root.headers, leaves) { contents.damage = :joined }
 
   var found = details.find(contents.texts, parcel_formats)
   for value in contents.unpaired { found.refused.push(Refusal { value, fault: :unpaired }) }
@@ -68,7 +73,7 @@ fn Contents.add(edit self, leaf: Leaf) {
     return
   }
 
-  _ = part.decoded_body_strict() catch e { @damage = "{e}" }
+  _ = part.decoded_body_strict() catch e { @damage = :malformed("{e}") }
   match format {
     :plain => @texts.push(part.text_lossy())
     :flowed(has_delsp) => @texts.push(flowed.unwrap(part.text_lossy(), has_delsp))

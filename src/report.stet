@@ -168,7 +168,7 @@ fn reason_text(reason: docket.Reason) -> Text {
   match reason {
     :no_stamp => "no Received stamp from the office's server"
     :unreadable_stamp => "the office's Received stamp can't be read"
-    :damaged(why) => "the message is damaged: {why}"
+    :damaged(damage) => "the message is damaged: {damage_text(damage)}"
     :refused(refusal) => match refusal.fault {
       :unreadable => "\"{refusal.value}\" can't be read as one parcel number"
       :wrong_format => "\"{refusal.value}\" doesn't fit the parcel format"
@@ -177,6 +177,14 @@ fn reason_text(reason: docket.Reason) -> Text {
     :no_parcel => "no parcel number was found"
     :several_parcels => "it names more than one parcel"
     :no_grantor => "no grantor was found"
+  }
+}
+
+fn damage_text(damage: messages.Damage) -> Str {
+  match damage {
+    :joined => "another message may begin inside it"
+    :cut_mid_line => "the export ends in the middle of a line"
+    :malformed(problem) => problem
   }
 }
 
