@@ -3,6 +3,7 @@ import html
 import unicode
 import html/appearance
 import ./details { aside_mark }
+import ./layout { Layout }
 import ./table_rows { Reading }
 
 part proofs/html_text
@@ -19,21 +20,10 @@ table role_of(tag: Str) -> Role {
   else                           => if appearance.separates_words(tag) { :block } else { :running_text }
 }
 
-// A line break waits for the next text, because a cell that begins first replaces it with a tab.
-// That keeps a label beside its value when each cell holds a paragraph, as Word writes them.
-type Gap = nothing | new_line | next_cell
-
-// The text so far, and how more will be added to it. `owes_mark` means that an aside has begun, and
-// hasn't had a letter or a digit yet. For each cell of the row that's being read, `cells` has the
-// offsets in `text` between which its lines are. What comes before the first cell counts as one.
-// `has_line` means that the page shows another line after those, even if it's only a no-break
-// space.
+// The layout so far, and what the open tags do to the next text. `owes_mark` means that an aside
+// has begun, and hasn't had a letter or a digit yet.
 type Page {
-  text: Text = "",
-  unpaired: List<Text> = [],
-  cells: List<List<Size>> = [[0]],
-  has_line: Bool = false,
-  gap: Gap = :nothing,
+  layout: Layout = Layout(),
   is_hidden: Bool = false,
   is_preformatted: Bool = false,
   follows_pre_tag: Bool = false,
@@ -82,144 +72,81 @@ pub fn without_closed_quotations(source: Str) -> Text {
   kept + rest
 }
 
-fn finish(take page: Page) -> Reading {
-  page.end_row()
-  Reading { text: take page.text, unpaired: take page.unpaired }
-}
+fn finish(take page: Page) -> Reading { page.layout.finish() }
 
 fn Page.add(edit self, token: html.Token) {
-  if token is :start(tag) and is_aside(tag) { @owes_mark = true }
-  if token is :end(_) { @owes_mark = false }
-  follows_pre_tag = replace(edit @follows_pre_tag, token is :start(tag) and tag.name == "pre")
-
   match token {
-    :start(tag) => match role_of(tag.name) {
-      :block => @end_block()
-      :line_break => {
-        @end_line()
-        @end_block()
-      }
-      :row => @end_row()
-      :cell => {
-        @end_filled_line()
-        @cells.push([@text.size])
-        @gap = :next_cell
-      }
-      :definition => {
-        @reopen_line()
-        @gap = :next_cell
-      }
-      :preformatted => {
-        @end_filled_line()
-        @text.push('\n')
-        @is_preformatted = true
-      }
-      :hidden => @is_hidden = true
-      :running_text => {}
-    }
-    :end(name) => match role_of(name) {
-      :block | :line_break => @end_block()
-      :row => @end_row()
-      :preformatted => {
-        @end_filled_line()
-        @text.push('\n')
-        @is_preformatted = false
-      }
-      :hidden => @is_hidden = false
-      :cell | :definition => if @gap is :next_cell { @gap = :new_line }  // The cell was blank.
-      :running_text => {}
-    }
-    :text(words) => {
-      if @is_hidden { return }
-      if not words.trim().is_empty() and not @is_preformatted { @has_line = true }
-
-      // A page doesn't show a line break that comes straight after <pre>.
-      shown = if follows_pre_tag { words.trim_prefix("\n") } else { words }
-      if shown.is_blank() and @gap is not :nothing {
-        if @is_preformatted {
-          for _ in 0..shown.count("\n") { @end_line() }
-        }
-
-        return
-      }
-
-      match replace(edit @gap, :nothing) {
-        :nothing => {}
-        :new_line => @text.push('\n')
-        :next_cell => @text.push('\t')
-      }
-
-      @add_words(shown)
-    }
+    :start(tag) => @start_element(tag)
+    :end(name) => @end_element(name)
+    :text(words) => @add_text(words)
     :comment(_) => {}
   }
+
+  @follows_pre_tag = token is :start(tag) and tag.name == "pre"
 }
 
-fn Page.add_words(edit self, words: Str) {
-  for c in words.chars {
-    if @owes_mark and (unicode.is_letter(c) or unicode.is_digit(c)) {
-      @text.add(aside_mark)
-      @owes_mark = false
+fn Page.start_element(edit self, tag: html.Tag) {
+  if is_aside(tag) { @owes_mark = true }
+  match role_of(tag.name) {
+    :block => @layout.add_block_edge()
+    :line_break => @layout.add_line_break()
+    :row => @layout.end_row()
+    :cell => @layout.begin_cell()
+    :definition => @layout.begin_definition()
+    :preformatted => {
+      @layout.add_preformatted_edge()
+      @is_preformatted = true
     }
+    :hidden => @is_hidden = true
+    :running_text => {}
+  }
+}
 
-    // Outside a <pre>, any run of whitespace is shown as one space.
-    if @is_preformatted or c is not ' ' | '\t' | '\r' | '\n' {
-      @text.push_char(c)
-      if c == '\n' { @end_line() } else { @has_line = true }
-    } else if not @text.ends_with(" ") {
-      @text.push(' ')
+fn Page.end_element(edit self, name: Str) {
+  @owes_mark = false
+  match role_of(name) {
+    :block | :line_break => @layout.add_block_edge()
+    :row => @layout.end_row()
+    :cell | :definition => @layout.end_cell()
+    :preformatted => {
+      @layout.add_preformatted_edge()
+      @is_preformatted = false
     }
+    :hidden => @is_hidden = false
+    :running_text => {}
   }
 }
 
-fn Page.end_block(edit self) {
-  @end_filled_line()
-  if @gap is :nothing { @gap = :new_line }
-}
-
-fn Page.end_line(edit self) {
-  @cells[@cells.size - 1].push(@text.size)
-  @has_line = false
-}
-
-// Unlike a <br>, the edge of a block or a cell makes no line of its own.
-fn Page.end_filled_line(edit self) {
-  if @has_line { @end_line() }
-}
-
-// A definition goes on its term's line.
-fn Page.reopen_line(edit self) {
-  edit offsets = @cells[@cells.size - 1]
-  if not @has_line and offsets.size > 1 {
-    _ = offsets.pop()
-    @has_line = true
+fn Page.add_text(edit self, words: Str) {
+  if @is_hidden { return }
+  if @owes_mark and with_aside_mark(words) is some(marked) {
+    @owes_mark = false
+    @show(marked)
+  } else {
+    @show(words)
   }
 }
 
-// The row was written with each cell running on into the next, so it's replaced if any are paired.
-fn Page.end_row(edit self) {
-  @end_filled_line()
-  if @paired_row() is some(row) {
-    @text.truncate(@cells[0][0])
-    @text.add("\n{row.text}")
-    @unpaired.extend(row.unpaired)
+fn Page.show(edit self, words: Str) {
+  if @is_preformatted {
+    // A page doesn't show a line break that comes straight after <pre>.
+    @layout.add_preformatted(if @follows_pre_tag { words.trim_prefix("\n") } else { words })
+  } else {
+    @layout.add_words(words)
   }
-
-  @text.push('\n')
-  @cells = [[@text.size]]
 }
 
-fn Page.paired_row(self) -> Reading? {
-  if @cells.count(offsets => offsets.size > 2) < 2 { return none }
-  table_rows.pair_lines(@cells.map(offsets => {
-    List.filled_by(offsets.size - 1, line => @text[offsets[line]..offsets[line + 1]].trim())
-  }))
+// The mark goes before the first letter or digit. Returns none if there isn't one.
+fn with_aside_mark(words: Str) -> Text? {
+  (before, rest) =
+    unicode.split_prefix_where(words, c => not unicode.is_letter(c) and not unicode.is_digit(c))
+  if rest.is_empty() { none } else { "{before}{aside_mark}{rest}" }
 }
 
 // An aside is text that's raised, lowered, struck out or hidden.
 fn is_aside(tag: html.Tag) -> Bool {
   if tag.name[..] is "sup" | "sub" | "s" | "strike" | "del" | "template" { return true }
-  if html.is_void(tag.name) { return false }
+  if tag.attributes.is_empty() or html.is_void(tag.name) { return false }
   style = appearance.read_style(tag.get("style") else "", tag.get("hidden"))
   style.position is not none or style.is_struck or style.is_invisible or style.is_displayed == false
 }
