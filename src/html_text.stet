@@ -20,6 +20,10 @@ table role_of(tag: Str) -> Role {
   else                           => if appearance.separates_words(tag) { :block } else { :running_text }
 }
 
+// Splits the source into tokens, and follows its quotations. The tokenizer began at `start`, and
+// `depth` counts the blockquotes that are open, from the outermost quotation in.
+type Reader { source: Str, start: Int = 0, tokens: html.Tokenizer, depth: Int = 0 }
+
 // The layout so far, and what the open tags do to the next text. `owes_mark` means that an aside
 // has begun, and hasn't had a letter or a digit yet.
 type Page {
@@ -37,20 +41,13 @@ pub fn extract(source: Str) -> Reading {
   claim page_of(own_tokens(tokens_read())) is some(page) and result == finish(page)
   claim last html.Tokenizer.next returned none
 
-  var page = Page {}, depth = 0
-  var rest = source, tokens = html.tokenizer(source)
-  while tokens.next() is some(token) {
-    invariant depth == depth_of(tokens_read())
+  var page = Page {}, reader = Reader(source)
+  while reader.tokens.next() is some(token) {
+    invariant reader.depth == depth_of(tokens_read())
     invariant page_of(own_tokens(tokens_read())) == page
 
-    was_quoted = depth > 0
-    if not was_quoted { page.add(token) }
-    depth = depth_after(depth, token)
-    if was_quoted != (depth > 0) {
-      // A new tokenizer forgets whatever the quotation left open, such as an <svg>.
-      rest = rest[tokens.position..]
-      tokens = html.tokenizer(rest)
-    }
+    if not reader.is_in_quotation() { page.add(token) }
+    reader.follow(token)
   }
 
   finish(page)
@@ -58,19 +55,34 @@ pub fn extract(source: Str) -> Reading {
 
 // Returns the source without the quotations that it closes.
 pub fn without_closed_quotations(source: Str) -> Text {
-  var kept = "", rest = source, tokens = html.tokenizer(source), depth = 0
-  while tokens.next() is some(token) {
-    was_quoted = depth > 0
-    depth = depth_after(depth, token)
-    if was_quoted != (depth > 0) {
-      if not was_quoted { kept.add(rest[..tokens.position]) }
-      rest = rest[tokens.position..]
-      tokens = html.tokenizer(rest)
-    }
+  var kept = "", copied_to = 0, reader = Reader(source)
+  while reader.tokens.next() is some(token) {
+    was_quoted = reader.is_in_quotation()
+    reader.follow(token)
+    if was_quoted == reader.is_in_quotation() { continue }
+    if not was_quoted { kept.add(source[copied_to..reader.position()]) }
+    copied_to = reader.position()
   }
 
-  kept + rest
+  kept + source[copied_to..]
 }
+
+fn Reader.new(source: Str) -> Reader { Reader { source, tokens: html.tokenizer(source) } }
+
+// This has to be given each token before the next is read.
+inline fn Reader.follow(edit self, token: html.Token) {
+  was_quoted = @is_in_quotation()
+  @depth = depth_after(@depth, token)
+  if was_quoted != @is_in_quotation() {
+    // A new tokenizer forgets whatever the quotation left open, such as an <svg>.
+    @start = @position()
+    @tokens = html.tokenizer(@source[@start..])
+  }
+}
+
+fn Reader.is_in_quotation(self) -> Bool { @depth > 0 }
+
+fn Reader.position(self) -> Int { @start + @tokens.position }
 
 fn finish(take page: Page) -> Reading { page.layout.finish() }
 
@@ -151,7 +163,6 @@ fn is_aside(tag: html.Tag) -> Bool {
   style.position is not none or style.is_struck or style.is_invisible or style.is_displayed == false
 }
 
-// The depth counts the blockquotes that are open, from the outermost quotation in.
 fn depth_after(depth: Int, token: html.Token) -> Int {
   match token {
     :start(tag) if is_quotation(tag) or (depth > 0 and tag.name == "blockquote") => depth + 1
