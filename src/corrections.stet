@@ -179,7 +179,7 @@ fn parse_line(number: Int, written: Str) -> Line {
 fn entry_of(lines: [Line], formats: [parcels.Format]) -> Entry {
   claim if succeeds { result.is_usable(formats) }
 
-  var times = List<Text>(), reasons = List<Text>(), values = List<(details.Label, Text)>()
+  var times = List<Text>(), reasons = List<Text>(), values = List<details.Field>()
   for line in lines {
     match line.label {
       :message => {}

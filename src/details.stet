@@ -16,8 +16,18 @@ pub data Refusal { value: Text, fault: Fault }
 pub type Fault = unreadable | wrong_format | unpaired
 
 // A `numbered_parcel` has what may be the parcel's number in its label, as in "APN 12-345: 2.5 ac".
-// `other` stands for the rest of a row, such as a date or a heading, from which nothing is read.
+// An `other` is only a heading. Nothing is read from it or a `grantee`, but each ends the field
+// before.
 pub type Label = parcel | numbered_parcel | grantor | grantee | other
+
+// A label, and its answer.
+pub type Field = (Label, Text)
+
+// The fields of a line so far. `has_answer` means that a parcel or a grantor had one, before the
+// last.
+type Row { fields: List<Field> = [], has_answer: Bool = false }
+
+type Column = first | later
 
 table label_for(letters: Str) -> Label? {
   "parcel" or "parcelnumber" or "parcelno" or "parcelid" or "apn" => :parcel
@@ -39,8 +49,8 @@ pub const aside_mark = "‸"
 pub fn find(texts: [Text], formats: [parcels.Format] = []) -> Details {
   claim result.all_fit(formats)
 
-  rows = texts.flat_map(text => labeled_values(text))
-  collect(rows.flat_map(((label, rest)) => fields_in_row(label, rest)), formats)
+  rows = texts.flat_map(text => rows_in(text))
+  collect(rows.flat_map(row => fields_in(row)), formats)
 }
 
 pub spec fn Details.all_fit(self, formats: [parcels.Format]) -> Bool {
@@ -54,28 +64,23 @@ pub proof fn quoted_lines_are_ignored(a: [Text], b: [Text], formats: [parcels.Fo
 
   claim find(a, formats) == find(b, formats)
 
-  prove every i in 0..a.size { labeled_values(a[i]) == labeled_values(b[i]) } by {
+  prove every i in 0..a.size { rows_in(a[i]) == rows_in(b[i]) } by {
     only_own_lines_have_labels(a[i].lines())
     only_own_lines_have_labels(b[i].lines())
   }
 
-  prove a.map(text => labeled_values(text)) == b.map(text => labeled_values(text))
+  prove a.map(text => rows_in(text)) == b.map(text => rows_in(text))
 }
 
 proof fn only_own_lines_have_labels(lines: [Str]) {
-  claim own_lines(lines).filter_map(line => labeled_value(line))
-    == lines.filter_map(line => labeled_value(line))
+  claim own_lines(lines).filter_map(line => row_in(line)) == lines.filter_map(line => row_in(line))
 
   if lines.size > 0 { only_own_lines_have_labels(lines[..lines.size - 1]) }
 }
 
 spec fn own_lines(lines: [Str]) -> [Str] { lines.filter(line => not is_quoted(line)) }
 
-fn labeled_values(text: Str) -> List<(Label, Str)> {
-  text.lines().filter_map(line => labeled_value(line))
-}
-
-pub fn collect(values: [(Label, Text)], formats: [parcels.Format]) -> Details {
+pub fn collect(values: [Field], formats: [parcels.Format]) -> Details {
   claim result.all_fit(formats)
 
   // A number that fits is always kept, and the formats never refuse it.
@@ -134,61 +139,84 @@ pub fn collect(values: [(Label, Text)], formats: [parcels.Format]) -> Details {
 // Reads `value` as it would be read after "Parcel:" in a message, where it has to be the only
 // field.
 pub fn parcel_in(value: Str) -> Parcel? {
-  [(_, answer)] = fields_in_row(:parcel, ":{value}") else return none
+  var row = Row { fields: [(:parcel, "")] }
+  for index, cell in value.split('\t') {
+    if index == 0 { row.add_answer(cell) } else { row.add_cell(cell, :later) }
+  }
+
+  [(_, answer)] = row.fields else return none
   parcels.parse(answer)
 }
 
 // Whether a line that ends a cell leaves a parcel or a grantor to be answered in the next cell.
 pub fn awaits_answer(line: Str) -> Bool {
-  ended = "{line}\t"
-  (first, rest) = labeled_value(ended) else return false
-  fields_in_row(first, rest).last() is some((:parcel | :grantor, value)) and value.is_empty()
+  not is_quoted(line)
+    and fields_in(without_bullet(line)).last() is some((:parcel | :grantor, value))
+    and value.is_empty()
 }
 
-// Returns the label that begins the line, and the rest of it, or all of it for a `numbered_parcel`.
-fn labeled_value(line: Str) -> (Label, Str)? {
-  // A quoted line is from an earlier message, so it says nothing about this filing.
-  if is_quoted(line) { return none }
-  (_bullet, rest) = unicode.split_prefix_where(line, c => not unicode.is_letter(c))
-  end = try rest.find_in(label_ends)
-  label = label_of(rest[..end]) else :other
+fn rows_in(text: Str) -> List<Str> { text.lines().filter_map(line => row_in(line)) }
 
-  // A grantee's label only serves to end the field before it. A later cell may have another label.
-  if label is :grantee | :other { return (:other, rest[try rest.find('\t')..]) }
-  if label is :parcel and has_long_number(rest[..end]) { return (:numbered_parcel, rest) }
-  (label, rest[end..])
+// Returns the line without its bullet, if it may have fields. With no colon or tab it's only prose,
+// and a quoted line is from an earlier message, so it says nothing about this filing.
+fn row_in(line: Str) -> Str? {
+  if line.find_in(label_ends) is none or is_quoted(line) { return none }
+  row = without_bullet(line)
+  if row.find_in(label_ends) is none { none } else { row }
 }
 
-// Splits the rest of a line at each cell that begins with another label. Tabs separate the cells.
-fn fields_in_row(first: Label, rest: Str) -> List<(Label, Text)> {
-  if first is :numbered_parcel { return [(first, trimmed(rest))] }
+// All that comes before the first letter counts as the bullet, even if it's several cells.
+fn without_bullet(line: Str) -> Str {
+  unicode.split_prefix_where(line, c => not unicode.is_letter(c)).1
+}
 
-  var fields = List<(Label, Text)>(), label = first, answers = List<Str>(), has_answer = false
-  for cell in rest.split('\t') {
-    var answer = cell
-    (start, after_colon) = cell.cut(':')
-    if next_label(label, start) is some(next) {
-      value = answers.join(between_cells)
-      has_answer = has_answer or is_answer(label, value)
-      fields.push((label, value))
-      label = if has_answer or counts_in_any_cell(next, cell) { next } else { :other }
-      answers.clear()
-      if next is not :numbered_parcel { answer = after_colon else "" }
+// Tabs separate the cells.
+fn fields_in(text: Str) -> List<Field> {
+  var row = Row {}
+  for index, cell in text.split('\t') {
+    row.add_cell(cell, if index == 0 { :first } else { :later })
+
+    // A line that begins this way is refused whole, as it was written.
+    if index == 0 and row.last_label() == :numbered_parcel {
+      return [(:numbered_parcel, trimmed(text))]
     }
-
-    if is_filled_in(answer) { answers.push(trimmed(answer)) }
   }
 
-  fields.push((label, answers.join(between_cells)))
-  fields
+  take row.fields
 }
 
-// After a parcel's label, a cell such as "APN 12-345" is part of its answer, and is refused as
-// that.
-fn next_label(current: Label, cell_start: Str) -> Label? {
-  label = try label_of(cell_start)
-  if not has_long_number(cell_start) { return label }
-  if label is :parcel and current is not :parcel { :numbered_parcel } else { none }
+// A cell that begins with a label starts a field, and any other adds to the answer before it.
+fn Row.add_cell(edit self, cell: Str, column: Column) {
+  (start, after_colon) = cell.cut(':')
+  label = @label_in(start, column) else return @add_answer(cell)
+
+  if @fields.last() is some((previous, value)) and is_answer(previous, value) { @has_answer = true }
+  counts = column is :first or @has_answer or counts_in_any_cell(label, cell)
+  @fields.push((if counts { label } else { :other }, ""))
+  @add_answer(if label is :numbered_parcel { cell } else { after_colon else "" })
+}
+
+// `start` is a cell, up to any colon.
+fn Row.label_in(self, start: Str, column: Column) -> Label? {
+  label = try label_of(start)
+  if not has_long_number(start) { return label }
+
+  // After a parcel's label, a cell such as "APN 12-345" is part of its answer, and is refused as
+  // that.
+  if label is :parcel and @last_label() != :parcel { return :numbered_parcel }
+
+  // A grantor's or a grantee's label can only have a long number where it begins the line.
+  if column is :first { label } else { none }
+}
+
+fn Row.last_label(self) -> Label? { @fields.last()?.0 }
+
+// What comes before the row's first label answers nothing.
+fn Row.add_answer(edit self, answer: Str) {
+  edit field = @fields.last() else return
+  if not is_filled_in(answer) { return }
+  if not field.1.is_empty() { field.1.add(between_cells) }
+  field.1.add(trimmed(answer))
 }
 
 // Until a label has had an answer, this may be a row of headings, as in "Date | Grantor | Address".

@@ -249,7 +249,7 @@ test "the grantee isn't listed as a grantor" {
   expect details_in_html("<table><tr>{cells}</table>").grantors == grantors
 }
 
-table Field    | label: Str   | answer: Str {
+table RowField | label: Str   | answer: Str {
   first_lot    | "Parcel"     | "12-345"
   second_lot   | "APN 2:"     | "40 118"
   two_lots     | "Parcel No." | "APN 12-345"
@@ -259,7 +259,7 @@ table Field    | label: Str   | answer: Str {
 }
 
 // A field has either two cells, or one with a colon in it.
-test "fields in one row read as they would on lines of their own" (fields: List<(Field, Bool)>) {
+test "fields in one row read as they would on lines of their own" (fields: List<(RowField, Bool)>) {
   var cells: List<Text> = ["Grantor", "Al Ek"], lines = "Grantor: Al Ek\n"
   for (field, is_one_cell) in fields {
     cells.append(
@@ -304,7 +304,7 @@ test "a field reads the same after any cells that give nothing" (fillers: List<F
 }
 
 test "a row of headings gives nothing, unless a label in it counts in any cell" (
-  fields: List<Field>,
+  fields: List<RowField>,
 ) {
   start = each("<th>Parcel<th>Grantor", "<th>APN<th>Address<th>Grantor", "<th>Grantee<th>Address")
   headings = fields.map(field => "<th>{field.label}").join("")
