@@ -15,10 +15,11 @@ pub data Refusal { value: Text, fault: Fault }
 // An `unpaired` value is two cells of a table, in which a label can't be matched with its answer.
 pub type Fault = unreadable | wrong_format | unpaired
 
-// A `numbered_parcel` has what may be the parcel's number in its label, as in "APN 12-345: 2.5 ac".
-// An `other` is only a heading. Nothing is read from it or a `grantee`, but each ends the field
-// before.
-pub type Label = parcel | numbered_parcel | grantor | grantee | other
+// - A `numbered_parcel` may have the parcel's number in its label, as in "APN 12-345: 2.5 ac".
+// - Nothing is read from a `grantee`, or an `other`, which is a mere heading. Each only serves to
+//   end the field before it.
+// - `unpaired_cells` stands for all the labels in two cells whose lines can't be paired.
+pub type Label = parcel | numbered_parcel | grantor | grantee | other | unpaired_cells
 
 // A label, and its answer.
 pub type Field = (Label, Text)
@@ -46,11 +47,19 @@ const between_cells = " | "
 // can have it either, but it's left out of names, where "1st" often has raised letters.
 pub const aside_mark = "‸"
 
-pub fn find(texts: [Text], formats: [parcels.Format] = []) -> Details {
+// `unpaired` quotes each two cells of a table whose lines should have been paired, and couldn't be.
+// They come last, so that they give the reason ahead of any other refused value.
+pub fn find(texts: [Text], formats: [parcels.Format] = [], unpaired: [Text] = []) -> Details {
   claim result.all_fit(formats)
 
   rows = texts.flat_map(text => rows_in(text))
-  collect(rows.flat_map(row => fields_in(row)), formats)
+  collect(all_fields(rows, unpaired), formats)
+}
+
+fn all_fields(rows: [Str], unpaired: [Text]) -> List<Field> {
+  var fields = rows.flat_map(row => fields_in(row))
+  for cells in unpaired { fields.push((:unpaired_cells, cells)) }
+  fields
 }
 
 pub spec fn Details.all_fit(self, formats: [parcels.Format]) -> Bool {
@@ -58,11 +67,16 @@ pub spec fn Details.all_fit(self, formats: [parcels.Format]) -> Bool {
 }
 
 // Quoted lines can be added, removed or changed anywhere, and the same details are found.
-pub proof fn quoted_lines_are_ignored(a: [Text], b: [Text], formats: [parcels.Format]) {
+pub proof fn quoted_lines_are_ignored(
+  a: [Text],
+  b: [Text],
+  formats: [parcels.Format],
+  unpaired: [Text],
+) {
   require a.size == b.size
   require every i in 0..a.size { own_lines(a[i].lines()) == own_lines(b[i].lines()) }
 
-  claim find(a, formats) == find(b, formats)
+  claim find(a, formats, unpaired) == find(b, formats, unpaired)
 
   prove every i in 0..a.size { rows_in(a[i]) == rows_in(b[i]) } by {
     only_own_lines_have_labels(a[i].lines())
@@ -96,14 +110,14 @@ pub fn collect(values: [Field], formats: [parcels.Format]) -> Details {
         parcels.parse(refusal.value) is not none and not fits_formats(refusal.value, formats)
       :unreadable =>
         parcels.parse(refusal.value) is none or values.has((:numbered_parcel, refusal.value))
-      :unpaired => false
+      :unpaired => values.has((:unpaired_cells, refusal.value))
     }
   }
 
   // No value with a digit is dropped: if it isn't kept as a number, it's kept as refused.
   claim every (label, value) in values {
     is_number = parcels.parse(value) is not none and fits_formats(value, formats)
-    if label is :numbered_parcel
+    if label is :numbered_parcel | :unpaired_cells
         or (label is :parcel and parcels.has_digit(value) and not is_number) {
       result.refused.any(refusal => refusal.value == value)
     }
@@ -123,6 +137,7 @@ pub fn collect(values: [Field], formats: [parcels.Format]) -> Details {
         found.refused.push(Refusal { value, fault: :unreadable })
       }
       :numbered_parcel => found.refused.push(Refusal { value, fault: :unreadable })
+      :unpaired_cells => found.refused.push(Refusal { value, fault: :unpaired })
       :grantor => {
         name = value.replace(aside_mark, "")
         if not name.is_empty() and seen_grantors.add(unicode.name_key(name)) {
@@ -224,7 +239,7 @@ fn counts_in_any_cell(label: Label, cell: Str) -> Bool {
   not is_quoted(cell) and match label {
     :parcel | :numbered_parcel => true
     :grantor => cell.has(':')
-    :grantee | :other => false
+    :grantee | :other | :unpaired_cells => false
   }
 }
 
@@ -232,7 +247,7 @@ fn is_answer(label: Label, value: Str) -> Bool {
   match label {
     :parcel => parcels.has_digit(value)
     :numbered_parcel | :grantor => not value.is_empty()
-    :grantee | :other => false
+    :grantee | :other | :unpaired_cells => false
   }
 }
 

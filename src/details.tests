@@ -60,6 +60,11 @@ test "an unreadable number is kept, even beside a good one" {
     == Details { parcels: [parcel_a], refused: [unreadable("7, 8")] }
 }
 
+test "cells that can't be paired are refused, after every other value" {
+  expect find(["Parcel: 7, 8"], unpaired: ["Parcel: / Fee: | 1 / 2 / 3"]).refused
+    == [unreadable("7, 8"), Refusal { value: "Parcel: / Fee: | 1 / 2 / 3", fault: :unpaired }]
+}
+
 test "what follows a parcel's number isn't taken for the number" {
   line = each("APN 12-345\t1/4/2027", "Parcel 12-345: 2.5 ac")
   expect find([line]) == Details { refused: [unreadable(line)] }

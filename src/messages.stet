@@ -1,7 +1,7 @@
 // Reads what the office needs to know from one mail message.
 import system
 import extra/mime
-import ./details { Details, Refusal }
+import ./details { Details }
 import ./flowed
 import ./html_text
 import ./joins
@@ -53,12 +53,9 @@ pub fn parse(bytes: [u8], servers: [HostName], parcel_formats: [parcels.Format] 
   for leaf in leaves { contents.add(leaf) }
   if joins.is_suspected(bytes, root.headers, leaves) { contents.damage = :joined }
 
-  var found = details.find(contents.texts, parcel_formats)
-  for value in contents.unpaired { found.refused.push(Refusal { value, fault: :unpaired }) }
-
   Message {
     stamp: stamps.find_stamp(root.headers.fields(), servers),
-    details: found,
+    details: details.find(contents.texts, parcel_formats, contents.unpaired),
     sender: sender_of(root.headers),
     subject: root.headers.get_text("subject") else "",
     damage: contents.damage,
