@@ -9,8 +9,8 @@ import ./corrections
 import ./docket
 import ./messages { Message }
 import ./parcels
+import ./received_field { HostName }
 import ./report
-import ./stamps { HostName }
 
 type Servers = List<HostName> where it.size > 0, "name the office's mail server"
 

@@ -7,7 +7,8 @@ import ./html_text
 import ./joins
 import ./parcels
 import ./parts { Leaf }
-import ./stamps { HostName, Stamp }
+import ./received_field { HostName }
+import ./stamps { Stamp }
 
 // There's no Date here, so nothing that comes later can depend on it.
 // - `damage` says why some of the message's text may be missing.

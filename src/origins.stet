@@ -1,20 +1,25 @@
-// Tells where a server got a message from, by the address that it put in its Received stamp.
+// Tells where a server got a message from, by what it put in its Received stamp.
 import addr
+import ./received_field { HostName, after_office, pieces_of, says_by_office, without_comments }
 
 pub type Origin = own_machine | outside | unknown
-
-const word_breaks = ascii_set(" \t\r\n()[];@")
 
 // Some words from the start of a stamp. The server records its own address among `recorded`.
 // `local_greeting` is what a program on its own machine called itself, which may be any address.
 data Opening { recorded: List<Str> = [], local_greeting: List<Str> = [] }
 
+// For a stamp of the office's. An address decides if there is one, and delivery by LMTP has none.
+pub fn of_stamp(value: [u8], servers: [HostName]) -> Origin {
+  origin = by_address(value)
+  if origin is :unknown and says_with_lmtp(value, servers) { :own_machine } else { origin }
+}
+
 // The sender chooses the greeting, and may make it look like any part of a stamp. But the real
 // address still comes before the last "by" ahead of the date, so one outside address there
 // outweighs any number of local ones.
-pub fn of_stamp(value: [u8]) -> Origin {
+pub fn by_address(value: [u8]) -> Origin {
   text = value.utf8_lossy().lower_ascii()
-  words = words_in(text.cut_last(';').0)
+  words = pieces_of(text.cut_last(';').0)
   if words.first() == "by" { return :unknown }
   last_by = words.find_last_where(word => word == "by") else words.size
 
@@ -30,23 +35,19 @@ fn opening_of(text: Str) -> Opening {
   (start, some(rest)) = text.cut('(') else return Opening {}
   ["from", first] = start.words().list() else return Opening {}
   (comment, after) = rest.cut(')')
-  remarks = words_in(comment)
+  remarks = pieces_of(comment)
 
   // As in "from [ADDRESS] (HELO GREETING)", "from NAME ([ADDRESS] helo=GREETING)" or
   // "from NAME (HELO GREETING) (ADDRESS)".
   if remarks.find_where(word => word is "helo" | "ehlo" | "lhlo" or word.has('=')) is some(mark) {
-    var recorded = words_in(first) + remarks[..mark]
+    var recorded = pieces_of(first) + remarks[..mark]
     if after?.trim_start().strip_prefix("(") is some(next) { recorded.push(next.cut(')').0) }
     return Opening { recorded }
   }
 
   // Only in "from GREETING (NAME [ADDRESS])" is the first word known to be the greeting.
-  is_local = comment.words().list().first_items(2).any(word => words_in(word).any(is_own_address))
-  Opening { recorded: remarks, local_greeting: if is_local { words_in(first) } else { [] } }
-}
-
-fn words_in(text: Str) -> List<Str> {
-  text.split_in(word_breaks).filter(word => not word.is_empty())
+  is_local = comment.words().list().first_items(2).any(word => pieces_of(word).any(is_own_address))
+  Opening { recorded: remarks, local_greeting: if is_local { pieces_of(first) } else { [] } }
 }
 
 // That's 127.0.0.1 or ::1, however it's spelled.
@@ -60,4 +61,15 @@ fn is_outside_address(word: Str) -> Bool {
   is_ipv4 = word.count(".") == 3 and word.bytes.all(c => c.is_digit() or c is '.' | ':')
   is_time_of_day = word.count(":") == 2 and word.split(':').all(part => part.to_u64() is not none)
   (is_ipv4 or (word.count(":") >= 2 and not is_time_of_day)) and not is_own_address(word)
+}
+
+// A sender's greeting may repeat the office's clause, and what follows "for" is theirs too. So the
+// stamp has to name the office once, and then give just one protocol, before any recipient.
+fn says_with_lmtp(value: [u8], servers: [HostName]) -> Bool {
+  rest = after_office(value, servers) else return false
+  if says_by_office(rest, servers) { return false }
+  plain = without_comments(rest.lower_ascii()) else return false
+  words = plain.cut(';').0.words().list()
+  at = words.find_where(word => word == "with" or word == "for") else return false
+  words[at] == "with" and words.get(at + 1) == "lmtp" and words.count(word => word == "with") == 1
 }

@@ -1,5 +1,5 @@
 fn origin_of(clause: Str, recipient: Str = "deeds") -> Origin {
-  of_stamp(
+  by_address(
     "{clause}\r\n\tby mail.county.example (Postfix) for <{recipient}@county.example>;\r\n"
       + "\tMon, 4 Jan 2027 09:07:00 -0500"
   )
@@ -48,16 +48,16 @@ test "a greeting isn't an address that the server recorded" {
 
 test "the server's own address, after its name, isn't the origin" {
   ending = "by mail.county.example (mail.county.example [127.0.0.1]); 4 Jan 2027 09:07 GMT"
-  expect of_stamp("from a.example {ending}") == :unknown
-  expect of_stamp("from a.example ([192.0.2.10]) {ending}") == :outside
-  expect of_stamp("from a ([127.0.0.1]) by mail.county.example (10.0.0.1); 4 Jan") == :own_machine
+  expect by_address("from a.example {ending}") == :unknown
+  expect by_address("from a.example ([192.0.2.10]) {ending}") == :outside
+  expect by_address("from a ([127.0.0.1]) by mail.county.example (10.0.0.1); 4 Jan") == :own_machine
 }
 
 test "a stamp with no \"by\" can show an address, but its time of day isn't one" {
   date = "; 4 Jan 2027 09:07:00 -0500"
-  expect of_stamp("from [192.0.2.10] with HTTP{date}") == :outside
-  expect of_stamp("(qmail 12 invoked from network){date}") == :unknown
-  expect of_stamp("from a ([127.0.0.1]) by b{date} (scanned by c; clean)") == :own_machine
+  expect by_address("from [192.0.2.10] with HTTP{date}") == :outside
+  expect by_address("(qmail 12 invoked from network){date}") == :unknown
+  expect by_address("from a ([127.0.0.1]) by b{date} (scanned by c; clean)") == :own_machine
 }
 
 // Pieces of the text that a sender can get into a stamp.

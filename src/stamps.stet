@@ -4,17 +4,9 @@ part proofs/stamps
 import zone
 import extra/mime
 import ./origins
-
-pub type HostName = Text where is_host_name(it), "must be a host name, such as mail.county.example"
+import ./received_field { HostName, says_by_office, without_comments }
 
 pub type Stamp = missing | unreadable | at(Moment)
-
-const host_name_bytes = ascii_set_where(c => c.is_letter() or c.is_digit() or c is '-' | '.' | '_')
-const word_breaks = ascii_set(" \t\r\n();")
-
-pub fn is_host_name(name: Str) -> Bool {
-  not name.is_empty() and name.bytes.all(c => host_name_bytes.has(c))
-}
 
 // The report prints a time like this, in UTC, and a correction has to give it the same way.
 pub fn time_text(moment: Moment) -> Text { zone.format("%F %T", moment) }
@@ -48,26 +40,11 @@ pub fn find_stamp(fields: [mime.Field], servers: [HostName]) -> Stamp {
 fn is_received(field: mime.Field) -> Bool { field.name.equals_no_case_ascii("Received") }
 
 fn is_from_own_machine(field: mime.Field, servers: [HostName]) -> Bool {
-  match origins.of_stamp(field.value) {
-    :own_machine => true
-    :outside => false
-    :unknown => says_with_lmtp(field.value, servers)
-  }
-}
-
-// A sender's greeting may repeat the office's clause, and what follows "for" is theirs too. So the
-// stamp has to name the office once, and then give just one protocol, before any recipient.
-fn says_with_lmtp(value: [u8], servers: [HostName]) -> Bool {
-  rest = after_office(value, servers) else return false
-  if says_by_office(rest, servers) { return false }
-  plain = without_comments(rest.lower_ascii()) else return false
-  words = plain.cut(';').0.words().list()
-  at = words.find_where(word => word == "with" or word == "for") else return false
-  words[at] == "with" and words.get(at + 1) == "lmtp" and words.count(word => word == "with") == 1
+  origins.of_stamp(field.value, servers) is :own_machine
 }
 
 fn is_from_outside(field: mime.Field) -> Bool {
-  is_received(field) and origins.of_stamp(field.value) is :outside
+  is_received(field) and origins.by_address(field.value) is :outside
 }
 
 // This looks inside comments too. A stamp repeats names that the sender chose, and a parenthesis in
@@ -76,29 +53,6 @@ fn is_office_stamp(field: mime.Field, servers: [HostName]) -> Bool {
   if not is_received(field) { return false }
   says_by_office(field.value, servers)
     or (without_comments(field.value) is some(plain) and says_by_office(plain, servers))
-}
-
-fn says_by_office(value: [u8], servers: [HostName]) -> Bool {
-  after_office(value, servers) is not none
-}
-
-// Returns what follows the first "by" and a name of the office's.
-fn after_office(value: [u8], servers: [HostName]) -> [u8]? {
-  var follows_by = false, start = 0
-  for end in 0..=value.size {
-    if value.get(end) is some(byte) and not word_breaks.has(byte) { continue }
-    word = value[start..end]
-    start = end + 1
-    if word.is_empty() { continue }
-    if follows_by and servers.any(server => is_same_host(word, server)) { return value[end..] }
-    follows_by = word.equals_no_case_ascii("by")
-  }
-
-  none
-}
-
-fn is_same_host(a: [u8], b: Str) -> Bool {
-  (a.strip_suffix(".") else a).equals_no_case_ascii(b.trim_suffix("."))
 }
 
 // The date is everything after the semicolon that ends the office's clause, so text that a sender
@@ -139,29 +93,4 @@ fn parse_date(text: Str) -> Moment? {
 fn without_weekday(date: Str) -> Str {
   (first, some(rest)) = date.cut(',') else return date
   if first.trim().bytes.all(c => c.is_letter()) { rest } else { date }
-}
-
-// Replaces each comment and quoted string with a space. Returns none if they don't balance.
-fn without_comments(value: [u8]) -> List<u8>? {
-  var plain = List<u8>(), depth = 0, is_quoted = false, is_escaped = false
-  for byte in value {
-    if is_escaped {
-      is_escaped = false
-    } else if byte == '\\' and (is_quoted or depth > 0) {
-      is_escaped = true
-    } else if is_quoted {
-      is_quoted = byte != '"'
-    } else if byte == '(' {
-      depth += 1
-      plain.push(' ')
-    } else if byte == ')' {
-      if depth == 0 { return none }
-      depth -= 1
-    } else if depth == 0 {
-      is_quoted = byte == '"'
-      plain.push(if is_quoted { ' ' } else { byte })
-    }
-  }
-
-  if depth > 0 or is_quoted { none } else { plain }
 }
