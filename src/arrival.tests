@@ -251,6 +251,12 @@ test "a sender's greeting can't make its arrival look like a return from a scan"
   expect stamp_of(each("", local_stamp("09:37")) + greeted + forged) == half_past_two()
 }
 
+test "an address behind a form feed in a greeting doesn't cancel the real one" {
+  greeting = "\u{c}192.0.2.99 (127.0.0.1)"
+  greeted = hop("{greeting} (a.example [192.0.2.10])", "mail.county.example", "09:30")
+  expect stamp_of(greeted + forged) == half_past_two()
+}
+
 table OwnAddress | text: Str {
   ipv4           | "127.0.0.1"
   with_port      | "127.0.0.1:40312"

@@ -4,9 +4,10 @@ import ./received_field { HostName, after_office, pieces_of, says_by_office, wit
 
 pub type Origin = own_machine | outside | unknown
 
-// Some words from the start of a stamp. The server records its own address among `recorded`.
-// `local_greeting` is what a program on its own machine called itself, which may be any address.
-data Opening { recorded: List<Str> = [], local_greeting: List<Str> = [] }
+// What the start of a stamp says. The server records its own address among `recorded`. A program on
+// that machine may greet it with any address, so the stamp's first `excused` pieces, which end with
+// such a greeting, are passed over.
+data Opening { recorded: List<Str> = [], excused: Size = 0 }
 
 // For a stamp of the office's. An address decides if there is one, and delivery by LMTP has none.
 pub fn of_stamp(value: [u8], servers: [HostName]) -> Origin {
@@ -19,13 +20,13 @@ pub fn of_stamp(value: [u8], servers: [HostName]) -> Origin {
 // outweighs any number of local ones.
 pub fn by_address(value: [u8]) -> Origin {
   text = value.utf8_lossy().lower_ascii()
-  words = pieces_of(text.cut_last(';').0)
-  if words.first() == "by" { return :unknown }
-  last_by = words.find_last_where(word => word == "by") else words.size
+  pieces = pieces_of(text.cut_last(';').0)
+  if pieces.first() == "by" { return :unknown }
+  last_by = pieces.find_last_where(piece => piece == "by") else pieces.size
 
   opening = opening_of(text)
-  if words[..last_by].count(is_outside_address) > opening.local_greeting.count(is_outside_address) {
-    return :outside
+  for at in opening.excused..last_by {
+    if is_outside_address(pieces[at]) { return :outside }
   }
 
   if opening.recorded.any(is_own_address) { :own_machine } else { :unknown }
@@ -47,7 +48,7 @@ fn opening_of(text: Str) -> Opening {
 
   // Only in "from GREETING (NAME [ADDRESS])" is the first word known to be the greeting.
   is_local = comment.words().list().first_items(2).any(word => pieces_of(word).any(is_own_address))
-  Opening { recorded: remarks, local_greeting: if is_local { pieces_of(first) } else { [] } }
+  Opening { recorded: remarks, excused: if is_local { pieces_of(start).size } else { 0 } }
 }
 
 // That's 127.0.0.1 or ::1, however it's spelled.

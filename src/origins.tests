@@ -72,6 +72,7 @@ table Piece | text: Str {
   open      | "("
   close     | ")"
   quote     | `"`
+  fed       | "\u{c}192.0.2.99"
 }
 
 // Wherever a server records an outsider's address, it's found, whatever the outsider wrote.
