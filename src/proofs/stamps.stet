@@ -24,7 +24,7 @@ spec fn reading_finishes(field: mime.Field, servers: [HostName]) -> Bool {
 
 // Scans and deliveries add stamps of the office's that came from its own machine, and other fields
 // that show no outside address.
-spec fn is_from_scan(field: mime.Field, servers: [HostName]) -> Bool {
+spec fn is_from_scan_or_delivery(field: mime.Field, servers: [HostName]) -> Bool {
   if is_office_stamp(field, servers) {
     is_from_own_machine(field, servers)
   } else {
@@ -36,11 +36,11 @@ spec fn is_unreadable(field: mime.Field, servers: [HostName]) -> Bool {
   is_office_stamp(field, servers) and stamp_time(field.value, servers) is none
 }
 
-// However many scans are above one of the office's stamps, and whatever their times, the result is
-// the same as with none. But if one of them can't be read, the message has no time.
-pub proof fn scans_are_ignored(fields: [mime.Field], at: Size, servers: [HostName]) {
+// However many scans and deliveries are above one of the office's stamps, and whatever their times,
+// the result is the same as with none. But if one of them can't be read, the message has no time.
+pub proof fn scans_and_deliveries_are_ignored(fields: [mime.Field], at: Size, servers: [HostName]) {
   require at < fields.size, is_office_stamp(fields[at], servers)
-  require every i in 0..at { is_from_scan(fields[i], servers) }
+  require every i in 0..at { is_from_scan_or_delivery(fields[i], servers) }
   require every field in fields { reading_finishes(field, servers) }
 
   claim if any i in 0..at { is_unreadable(fields[i], servers) } {
@@ -49,12 +49,17 @@ pub proof fn scans_are_ignored(fields: [mime.Field], at: Size, servers: [HostNam
     find_stamp(fields, servers) == find_stamp(fields[at..], servers)
   }
 
-  scans_are_passed(:missing, fields, at, servers)
+  scans_and_deliveries_are_passed(:missing, fields, at, servers)
 }
 
-proof fn scans_are_passed(above: Stamp, fields: [mime.Field], at: Size, servers: [HostName]) {
+proof fn scans_and_deliveries_are_passed(
+  above: Stamp,
+  fields: [mime.Field],
+  at: Size,
+  servers: [HostName],
+) {
   require at < fields.size, is_office_stamp(fields[at], servers)
-  require every i in 0..at { is_from_scan(fields[i], servers) }
+  require every i in 0..at { is_from_scan_or_delivery(fields[i], servers) }
   require every field in fields { reading_finishes(field, servers) }
 
   claim if any i in 0..at { is_unreadable(fields[i], servers) } {
@@ -64,7 +69,12 @@ proof fn scans_are_passed(above: Stamp, fields: [mime.Field], at: Size, servers:
   }
 
   if at > 0 {
-    scans_are_passed(stamp_past(above, fields[0], servers), fields[1..], at - 1, servers)
+    scans_and_deliveries_are_passed(
+      stamp_past(above, fields[0], servers),
+      fields[1..],
+      at - 1,
+      servers,
+    )
   }
 }
 
@@ -76,8 +86,8 @@ spec fn stamp_past(above: Stamp, field: mime.Field, servers: [HostName]) -> Stam
   }
 }
 
-// With no scans, the time is the arrival's own. That's the office's only stamp, or else one that
-// didn't come from its own machine.
+// With no scans or deliveries, the time is the arrival's own. That's the office's only stamp, or
+// else one that didn't come from its own machine.
 pub proof fn arrival_gives_the_time(fields: [mime.Field], servers: [HostName]) {
   require fields.size > 0, is_office_stamp(fields[0], servers)
   require every field in fields { reading_finishes(field, servers) }
