@@ -2,14 +2,19 @@
 // between two rows counts as a row too, and what's before a row's first cell counts as a cell.
 import ./table_rows { Reading }
 
-// `row` has the lines that the page shows in each cell so far, including blank ones. A row whose
-// lines aren't paired reads as all of them run together, so each keeps the gap that came before it.
+// `written` has the rows that have ended. `lines` are those that the page shows in this row so far,
+// including blank ones.
 pub type Layout {
   written: Reading = Reading { text: "", unpaired: [] },
-  row: List<List<Text>> = [],
+  lines: List<Line> = [],
+  words: Text = "",
   cursor: Cursor = :in_new_cell,
   gap: Gap = :nothing,
 }
+
+// The `gap` before a line only counts if its row isn't paired. The line's text is in the layout's
+// `words`, from `start` up to the next line, since a Text for each would make a tall cell slow.
+type Line { begins_cell: Bool, gap: Gap = :nothing, start: Size }
 
 // Where the next words go. A line or a cell is only made once there's something to show in it.
 type Cursor = in_last_line | in_new_line | in_new_cell
@@ -23,48 +28,37 @@ table Gap   | text: Str {
   next_cell | "\t"
 }
 
-const spaces = ascii_set(" \t\r\n")
-
 pub fn Layout.new() -> Layout { Layout {} }
 
 // Any run of whitespace is shown as one space.
-pub fn Layout.add_words(edit self, words: Str) {
-  if @is_part_of_gap(words) {
+pub fn Layout.add_words(edit self, text: Str) {
+  if @is_part_of_gap(text) {
     // The page still shows a line for a no-break space.
-    if not words.trim().is_empty() { @begin_line() }
+    if not text.trim().is_empty() { @begin_line() }
     return
   }
 
-  if not words.bytes.all(c => spaces.has(c)) { @begin_line() }
-  gap = replace(edit @gap, :nothing)
-  edit line = @last_line() else return
-  line.add(gap.text)
-  for c in words.chars {
-    if c is not ' ' | '\t' | '\r' | '\n' {
-      line.push_char(c)
-    } else if not line.ends_with(" ") {
-      line.push(' ')
-    }
+  if not text.chars.all(is_collapsible) { @begin_line() }
+  var follows_space = @gap is :nothing and @words.ends_with(" ")
+  @close_gap()
+  for c in text.chars {
+    if not is_collapsible(c) { @words.push_char(c) } else if not follows_space { @words.push(' ') }
+    follows_space = is_collapsible(c)
   }
 }
 
 // Whitespace is shown as it's written.
-pub fn Layout.add_preformatted(edit self, words: Str) {
-  if @is_part_of_gap(words) {
-    for _ in 0..words.count("\n") { @add_line_break() }
+pub fn Layout.add_preformatted(edit self, text: Str) {
+  if @is_part_of_gap(text) {
+    for _ in 0..text.count("\n") { @add_line_break() }
     return
   }
 
-  var rest = words
-  while not rest.is_empty() {
-    size = (rest.find('\n') else rest.size - 1) + 1
-    gap = replace(edit @gap, :nothing)
+  for piece in text.split_inclusive('\n') {
     @begin_line()
-    edit line = @last_line() else panic("a line was begun")
-    line.add(gap.text)
-    line.add(rest[..size])
-    if line.ends_with("\n") { @end_line() }
-    rest = rest[size..]
+    @close_gap()
+    @words.add(piece)
+    if piece.ends_with("\n") { @end_line() }
   }
 }
 
@@ -81,7 +75,7 @@ pub fn Layout.add_block_edge(edit self) {
 
 // This break isn't a gap, so no cell replaces it.
 pub fn Layout.add_preformatted_edge(edit self) {
-  if edit @last_line() is some(line) { line.push('\n') }
+  @words.push('\n')
   @end_line()
 }
 
@@ -106,13 +100,12 @@ pub fn Layout.end_row(edit self) {
     @written.text.add(paired.text)
     @written.unpaired.extend(paired.unpaired)
   } else {
-    for cell in @row {
-      for line in cell { @written.text.add(line) }
-    }
+    @write_run_together()
   }
 
   @written.text.push('\n')
-  @row.clear()
+  @lines.clear()
+  @words.clear()
   @cursor = :in_new_cell
 }
 
@@ -121,24 +114,60 @@ pub fn Layout.finish(take self) -> Reading {
   take @written
 }
 
-fn Layout.paired_row(self) -> Reading? {
-  if @row.count(cell => cell.size > 1) < 2 { return none }
-  table_rows.pair_lines(@row.map(cell => cell.map(line => line.trim())))
+fn Layout.write_run_together(edit self) {
+  var done = 0
+  for line in @lines {
+    if line.gap is :nothing { continue }
+    @written.text.add(@words[done..line.start])
+    @written.text.add(line.gap.text)
+    done = line.start
+  }
+
+  @written.text.add(@words[done..])
 }
 
-fn Layout.is_part_of_gap(self, words: Str) -> Bool { @gap is not :nothing and words.is_blank() }
+// Pairing takes two cells that each have a second line, which most rows don't.
+fn Layout.paired_row(self) -> Reading? {
+  var tall_cells = 0
+  for at in 1..@lines.size {
+    if @lines[at - 1].begins_cell and not @lines[at].begins_cell { tall_cells += 1 }
+  }
+
+  if tall_cells < 2 { return none }
+
+  var cells = List<List<Str>>()
+  for at, line in @lines {
+    if line.begins_cell { cells.push([]) }
+    end = @lines.get(at + 1)?.start else @words.size
+    cells[cells.size - 1].push(@words[line.start..end].trim())
+  }
+
+  table_rows.pair_lines(cells)
+}
+
+fn is_collapsible(c: Char) -> Bool { c is ' ' | '\t' | '\r' | '\n' }
+
+// Blank text between two blocks or cells, such as the source's indent, isn't kept.
+fn Layout.is_part_of_gap(self, text: Str) -> Bool { @gap is not :nothing and text.is_blank() }
 
 // Makes the line that the cursor is in, if it isn't there yet.
 fn Layout.begin_line(edit self) {
-  match replace(edit @cursor, :in_last_line) {
-    :in_last_line => {}
-    :in_new_line => @row[@row.size - 1].push("")
-    :in_new_cell => @row.push([""])
-  }
+  if @cursor is :in_last_line { return }
+  @lines.push(Line { begins_cell: @cursor is :in_new_cell, start: @words.size })
+  @cursor = :in_last_line
 }
 
 fn Layout.end_line(edit self) {
   if @cursor is :in_last_line { @cursor = :in_new_line }
 }
 
-fn Layout.last_line(self) -> edit Text? { (try @row.last()).last() }
+// A gap can also fall inside a line, as it does between a term and its definition.
+fn Layout.close_gap(edit self) {
+  if edit @lines.last() is some(line) and line.start == @words.size {
+    line.gap = @gap
+  } else {
+    @words.add(@gap.text)
+  }
+
+  @gap = :nothing
+}
