@@ -167,58 +167,121 @@ its entry's first line. It's a mistake if:
 
 ## Limits
 
-- Whoever can send mail from the server's own machine can backdate it. Their forged stamp looks just
-  like an arrival before a scan, unless a stamp above it shows an outside address.
-- A stamp of the office's that has another machine's address, or has none and doesn't say `with LMTP`,
-  is taken for the arrival. So mail that a backup server passes to the main one is dated by the main
-  one's stamp. A return that's written `from localhost [127.0.0.1]`, with no parentheses, is taken for
-  the arrival too, since a greeting could look like that.
-- `with LMTPA` and `with LMTPS` aren't delivery by LMTP. So such a stamp is taken for the arrival, if it
-  has no address.
-- The server has to record each outsider's address. If it records none, a greeting such as
-  `a ([127.0.0.1])` can't be told from a return. Nor can one if the server writes
-  `from [ADDRESS] (GREETING)`, with no word such as `HELO`.
+These are the known ways in which a report can be wrong. Most come with no warning. They're grouped by
+what the clerk would see, and both the groups and the cases in each have the likeliest first.
+
+### A rival with no flag
+
+**A parcel is missed.** If it's the message's only one, the message is held with "no parcel number was
+found". Otherwise the message is queued for its other parcel. Either way, a rival isn't flagged.
+- A number in a PDF or a scan isn't read, and the queue doesn't show that a filing had such a file.
+- A number with no label of its own isn't read, such as one on the line below `Parcel: 12-345`.
+- Other labels are ignored, such as `Tax Parcel ID:` and `Parcel B:`. So is a line that's only
+  `Parcel 12-345`, with no colon or tab after it, and a label whose colon is full-width.
+- A label is ignored after a bullet or a list number that has a letter, such as `ii.`, `(b)` or Word's
+  `o`, unless a tab comes between them.
+- A number inside a label is ignored if it has a letter, as in `Parcel R-12-345: also conveyed`.
+- An answer in the next cell is lost if it's in a `<pre>` or a table of its own, or if it's beside a
+  label of two lines, such as `Parcel<br>Number`.
+- A form's `<input value="12-345">` isn't read.
+- All that follows an empty `<title/>` or `<style/>` in an SVG is lost.
+- In a table whose lines aren't paired, a cell that ends with a line quoted by `>` hides the line that
+  follows it in the next cell.
+- Lines that end in CR alone, U+2028 or a vertical tab are read as one line. A part's first paragraph
+  can be lost if its header has no blank line after it.
+
+**A parcel is misread,** and the filing is queued under the wrong number. With `--parcel-format`, it's
+held instead, unless the wrong number happens to fit.
+- `No.12-345`, `APN#12-345`, `ID 12-345`, `012-345` and `12-345 / 12-346` are each a parcel of its own.
+- `Parcels: 2` above a list gives the parcel `2`, and `Parcel 1: 2.5 ac` gives `2.5 ac`. A number
+  that's wrapped after its hyphen gives `12-`, unless the text is flowed.
+- Lines are only paired if both cells have several, and only as far as a table inside either cell.
+  Otherwise the last line of one cell is read with the first of the next. So in `File no:<br>Parcel:`
+  beside one line, the parcel gets that line.
+- Lines that are made by an element's style, such as `display:block` or `white-space:pre-wrap`, run
+  together. The next line can then join a number, or a label can be missed.
+- Some raised, struck or hidden digits join the number. That happens if a class sets them apart, since
+  style sheets aren't followed, or a style such as `top:-4pt`, `vertical-align:4px`, `font-size:0` or
+  `opacity:0` does. It also happens if an end tag comes before them, as in `<sup><a></a>1</sup>`.
+- Form fields are misread. A `<select>` gives its first option, whichever was chosen, and the lines of
+  a `<textarea>` run together.
+- An export that's cut at the end of a line can go unnoticed. In Base64 or quoted-printable text, that
+  can be in the middle of a number, so `12-345` is queued as `12-3`.
+- Text that's shown from right to left, by `<bdo dir=rtl>` or U+202E, is read in the order it was sent.
+
+### A message that's wrongly queued or held
+
+- A reply that copies a deed with no mark, as under "Original Message", can't be told from a forwarded
+  filing. So it can be queued as a second deed, or held for naming two parcels.
 - Where a label's cell and the next have different counts of lines, the answer isn't guessed. The
   message is held, even if the label is a grantor's, and any rival whose number is in those two cells
   says `see held`.
-- Lines are only paired if both cells have several, and only as far as a table inside either cell.
-  Otherwise the last line of one cell is read with the first of the next. So an answer that's in a
-  table of its own is lost, and in `File no:<br>Parcel:` beside one line, the parcel gets that line.
-- A message inside another still goes unnoticed, and is on no list, if:
-  - the line that it was joined to begins with `>`;
+- A parcel line that's struck out along with its label still counts.
+- A quotation isn't ignored if it spoils how its part is decoded. Broken transfer encoding holds the
+  message wherever it is. In a part that names no charset, a quoted `<meta>` or a quoted byte that
+  isn't UTF-8 can garble the sender's own accents and dashes, which can hold the message too.
+- A quoted `>From ` line that the export didn't escape loses its `>`. In flowed text it can then
+  swallow the sender's next line, even a parcel's, or be added to a grantor's name.
+- A quoted separator line with a header field after it holds the message, as a joined export would, if
+  its quotation is never closed or is marked by `&gt;` in HTML.
+
+### A wrong grantor
+
+- `Grantor: see the attached sheet` is queued, with those words as the grantor.
+- The headings `Grantor | Address` give the grantor `Address`, and the names under them aren't read.
+- Of `Ann Lee<br>Bob Lee` in the cell beside `Grantors`, only Ann Lee is listed.
+- A name that's struck out is listed with no mark, so `<s>Bob Ray</s> Ann Lee` gives both names as one.
+
+### A wrong time
+
+Most of these depend on how the office's server writes its stamps, so check one real header first.
+
+**A deed is dated late.**
+- A stamp of the office's that has no address and doesn't say `with LMTP` is taken for the arrival.
+  `with LMTPA` and `with LMTPS` aren't delivery by LMTP, and nor is a scanner's `with SpamAssassin`.
+- Mail that a backup server passes to the main one is dated by the main one's stamp, even if both
+  servers are named.
+- A return from a scan that's written `from localhost [127.0.0.1]`, with no parentheses, is taken for
+  the arrival, since a greeting could look like that.
+- If a scanner leaves a stray header line above the arrival's stamp, and the header ends with a Date
+  that's wrapped with no indent, the deed can be dated by its return. So there a Date does move a filing.
+
+**A sender backdates a deed.**
+- With the wrong choice of `--trust-content-length`, a sender can add a message with any time. They
+  can even with the right choice, if the export keeps their own Content-Length below the true one.
+- Whoever can send mail from the server's own machine can backdate it. Their forged stamp looks just
+  like an arrival before a scan, unless a stamp above it shows an outside address.
+- The server has to record each outsider's address. If it records none, a greeting such as
+  `a ([127.0.0.1])` can't be told from a return. Nor can one if the server writes
+  `from [ADDRESS] (GREETING)`, with no word such as `HELO`.
+
+### A message on no list
+
+- If an export is cut at the end of a line, nothing may show that the later messages are missing.
+- With the wrong choice of `--trust-content-length`, a sender can swallow the next filing.
+- A message inside another still goes unnoticed if:
   - its separator isn't one that the reader knows, such as `From MAILER-DAEMON` alone, or one with a
     date such as `1/4/2027`, even on a line of its own;
+  - the line that it was joined to begins with `>`;
   - no header field follows its separator;
   - its separator has no date in the usual form, and its header has no Received field;
   - it was joined inside the other's Date field, and has no Date of its own; or
   - it was joined inside an HTML quotation, and has an end tag that closes that.
+
+### A correction that goes wrong
+
+- If `--corrections` is given twice, only the last file is read.
 - The check on an entry's `Received:` can't tell apart two messages of the same second. If one takes
   the other's position in a later export, the entry is applied to the wrong one.
+- A line such as `Grantor: Ann<tab>Parcel: 12-345` is accepted as one grantor's name.
 - Every row of the queue is as wide as the longest list of parcels. One entry with 1,000 parcels
   among 100,000 filings makes a report of 2 GB.
-- Without `--parcel-format`, `No.12-345`, `APN#12-345`, `ID 12-345` and `12-345 / 12-346` are each
-  queued as a parcel of its own, and a rival for 12-345 isn't flagged.
-- A number with no label of its own isn't read. So one on the line below `Parcel: 12-345` is ignored,
-  and its rivals aren't flagged.
-- A line that's only `Parcel 12-345`, with no colon or tab after it, is ignored as prose is. So a
-  rival for 12-345 isn't flagged.
-- Style sheets aren't followed, only tags and an element's own style. So a digit that a class raises
-  is read into the number beside it. A parcel line that's struck out along with its label counts.
-- A quotation isn't ignored if it spoils how its part is decoded. Broken transfer encoding holds the
-  message wherever it is. In a part that names no charset, a quoted `<meta>` or a quoted byte that
-  isn't UTF-8 can garble the sender's own accents and dashes, which can hold the message too.
-- Nor is a quoted `>From ` line that the export didn't escape. It loses its `>`, and in flowed text
-  it can then swallow the sender's next line, or be added to a grantor's name.
-- Nor is a quoted separator line with a header field after it, if its quotation is never closed or is
-  marked by `&gt;` in HTML. It holds the message, as a joined export would.
-- In a table whose lines aren't paired, a cell that ends with a line quoted by `>` hides the line that
-  follows it in the next cell.
 
 ## What's proved, and what's tested
 
 The proofs cover what's done with the stamps, parcels and grantors that were found. **Finding them in
 a message is only tested.** A parcel that's missed or misread can leave its rival with no flag, and
-no warning. Limits, above, and REVIEWS.md give the known cases.
+no warning. Limits, above, gives the known cases.
 
 **The stamp.** Proved, once the header has been split into fields, and each stamp has been read:
 - Date fields never change a message's time, wherever they are and whatever they say.
