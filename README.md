@@ -1,13 +1,25 @@
 # deed-queue
 
-Reads an mbox export of emailed deed filings, and prints the recording queue in the order in which
-the office's own mail server received them. Filings for the same parcel are grouped and flagged.
-Messages that can't be dated or read are listed as held, with the reason. The clerk can correct
-a message, or set it aside.
+A county recorder's office takes deeds by email. If two deeds claim the same parcel of land, the law
+ranks them by when the office received them, so the order in which they're recorded can decide who owns
+it. A message's Date can't settle that, because its sender can write any date there.
 
-## Running it
+deed-queue reads an export of the filing mailbox, and prints the recording queue in the order in which
+the office's own mail server received each filing. It groups the filings that name the same parcel, and
+flags them for review. A message that it can't date or read is held, with the reason, and the clerk can
+then correct it or set it aside.
+
+## From an export to a corrected queue
+
+Run these commands from the project's folder. They use the sample files in examples/.
+
+**1. Build the program.**
 
     stet build -o tmp/deed-queue
+
+**2. Export the mailbox as an mbox file, and print its queue.** Give the name of the office's mail
+server, and the form of the county's parcel numbers.
+
     tmp/deed-queue --server mail.county.example --parcel-format 99-999-999 examples/filings.mbox
 
 ```text
@@ -31,10 +43,66 @@ Message 4
   Grantor:  Sam Ruiz
 ```
 
-`Message` is the position in the export. `see held` means that a held message names the same parcel,
-or has its number in a value that was refused, such as `12-345 (lot 4)`. In that case the message has
-a row such as `May name:  #1, #3`, with the first place in the queue of each such parcel. The number
-may be there only by chance, as part of a longer one.
+**3. Review the report.** `Message` is each filing's position in the export. Message 1 is last in the
+queue although its Date says 1 January, because it arrived last. It names the same parcel as message 2,
+so both say `group 1`. Message 4 has no stamp from the office's server, so it's held.
+
+`see held` means that a held message names the same parcel, or has its number in a value that was
+refused, such as `12-345 (lot 4)`. In the second case the held message has a row such as
+`May name:  #1, #3`, with the first place in the queue of each such parcel. The number may be there
+only by chance, as part of a longer one.
+
+**4. Write the corrections in a text file.** Suppose the clerk reads the deeds, and finds that message
+3 conveys two parcels and that message 1 is a duplicate. The file examples/corrections.txt says so:
+
+```text
+Message: 3
+Received: 2027-01-04 14:47:11
+Parcel: 40-118-002
+Parcel: 12-345-678
+Grantor: Sam Ruiz
+
+Message: 1
+Received: 2027-01-04 15:12:40
+Set aside: duplicate of message 2
+```
+
+**5. Print the queue again, with the corrections.**
+
+    tmp/deed-queue --server mail.county.example --parcel-format 99-999-999 \
+      --corrections examples/corrections.txt examples/filings.mbox
+
+```text
+RECORDING QUEUE: 2 filings
+#  Received (UTC)       Message  Parcel                  Review                        From                Grantor
+1  2027-01-04 14:30:05        2  12 345 678              group 1                       jo@parklaw.example  Ann M. Lee
+2  2027-01-04 14:47:11        3  40-118-002; 12-345-678  group 1, see held, corrected  sam@ruiz.example    Sam Ruiz
+
+COMPETING CLAIMS, FLAGGED FOR REVIEW: 1 group
+Group 1: parcel 12345678
+  #1  2027-01-04 14:30:05  12 345 678  Ann M. Lee
+  #2  2027-01-04 14:47:11  12-345-678  Sam Ruiz
+
+HELD: 1 message
+Message 4
+  Reason:   no Received stamp from the office's server
+  From:     kim@cho.example
+  Subject:  Deed
+  Parcel:   40-118-002 (also claimed by #2)
+  Grantor:  Sam Ruiz
+
+SET ASIDE: 1 message
+Message 1
+  Reason:    duplicate of message 2
+  Received:  2027-01-04 15:12:40 UTC
+  From:      closings@acme-title.example
+  Subject:   Warranty deed, 14 Mill Road
+```
+
+Message 3 keeps its time, and now competes with message 2. Message 4 stays held, since no correction
+can give a message a time.
+
+## Options and exit codes
 
 - `--server` is the name after `by` in the office's Received stamps. Repeat it for **every** server
   that takes mail from outside. Otherwise, mail that came through another one could be dated by a
@@ -43,33 +111,35 @@ may be there only by chance, as part of a longer one.
   letter. It needs a `9`, and may also have hyphens, dots and spaces, which are ignored. Repeat it if
   the county has several. A number fits if its letters and digits match one format, one for one,
   whatever its case, width or separators. Any other is refused, and its message is held.
+- `--corrections` names a file of the clerk's entries. See Corrections, below.
 - Add `--trust-content-length` if, and only if, Mutt or Dovecot wrote the export. They mark where a
   message ends with that field. With the wrong choice, a sender can fake a message or hide one.
-- `--corrections` names a file of the clerk's entries. See Corrections, below. If it's given twice,
-  only the last file is read.
-- Give `-` as the file to read standard input.
+- Give `-` as the mailbox to read standard input.
 
-A filing needs a line such as `Parcel: 12-345-678` (or `Parcel Number`, `Parcel No.`, `Parcel ID` or
-`APN`, each also with `s` or `(s)`) and a line such as `Grantor: Ann Lee`. They can be in the body or
-in an attachment, as plain text or HTML. PDFs and scans aren't read. Plain text that's marked
-`format=flowed` is read as its sender typed it, wherever their mail program wrapped it.
+The exit code is 0 if the report was printed, even with held messages. It's 2 for a wrong command line,
+an unreadable file or a mistake in the corrections, and 3 if the output couldn't be written.
+
+## What's read from a message
+
+A filing needs a line such as `Parcel: 12-345-678` and a line such as `Grantor: Ann Lee`. The parcel's
+label may also be `Parcel Number`, `Parcel No.`, `Parcel ID` or `APN`, and each may end in `s` or `(s)`.
+The lines can be in the body or in an attachment, as plain text or HTML. PDFs and scans aren't read.
+Plain text that's marked `format=flowed` is read as its sender typed it, wherever their mail program
+wrapped it.
 
 In a table, the answer has to be beside its label, and not under it. A parcel's label counts at the
 start of any cell, and so does a grantor's that has a colon. If a label has no answer in its own cell,
 and that cell and the next both have several lines, they're paired line by line.
+
+What a reply quotes is ignored. That's a line that begins with `>`, and in HTML a blockquote whose
+type is `cite` or that has the class `gmail_quote`.
 
 If two exports are joined, and the first lacks its last newline or the second has a byte order mark,
 one message ends up inside another. A sender could fake that, so they aren't split. The outer one is
 held, with `the message is damaged: another message may begin inside it`. Mend the export, or correct
 the message if its sender only typed such a line.
 
-What a reply quotes is ignored. That's a line that begins with `>`, and in HTML a blockquote whose
-type is `cite` or that has the class `gmail_quote`. Some mail programs copy the earlier message with
-no such mark, as under "Original Message". That can't be told from a forwarded filing, so it's still
-read, and such a reply can be queued as a second deed or held for naming two parcels.
-
-The exit code is 0 if the report was printed, even with held messages, 2 for a wrong command line,
-an unreadable file or a mistake in the corrections, and 3 if the output couldn't be written.
+Limits, below, gives the cases in which this reading goes wrong.
 
 ## Which stamp counts
 
@@ -103,48 +173,7 @@ arrival is its time everywhere in the report, and is the one that a correction h
 ## Corrections
 
 A deed whose sheet is a PDF, or that conveys several parcels, is held until the clerk corrects it.
-Junk is held until it's set aside. Write an entry for each such message in a UTF-8 file:
-
-```text
-Message: 3
-Received: 2027-01-04 14:47:11
-Parcel: 40-118-002
-Parcel: 12-345-678
-Grantor: Sam Ruiz
-
-Message: 1
-Received: 2027-01-04 15:12:40
-Set aside: duplicate of message 2
-```
-
-    tmp/deed-queue --server mail.county.example --corrections examples/corrections.txt examples/filings.mbox
-
-```text
-RECORDING QUEUE: 2 filings
-#  Received (UTC)       Message  Parcel                  Review                        From                Grantor
-1  2027-01-04 14:30:05        2  12 345 678              group 1                       jo@parklaw.example  Ann M. Lee
-2  2027-01-04 14:47:11        3  40-118-002; 12-345-678  group 1, see held, corrected  sam@ruiz.example    Sam Ruiz
-
-COMPETING CLAIMS, FLAGGED FOR REVIEW: 1 group
-Group 1: parcel 12345678
-  #1  2027-01-04 14:30:05  12 345 678  Ann M. Lee
-  #2  2027-01-04 14:47:11  12-345-678  Sam Ruiz
-
-HELD: 1 message
-Message 4
-  Reason:   no Received stamp from the office's server
-  From:     kim@cho.example
-  Subject:  Deed
-  Parcel:   40-118-002 (also claimed by #2)
-  Grantor:  Sam Ruiz
-
-SET ASIDE: 1 message
-Message 1
-  Reason:    duplicate of message 2
-  Received:  2027-01-04 15:12:40 UTC
-  From:      closings@acme-title.example
-  Subject:   Warranty deed, 14 Mill Road
-```
+Junk is held until it's set aside. Write an entry for each such message in a UTF-8 file, as in step 4.
 
 An entry begins at `Message:`. It has one `Received:`, which is that message's time as the report
 prints it, with or without ` UTC`. It also has either one `Set aside:`, or one or more each of
@@ -279,11 +308,13 @@ Most of these depend on how the office's server writes its stamps, so check one 
 
 ## What's proved, and what's tested
 
-The proofs cover what's done with the stamps, parcels and grantors that were found. **Finding them in
-a message is only tested.** A parcel that's missed or misread can leave its rival with no flag, and
-no warning. Limits, above, gives the known cases.
+What's proved holds for every possible input, and what's tested has only been tried on examples and on
+generated inputs. The proofs cover what's done with the stamps, parcels and grantors that were found.
+**Finding them in a message is only tested.** A parcel that's missed or misread can leave its rival with
+no flag, and no warning. Limits, above, gives the known cases.
 
-**The stamp.** Proved, once the header has been split into fields, and each stamp has been read:
+**The stamp.** These rules are proved, once the header has been split into fields, and each stamp has
+been read:
 - Date fields never change a message's time, wherever they are and whatever they say.
 - The arrival's stamp gives the time. If it can't be read, the message has no time.
 - Nothing below the arrival changes the time, unless the arrival's stamp was read as coming from the
@@ -297,14 +328,15 @@ Splitting the header, recognizing the office's stamps, reading their times, addr
 and passing the time on to the queue are only tested. So it isn't proved that a sender can't fool that
 reading. It's tested with generated greetings in many servers' forms, and Limits gives the exceptions.
 
-**The queue.** Proved, once each message's stamp, parcel and grantor have been found:
+**The queue.** These rules are proved, once each message's stamp, parcel and grantor have been
+found:
 - The queue is in the order of the stamps, and equal stamps keep the order of the export.
 - A message whose stamp is missing or unreadable is never queued, and is held for that reason.
 - Each message is put on just one list, once: queued, held or set aside.
 - A dated message that the clerk set aside is on that list. Any other is queued just when it has a
   time, a grantor and one parcel (or several, if it was corrected), with no damage or refused value.
 
-**Groups and flags.** Proved from the same point:
+**Groups and flags.** These rules are proved from the same point:
 - A parcel with two or more queued filings has exactly one group, which has all of them and no
   others. So any two filings that share a parcel are both in its group. No other parcel has a group.
   The groups are in the order of their earliest filings, and then of that filing's parcels.
@@ -320,7 +352,7 @@ The rest of printing is only tested: the times, parcels and names in each row, l
 keeping a parcel or a sender to 40 of them, the held and set-aside lists, the places under `May name`,
 and writing the report out.
 
-**Corrections.** Proved, once the file has been read into entries:
+**Corrections.** These rules are proved, once the file has been read into entries:
 - They never change a message's time or the order of two filings that stay queued, and never take an
   undated message off the held list.
 - They're accepted just when each names a dated message of the export, and gives its time as the
@@ -332,7 +364,7 @@ and writing the report out.
 Reading the file is only tested. That includes its other mistakes, counting repeats once, the line
 that an error names, and passing the entries on to be applied.
 
-**Parcel numbers.** Proved, once a parcel line's value has been found:
+**Parcel numbers.** These rules are proved, once a parcel line's value has been found:
 - Two numbers are the same parcel just when they have the same letters and digits in the same order,
   whatever their case or width. So separators never tell two parcels apart, and one more letter or
   digit always does, even a leading zero.
@@ -348,7 +380,7 @@ Which characters are spaces or invisible is taken from Unicode's tables. Telling
 noticing raised or struck HTML in it, listing each parcel once, choosing the refused value that gives
 the reason and rejecting a wrong format are only tested.
 
-**Quotations and flowed text.** Proved, once a part has been decoded:
+**Quotations and flowed text.** These rules are proved, once a part has been decoded:
 - Adding, removing or changing lines that begin with `>` doesn't change the parcels or the grantors
   that are found. In flowed text, such a line still ends the one before it, so whether there's a
   quotation after a line that ends in a space can matter. What it says can't.
@@ -368,3 +400,28 @@ deliveries and corrections. Generated replies and flowed messages are compared, 
 the lines that their senders typed. An export of 100,000 filings takes about a second, even with a
 tenth of them refused or corrected, and half as long again if all were scanned. Searching the refused
 values takes longer the more lengths the queued numbers have, which `--parcel-format` limits.
+
+## For the next programmer
+
+`stet test` runs the tests. Before a change lands, `stet prove --thorough` and
+`stet test --thorough --scripts` have to pass. NOTES.md has the rules that must always hold, and the
+finer ones that this page leaves out.
+
+A subject's tests are in src/, in the .tests files that are named for its modules, and in any that the
+last column lists.
+
+| Subject | Modules | Further tests |
+|-|-|-|
+| The command line, and reading the export | main | test/run.sh, test/large.sh |
+| A message's parts, and its damage | messages, parts | |
+| A message inside another | joins | |
+| The time | stamps, origins, received_field | arrival.tests |
+| Turning HTML or flowed text into lines | html_text, layout, flowed | quotations.tests |
+| Pairing a table's cells | table_rows | |
+| Labels, and parcel numbers | details, parcels | |
+| The order, and what's held | docket | |
+| Groups and flags | groups, number_search | see_held.tests |
+| Corrections | corrections | |
+| Printing | report | report_model.tests |
+
+The tests share the helpers in src/helpers/, and the longer proofs are in src/proofs/.
