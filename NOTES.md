@@ -84,7 +84,8 @@ program falls short of a rule here. The files in src/ cite the numbered rules.
 - A refused value is the text that a reason would quote, so it includes a label that has a long
   number in it. It isn't listed under `Parcel:`. If a message has several, each is searched by itself,
   and the last gives the reason.
-- A value that can't be read keeps that reason, whether or not its letters and digits would fit a format.
+- A value that can't be read keeps that reason, whether or not its letters and digits would fit a
+  format.
 
 ### Damage
 - A message is held as damaged if its parts are cut short or malformed, if its text's transfer

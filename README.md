@@ -273,7 +273,8 @@ Most of these depend on how the office's server writes its stamps, so check one 
 - A return from a scan that's written `from localhost [127.0.0.1]`, with no parentheses, is taken for
   the arrival, since a greeting could look like that.
 - If a scanner leaves a stray header line above the arrival's stamp, and the header ends with a Date
-  that's wrapped with no indent, the deed can be dated by its return. So there a Date does move a filing.
+  that's wrapped with no indent, the deed can be dated by its return. So in that one case, a Date
+  does move a filing.
 
 **A sender backdates a deed.**
 - With the wrong choice of `--trust-content-length`, a sender can add a message with any time. They
@@ -328,8 +329,7 @@ Splitting the header, recognizing the office's stamps, reading their times, addr
 and passing the time on to the queue are only tested. So it isn't proved that a sender can't fool that
 reading. It's tested with generated greetings in many servers' forms, and Limits gives the exceptions.
 
-**The queue.** These rules are proved, once each message's stamp, parcel and grantor have been
-found:
+**The queue.** These rules are proved, once each message's stamp, parcel and grantor have been found:
 - The queue is in the order of the stamps, and equal stamps keep the order of the export.
 - A message whose stamp is missing or unreadable is never queued, and is held for that reason.
 - Each message is put on just one list, once: queued, held or set aside.

@@ -41,8 +41,7 @@ fn is_in_text(leaf: Leaf) -> Bool {
   // What only appears when the part is decoded isn't a line of the export.
   if count(leaf.part.body) == 0 { return false }
 
-  // A quotation that's never closed is kept, since a message that was joined on there would be
-  // lost.
+  // A quotation that's never closed is kept, or a message that was joined on there would be lost.
   text = decoded_lines(leaf.part)
   count(if leaf.format == :html { html_text.without_closed_quotations(text) } else { text }) > 0
 }

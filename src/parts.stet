@@ -25,18 +25,15 @@ pub fn name_of(part: mime.Part) -> Text {
 fn format_of(part: mime.Part) -> Format? {
   name = name_of(part).lower_ascii()
   match (part.headers.content_type()[..], name.cut_last('.').1) {
-    ("text/plain", _) | ("application/octet-stream", some("txt")) => if is_marked(
-      part,
-      "format",
-      "flowed",
-    ) {
-      :flowed(is_marked(part, "delsp", "yes"))
-    } else {
-      :plain
-    }
+    ("text/plain", _) | ("application/octet-stream", some("txt")) => plain_format_of(part)
     ("text/html", _) | ("application/octet-stream", some("html" | "htm")) => :html
     else => none
   }
+}
+
+fn plain_format_of(part: mime.Part) -> Format {
+  if not is_marked(part, "format", "flowed") { return :plain }
+  :flowed(is_marked(part, "delsp", "yes"))
 }
 
 fn is_marked(part: mime.Part, parameter: Str, value: Str) -> Bool {

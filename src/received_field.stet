@@ -1,5 +1,4 @@
-// Reads the words of a Received field, from which stamps.stet gets a time and origins.stet a
-// source.
+// Reads the words of a Received field, for stamps.stet and origins.stet.
 
 pub type HostName = Text where is_host_name(it), "must be a host name, such as mail.county.example"
 
