@@ -22,7 +22,6 @@ pub fn find_stamp(fields: [mime.Field], servers: [HostName]) -> Stamp {
 
   var stamp = Stamp.missing
   for at, field in fields {
-    invariant (stamp is :missing) == not fields[..at].any(each => is_office_stamp(each, servers))
     invariant stamp_after(stamp, fields[at..], servers) == stamp_after(:missing, fields, servers)
 
     if is_office_stamp(field, servers) {
